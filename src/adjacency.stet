@@ -1,0 +1,77 @@
+// An undirected graph, and what it means to split one.
+
+// Nodes are numbered from 0.
+pub type Node = Size
+
+// Where a node goes. One that's set aside is on neither side, and its edges no longer count.
+pub type Place = left | right | aside
+
+pub table Place.opposite(self) -> Place {
+  :left  => :right
+  :right => :left
+  :aside => :aside
+}
+
+// Whether the two ends of an edge may have these places.
+pub fn can_be_neighbors(a: Place, b: Place) -> Bool { a != b or a == :aside }
+
+pub type Graph { pub readonly neighbors: List<List<Node>> }
+  claim is_undirected(@neighbors)
+
+pub fn Graph.new(size: Size, edges: [(Int, Int)]) -> Graph {
+  proved require every edge in edges { 0 <= edge.0 < size and 0 <= edge.1 < size }
+  claim result.size() == size
+  claim every a: Int, b: Int {
+    result.joins(a, b) == (edges.has((a, b)) or edges.has((b, a)))
+  }
+
+  var neighbors = List.filled(size, List<Node>())
+  for at, (from, to) in edges {
+    invariant neighbors.size == size
+    invariant every a: Int, b: Int {
+      leads_to(neighbors, a, b) == (edges[..at].has((a, b)) or edges[..at].has((b, a)))
+    }
+
+    add_neighbor(edit neighbors, from, to)
+    add_neighbor(edit neighbors, to, from)
+  }
+
+  Graph { neighbors }
+}
+
+fn add_neighbor(edit neighbors: List<List<Node>>, from: Node, to: Node) {
+  claim neighbors.size == old neighbors.size
+  claim every a: Int, b: Int {
+    leads_to(neighbors, a, b) == (leads_to(old neighbors, a, b) or (a == from and b == to))
+  }
+
+  neighbors[from].push(to)
+}
+
+pub fn Graph.size(self) -> Size { @neighbors.size }
+
+pub spec fn Graph.joins(self, a: Int, b: Int) -> Bool { leads_to(@neighbors, a, b) }
+
+// Every node has a place, and no edge has both of its ends on one side.
+pub spec fn Graph.is_split_by(self, places: [Place]) -> Bool {
+  places.size == @size() and every a in 0..@size() {
+    every b in 0..@size() {
+      if @joins(a, b) { can_be_neighbors(places[a], places[b]) }
+    }
+  }
+}
+
+pub spec fn Graph.has_odd_loop(self, nodes: [Node]) -> Bool {
+  nodes.size % 2 == 1
+    and nodes.all_distinct(node => node)
+    and (every i in 1..nodes.size { @joins(nodes[i - 1], nodes[i]) })
+    and @joins(nodes[nodes.size - 1], nodes[0])
+}
+
+spec fn leads_to(neighbors: [List<Node>], a: Int, b: Int) -> Bool {
+  0 <= a < neighbors.size and any node in neighbors[a] { node == b }
+}
+
+spec fn is_undirected(neighbors: [List<Node>]) -> Bool {
+  every a: Int, b: Int { leads_to(neighbors, a, b) == leads_to(neighbors, b, a) }
+}

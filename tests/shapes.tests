@@ -1,0 +1,33 @@
+// Graphs for the tests to try.
+import random
+
+pub type Edges = List<(Int, Int)>
+
+pub fn ring(size: Size) -> Edges { List.filled_by(size, node => (Int(node), (node + 1) % size)) }
+
+pub fn clique(size: Size) -> Edges {
+  var edges: Edges = []
+  for b in 0..size {
+    for a in 0..b { edges.push((a, b)) }
+  }
+
+  edges
+}
+
+// Every graph on these nodes that has no repeated edge, and no edge from a node to itself.
+pub fn all_graphs(size: Size) -> List<Edges> {
+  var graphs: List<Edges> = [[]]
+  for edge in clique(size) { graphs.append(graphs.map(edges => edges + [edge])) }
+  graphs
+}
+
+// An edge may be repeated, and a few join a node to itself.
+pub fn random_edges(edit rng: random.Rng, size: Size, count: Size) -> Edges {
+  var edges: Edges = []
+  while edges.size < count {
+    (a, b) = (rng.below(size), rng.below(size))
+    if a != b or rng.chance(0.1) { edges.push((a, b)) }
+  }
+
+  edges
+}
