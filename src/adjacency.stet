@@ -15,15 +15,21 @@ pub table Place.opposite(self) -> Place {
 // Whether the two ends of an edge may have these places.
 pub fn can_be_neighbors(a: Place, b: Place) -> Bool { a != b or a == :aside }
 
-pub type Graph { pub readonly neighbors: List<List<Node>> }
+pub type Graph { pub readonly neighbors: List<List<Node>>, pub readonly is_protected: List<Bool> }
+  claim @is_protected.size == @neighbors.size
   claim is_undirected(@neighbors)
 
-pub fn Graph.new(size: Size, edges: [(Int, Int)]) -> Graph {
+pub fn Graph.new(size: Size, edges: [(Int, Int)], protected: [Int] = []) -> Graph {
   proved require every edge in edges { 0 <= edge.0 < size and 0 <= edge.1 < size }
   claim result.size() == size
   claim every a: Int, b: Int {
     result.joins(a, b) == (edges.has((a, b)) or edges.has((b, a)))
   }
+
+  claim every node in 0..size { result.is_protected[node] == protected.has(node) }
+
+  var is_protected = List.filled(size, false)
+  for node in protected { is_protected[node] = true }
 
   var neighbors = List.filled(size, List<Node>())
   for at, (from, to) in edges {
@@ -36,7 +42,7 @@ pub fn Graph.new(size: Size, edges: [(Int, Int)]) -> Graph {
     add_neighbor(edit neighbors, to, from)
   }
 
-  Graph { neighbors }
+  Graph { neighbors, is_protected }
 }
 
 fn add_neighbor(edit neighbors: List<List<Node>>, from: Node, to: Node) {

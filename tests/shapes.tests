@@ -31,3 +31,9 @@ pub fn random_edges(edit rng: random.Rng, size: Size, count: Size) -> Edges {
 
   edges
 }
+
+pub fn random_nodes(edit rng: random.Rng, size: Size, count: Size) -> List<Int> {
+  var nodes = List<Int>()
+  for _ in 0..count { nodes.push(rng.below(size)) }
+  nodes
+}
