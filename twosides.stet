@@ -1,19 +1,41 @@
 // Splits a graph's nodes into two sides so that every edge crosses, or shows an odd loop that makes
-// that impossible.
+// that impossible. It can also find the fewest nodes to set aside so that the rest can be split.
 //
 // Nodes are numbered from 0, and an edge is a pair of nodes that have to be separated.
 
 pub module
 
 import ./src/adjacency { Graph }
+import ./src/budget as budgets { Budget }
 import ./src/coloring
+import ./src/search
 
 pub type Node = adjacency.Node
 pub type Side = left | right
 
+// One of `:left`, `:right` and `:aside`.
+pub type Place = adjacency.Place
+
+// An amount of work, which is never negative. A step is about one look at a node or an edge.
+pub type Steps = budgets.Steps
+
+pub const default_budget: Steps = 1_000_000_000
+
 // The side of each node, or a loop that shows why there are no sides. In a loop, each node has an
 // edge to the next, and the last has one to the first.
 pub type Split = sides(List<Side>) | odd_loop(List<Node>)
+
+// A split of all but a few nodes.
+pub data Plan {
+  places: List<Place>,  // The place of each node.
+  aside: List<Node>,    // The nodes whose place is `:aside`, in order.
+  at_least: Size,       // No plan sets fewer nodes aside than this.
+  steps: Steps,         // The work that the search did.
+}
+
+// A plan that's `:out_of_budget` is sound, but there may be a smaller one. If a loop of protected
+// nodes is odd, any plan is `:impossible`, and that case holds the loop.
+pub type Outcome = smallest(Plan) | out_of_budget(Plan) | impossible(List<Node>)
 
 // A number that was given as a node, and isn't in `0..node_count`.
 pub data UnknownNode { node: Int }
@@ -35,13 +57,35 @@ export fn split(node_count: Size, edges: [(Int, Int)]) -> Split fails UnknownNod
   }
 }
 
-fn checked_graph(node_count: Size, edges: [(Int, Int)]) -> Graph fails UnknownNode {
+// Finds the fewest unprotected nodes to set aside so that the rest can be split.
+//
+// That can take time that's exponential in their number, so the search stops as soon as it's over
+// its budget. The budget leaves out a few passes over the graph, which make the first plan.
+export fn set_aside(
+  node_count: Size,
+  edges: [(Int, Int)],
+  protected: [Int] = [],
+  budget: Steps = default_budget,
+) -> Outcome fails UnknownNode {
+  graph = checked_graph(node_count, edges, protected)
+  if coloring.color(graph, graph.is_protected) is :odd_loop(nodes) { return :impossible(nodes) }
+
+  var work = Budget(budget)
+  best = search.minimize(graph, edit work)
+  aside = graph.nodes_where(node => best.places[node] == :aside)
+  plan = Plan { places: best.places, aside, at_least: best.at_least, steps: work.spent }
+  if work.is_exceeded() { :out_of_budget(plan) } else { :smallest(plan) }
+}
+
+fn checked_graph(node_count: Size, edges: [(Int, Int)], protected: [Int] = []) -> Graph
+    fails UnknownNode {
   for (a, b) in edges {
     check_node(node_count, a)
     check_node(node_count, b)
   }
 
-  Graph(node_count, edges)
+  for node in protected { check_node(node_count, node) }
+  Graph(node_count, edges, protected)
 }
 
 fn check_node(node_count: Size, node: Int) fails UnknownNode {

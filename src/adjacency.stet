@@ -56,6 +56,16 @@ fn add_neighbor(edit neighbors: List<List<Node>>, from: Node, to: Node) {
 
 pub fn Graph.size(self) -> Size { @neighbors.size }
 
+// The nodes that pass a test, in order.
+pub fn Graph.nodes_where(self, passes: fn(Node) -> Bool) -> List<Node> {
+  var nodes = List<Node>()
+  for node in 0..@size() {
+    if passes(node) { nodes.push(node) }
+  }
+
+  nodes
+}
+
 pub spec fn Graph.joins(self, a: Int, b: Int) -> Bool { leads_to(@neighbors, a, b) }
 
 // Every node has a place, and no edge has both of its ends on one side.
@@ -64,6 +74,13 @@ pub spec fn Graph.is_split_by(self, places: [Place]) -> Bool {
     every b in 0..@size() {
       if @joins(a, b) { can_be_neighbors(places[a], places[b]) }
     }
+  }
+}
+
+// A split that sets no protected node aside.
+pub spec fn Graph.allows(self, places: [Place]) -> Bool {
+  @is_split_by(places) and every node in 0..@size() {
+    if @is_protected[node] { places[node] != :aside }
   }
 }
 

@@ -18,3 +18,41 @@ pub fn is_real_odd_loop(edges: [(Int, Int)], nodes: [Size]) -> Bool {
 
   nodes.size % 2 == 1 and Set.of(nodes).size == nodes.size
 }
+
+// Tries every way to put each node on the left, on the right or aside. It's none if no way works.
+pub fn fewest_aside(node_count: Size, edges: [(Int, Int)], protected: [Int]) -> Int? {
+  var places = List<Place>()
+  fewest_from(edit places, node_count, Set.of(edges), protected)
+}
+
+type Place = left | right | aside
+
+fn fewest_from(
+  edit places: List<Place>,
+  node_count: Size,
+  edges: Set<(Int, Int)>,
+  protected: [Int],
+) -> Int? {
+  node = places.size
+  if node == node_count { return places.count(place => place == :aside) }
+
+  var counts = List<Int>()
+  for place in Place.all {
+    places.push(place)
+    var is_allowed = place != :aside or not protected.has(node)
+    for other in 0..=node {
+      share_a_side = place != :aside and places[other] == place
+      if share_a_side and (edges.has((node, other)) or edges.has((other, node))) {
+        is_allowed = false
+      }
+    }
+
+    if is_allowed and fewest_from(edit places, node_count, edges, protected) is some(count) {
+      counts.push(count)
+    }
+
+    _ = places.pop()
+  }
+
+  counts.min()
+}

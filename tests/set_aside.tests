@@ -1,0 +1,99 @@
+import random
+import twosides { Plan, UnknownNode, set_aside }
+import ./model
+import ./shapes
+
+const bow_tie = [(0, 1), (1, 2), (2, 0), (0, 3), (3, 4), (4, 0)]
+
+expect set_aside(0, []) == :smallest(Plan { places: [], aside: [], at_least: 0, steps: 0 })
+expect set_aside(5, bow_tie) is :smallest(plan) and plan.aside == [0]
+expect set_aside(5, bow_tie, [0, 2, 4, 4]) is :smallest(plan) and plan.aside == [1, 3]
+expect set_aside(5, bow_tie, [0, 3, 4]) == :impossible([0, 3, 4])
+expect set_aside(30, shapes.clique(30)) is :smallest(plan) and plan.aside.size == 28
+
+test "a node with an edge to itself has to be set aside" {
+  expect set_aside(2, [(0, 1), (1, 1)]) is :smallest(plan) and plan.aside == [1]
+  expect set_aside(2, [(0, 1), (1, 1)], [1]) == :impossible([1])
+}
+
+test "a node that isn't there is refused" {
+  expect set_aside(4, bow_tie) fails UnknownNode { node: 4 }
+  expect set_aside(5, bow_tie, [5]) fails UnknownNode { node: 5 }
+  expect set_aside(5, bow_tie, [-1]) fails UnknownNode { node: -1 }
+}
+
+test "only a graph with an odd loop needs any budget" {
+  expect set_aside(6, shapes.ring(6), budget: 0) is :smallest(even) and even.aside.is_empty()
+  expect set_aside(7, shapes.ring(7), budget: 0) is :out_of_budget(odd) and odd.aside.size == 1
+  expect set_aside(7, shapes.ring(7), budget: Int.max_value()) is :smallest(_)
+}
+
+fn expect_sound(size: Size, edges: [(Int, Int)], protected: [Int], plan: Plan) {
+  expect plan.places.size == size
+  expect edges.all(((a, b)) => plan.places[a] == :aside or plan.places[a] != plan.places[b])
+  expect protected.all(node => plan.places[node] != :aside)
+  expect plan.aside
+    == List<Size>.filled_by(size, node => node).filter(node => plan.places[node] == :aside)
+}
+
+fn expect_same_as_model(size: Size, edges: [(Int, Int)], protected: [Int]) {
+  outcome = set_aside(size, edges, protected)
+  if model.fewest_aside(size, edges, protected) is some(fewest) {
+    :smallest(plan) = outcome else panic("expected :smallest")
+    expect_sound(size, edges, protected, plan)
+    expect plan.aside.size == fewest and plan.at_least == fewest
+  } else {
+    :impossible(nodes) = outcome else panic("expected :impossible")
+    expect model.is_real_odd_loop(edges, nodes) and nodes.all(node => protected.has(node))
+  }
+}
+
+test "every graph of five nodes gets the model's answer" {
+  protected = List.filled_by(each(0..=5), node => Int(node))
+  for edges in shapes.all_graphs(5) { expect_same_as_model(5, edges, protected) }
+}
+
+test "a random graph gets the model's answer" (seed: u32) {
+  var rng = random.new(seed)
+  size = 4 + rng.below(7)
+  (edge_count, protected_count) = (rng.below(4 * size), rng.below(6))
+  edges = shapes.random_edges(edit rng, size, edge_count)
+  expect_same_as_model(size, edges, shapes.random_nodes(edit rng, size, protected_count))
+}
+
+test "a short budget gives a sound plan, and more never gives a worse one" (seed: u32) {
+  var rng = random.new(seed)
+  edges = shapes.ring(3) + shapes.random_edges(edit rng, 14, 35).filter(edge => edge != (0, 0))
+  :smallest(best) = set_aside(14, edges, [0]) else panic("expected :smallest")
+  expect set_aside(14, edges, [0], best.steps) == :smallest(best)
+
+  var previous_count = 14
+  for tenths in 0..=10 {
+    :out_of_budget(plan) = set_aside(14, edges, [0], (best.steps - 1) * tenths / 10)
+      else panic("expected :out_of_budget")
+    expect_sound(14, edges, [0], plan)
+    expect plan.at_least <= best.aside.size <= plan.aside.size <= previous_count
+    previous_count = plan.aside.size
+  }
+}
+
+test "a path can't pass through a node that's aside" {
+  loops = [(9, 8), (8, 2), (0, 6), (2, 4), (6, 9), (4, 6), (0, 8), (0, 2)]
+  edges = loops[..] + [(4, 3), (7, 9), (1, 5), (5, 4), (6, 0)]
+  expect set_aside(10, edges, [6, 3, 1, 8]) is :smallest(plan) and plan.aside == [2]
+}
+
+// In most small graphs the first plan is already the best, which would hide a search that finds
+// nothing.
+test "graphs whose first plan is too large get the model's answer" {
+  var rng = random.new(1), found = 0
+  while found < 150 {
+    (edge_count, protected_count) = (18 + rng.below(22), rng.below(5))
+    edges = shapes.random_edges(edit rng, 11, edge_count)
+    protected = shapes.random_nodes(edit rng, 11, protected_count)
+    :out_of_budget(first) = set_aside(11, edges, protected, 0) else continue
+    if model.fewest_aside(11, edges, protected) == first.aside.size { continue }
+    expect_same_as_model(11, edges, protected)
+    found += 1
+  }
+}
