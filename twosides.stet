@@ -8,7 +8,7 @@ pub module
 import ./src/adjacency { Graph }
 import ./src/budget as budgets { Budget }
 import ./src/coloring
-import ./src/search
+import ./src/components
 
 pub type Node = adjacency.Node
 pub type Side = left | right
@@ -71,7 +71,7 @@ export fn set_aside(
   if coloring.color(graph, graph.is_protected) is :odd_loop(nodes) { return :impossible(nodes) }
 
   var work = Budget(budget)
-  best = search.minimize(graph, edit work)
+  best = components.minimize(graph, edit work)
   aside = graph.nodes_where(node => best.places[node] == :aside)
   plan = Plan { places: best.places, aside, at_least: best.at_least, steps: work.spent }
   if work.is_exceeded() { :out_of_budget(plan) } else { :smallest(plan) }

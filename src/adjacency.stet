@@ -56,6 +56,15 @@ fn add_neighbor(edit neighbors: List<List<Node>>, from: Node, to: Node) {
 
 pub fn Graph.size(self) -> Size { @neighbors.size }
 
+// The graph of some nodes that have no edges to the rest. They're numbered by their positions in
+// `nodes`, which `positions` has to give.
+pub fn Graph.part(self, nodes: [Node], positions: [Size]) -> Graph {
+  Graph {
+    neighbors: nodes.map(node => @neighbors[node].map(neighbor => positions[neighbor])),
+    is_protected: nodes.map(node => @is_protected[node]),
+  }
+}
+
 // The nodes that pass a test, in order.
 pub fn Graph.nodes_where(self, passes: fn(Node) -> Bool) -> List<Node> {
   var nodes = List<Node>()

@@ -97,3 +97,23 @@ test "graphs whose first plan is too large get the model's answer" {
     found += 1
   }
 }
+
+test "separate parts don't multiply each other's work" {
+  var edges: shapes.Edges = []
+  for part in 0..1_000 { edges.append(shapes.shifted(shapes.clique(5), 5 * part)) }
+  expect set_aside(5_000, edges, budget: 1_000_000) is :smallest(plan) and plan.aside.size == 3_000
+}
+
+test "a hard part doesn't use up an easy part's budget" {
+  var rng = random.new(1)
+  hard = shapes.random_edges(edit rng, 200, 1_000)
+
+  // The first plan for this part sets two nodes aside, and the best sets aside only its node 2.
+  easy = [(1, 3), (3, 2), (0, 5), (2, 4), (5, 1), (4, 5), (0, 3), (0, 2), (0, 5), (4, 5), (4, 5)]
+  edges = hard + shapes.shifted(easy, 200)
+  for (budget, count) in [(0, 2), (10_000, 1)] {
+    :out_of_budget(plan) =
+      set_aside(206, edges, [205], budget) else panic("expected :out_of_budget")
+    expect plan.aside.count(node => node >= 200) == count
+  }
+}

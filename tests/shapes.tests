@@ -37,3 +37,7 @@ pub fn random_nodes(edit rng: random.Rng, size: Size, count: Size) -> List<Int> 
   for _ in 0..count { nodes.push(rng.below(size)) }
   nodes
 }
+
+pub fn shifted(edges: [(Int, Int)], offset: Int) -> Edges {
+  edges.map(((a, b)) => (a + offset, b + offset))
+}
