@@ -1,0 +1,81 @@
+// Times the package on graphs of several kinds, with the default budget.
+import random
+import twosides
+
+type Edges = List<(Int, Int)>
+
+fn main() {
+  var rng = random.new(1)
+  time("ring", 1_000_001, List.filled_by(1_000_001, node => (Int(node), (node + 1) % 1_000_001)))
+  time("separate triangles", 900_000, triangles(300_000, is_chained: false))
+  time("chained triangles", 3_000, triangles(1_000, is_chained: true))
+  for (width, faults) in [(30, 30), (100, 100), (1_000, 30)] {
+    time("grid with {faults} diagonals", width * width, grid(edit rng, width, faults))
+  }
+
+  for (size, faults) in [(1_000, 20), (1_000, 40), (100_000, 10)] {
+    time("two sides and {faults} strays", size, two_sides(edit rng, size, faults))
+  }
+
+  for (size, count) in [(50, 400), (100, 200), (100, 300), (200, 300), (100_000, 300_000)] {
+    time("random", size, random_edges(edit rng, size, count))
+  }
+}
+
+fn time(name: Str, node_count: Size, edges: [(Int, Int)]) {
+  start = Clock.monotonic()
+  summary = match twosides.set_aside(node_count, edges) {
+    :smallest(plan) => "{plan.aside.size} aside, {plan.steps.with_commas()} steps"
+    :out_of_budget(plan) => "{plan.at_least} to {plan.aside.size} aside, out of budget"
+    :impossible(_) => panic("nothing was protected")
+  }
+
+  elapsed = Clock.monotonic() - start
+  Console.print("{name} ({node_count} nodes, {edges.size} edges): {summary}, {elapsed.ms()} ms")
+}
+
+fn triangles(count: Size, is_chained: Bool) -> Edges {
+  var edges: Edges = []
+  for first in 0..3 * count by 3 {
+    edges.extend([(first, first + 1), (first + 1, first + 2), (first + 2, first)])
+    if is_chained and first > 0 { edges.push((first - 1, first)) }
+  }
+
+  edges
+}
+
+fn grid(edit rng: random.Rng, width: Size, diagonals: Size) -> Edges {
+  var edges: Edges = []
+  for node in 0..width * width {
+    if node % width > 0 { edges.push((node - 1, node)) }
+    if node >= width { edges.push((node - width, node)) }
+  }
+
+  for _ in 0..diagonals {
+    corner = rng.below(width - 1) * width + rng.below(width - 1)
+    edges.push((corner, corner + width + 1))
+  }
+
+  edges
+}
+
+// Random edges between even and odd nodes, and a few stray nodes that have edges to both.
+fn two_sides(edit rng: random.Rng, size: Size, strays: Size) -> Edges {
+  var edges: Edges = []
+  for _ in 0..3 * size {
+    edges.push((2 * rng.below(size / 2), 2 * rng.below(size / 2) + 1))
+  }
+
+  for _ in 0..strays {
+    stray = rng.below(size)
+    for _ in 0..6 { edges.push((stray, rng.below(size))) }
+  }
+
+  edges
+}
+
+fn random_edges(edit rng: random.Rng, size: Size, count: Size) -> Edges {
+  var edges: Edges = []
+  for _ in 0..count { edges.push((rng.below(size), rng.below(size))) }
+  edges
+}
