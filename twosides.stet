@@ -19,7 +19,8 @@ pub type Place = adjacency.Place
 // An amount of work, which is never negative. A step is about one look at a node or an edge.
 pub type Steps = budgets.Steps
 
-pub const default_budget: Steps = 1_000_000_000
+// About a second of work, or a few on a very large graph.
+pub const default_budget: Steps = 100_000_000
 
 // The side of each node, or a loop that shows why there are no sides. In a loop, each node has an
 // edge to the next, and the last has one to the first.

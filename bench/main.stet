@@ -9,11 +9,11 @@ fn main() {
   time("ring", 1_000_001, List.filled_by(1_000_001, node => (Int(node), (node + 1) % 1_000_001)))
   time("separate triangles", 900_000, triangles(300_000, is_chained: false))
   time("chained triangles", 3_000, triangles(1_000, is_chained: true))
-  for (width, faults) in [(30, 30), (100, 100), (1_000, 30)] {
+  for (width, faults) in [(30, 30), (30, 80), (100, 100), (100, 300), (1_000, 30)] {
     time("grid with {faults} diagonals", width * width, grid(edit rng, width, faults))
   }
 
-  for (size, faults) in [(1_000, 20), (1_000, 40), (100_000, 10)] {
+  for (size, faults) in [(1_000, 40), (1_000, 70), (100_000, 10)] {
     time("two sides and {faults} strays", size, two_sides(edit rng, size, faults))
   }
 

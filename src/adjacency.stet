@@ -65,6 +65,27 @@ pub fn Graph.part(self, nodes: [Node], positions: [Size]) -> Graph {
   }
 }
 
+// Lists the starts and all that they lead to, nearest first, and marks those as found. It doesn't
+// go through a node that was found before.
+pub fn Graph.explore(self, starts: [Node], edit is_found: List<Bool>) -> List<Node> {
+  var nodes = List<Node>(), done: Size = 0
+  find_all(starts, edit nodes, edit is_found)
+  while done < nodes.size {
+    find_all(@neighbors[nodes[done]], edit nodes, edit is_found)
+    done += 1
+  }
+
+  nodes
+}
+
+fn find_all(candidates: [Node], edit nodes: List<Node>, edit is_found: List<Bool>) {
+  for node in candidates {
+    if is_found[node] { continue }
+    is_found[node] = true
+    nodes.push(node)
+  }
+}
+
 // The nodes that pass a test, in order.
 pub fn Graph.nodes_where(self, passes: fn(Node) -> Bool) -> List<Node> {
   var nodes = List<Node>()

@@ -25,24 +25,8 @@ pub fn minimize(graph: Graph, edit budget: Budget) -> Best {
 fn connected_parts(graph: Graph) -> List<List<Node>> {
   var parts = List<List<Node>>(), is_found = List.filled(graph.size(), false)
   for start in 0..graph.size() {
-    if not is_found[start] { parts.push(part_around(graph, start, edit is_found)) }
+    if not is_found[start] { parts.push(graph.explore([start], edit is_found)) }
   }
 
   parts
-}
-
-fn part_around(graph: Graph, start: Node, edit is_found: List<Bool>) -> List<Node> {
-  var nodes: List<Node> = [start], done: Size = 0
-  is_found[start] = true
-  while done < nodes.size {
-    for neighbor in graph.neighbors[nodes[done]] {
-      if is_found[neighbor] { continue }
-      is_found[neighbor] = true
-      nodes.push(neighbor)
-    }
-
-    done += 1
-  }
-
-  nodes
 }

@@ -53,14 +53,18 @@ pub fn PathFinder.add_path(
 
 // A minimum cut, given the flow for which `add_path` has just returned false. It has the node of
 // each path at which that search was stopped.
-pub fn PathFinder.cut(self, flow: Flow) -> List<Node> {
+pub fn PathFinder.cut(self, graph: Graph, flow: Flow) -> List<Node> {
   var is_reached = List.filled(@marks.size, false)
   for visit in @visits { is_reached[visit.node] = true }
 
-  flow.links.filter_map(link => {
-    is_entered = if link.from is some(from) { is_reached[from] } else { true }
-    if is_entered and not is_reached[link.to] { link.to } else { none }
-  })
+  var cut = List<Node>()
+  for link in flow.links {
+    if graph.is_protected[link.to] or is_reached[link.to] { continue }
+    if link.from is some(from) and not is_reached[from] { continue }
+    cut.push(link.to)
+  }
+
+  cut
 }
 
 fn PathFinder.prepare(edit self, flow: Flow) {

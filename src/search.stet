@@ -5,6 +5,7 @@ import ./budget { Budget, OutOfBudget }
 import ./coloring
 import ./compression { compress }
 import ./greedy
+import ./round { Round }
 
 // The best split that was found, and the fewest nodes that any split could set aside.
 pub data Best { places: List<Place>, at_least: Size }
@@ -31,11 +32,11 @@ fn Best.add(edit self, graph: Graph, is_added: [Bool], node: Node, edit budget: 
     fails OutOfBudget {
   if free_side(graph, @places, node) is some(side) {
     @places[node] = side
-  } else if compress(graph, @places, is_added, node, edit budget) is some(better) {
-    @places = better
-  } else {
-    @at_least += 1
+    return
   }
+
+  round = Round { graph, places: @places, is_added, newest: node, target: @at_least }
+  if compress(round, edit budget) is some(better) { @places = better } else { @at_least += 1 }
 }
 
 // A side that the node can go on with nothing else moved.

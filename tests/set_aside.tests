@@ -117,3 +117,16 @@ test "a hard part doesn't use up an easy part's budget" {
     expect plan.aside.count(node => node >= 200) == count
   }
 }
+
+test "loops that share no node don't multiply each other's work" {
+  // A chain of triangles, with one clique that costs more than the loops that fit in it.
+  var edges: shapes.Edges = [], size = 0
+  for link in 0..100 {
+    width = if link == 60 { 5 } else { 3 }
+    edges.append(shapes.shifted(shapes.clique(width), size))
+    if link > 0 { edges.push((size - 1, size)) }
+    size += width
+  }
+
+  expect set_aside(size, edges, budget: 10_000_000) is :smallest(plan) and plan.aside.size == 102
+}
