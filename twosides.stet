@@ -50,6 +50,15 @@ export fn split(node_count: Size, edges: [(Int, Int)]) -> Split fails UnknownNod
   claim succeeds == are_within(node_count, edges)
   claim if succeeds and result is :sides(sides) { is_split(node_count, edges, sides) }
   claim if succeeds and result is :odd_loop(nodes) { is_odd_loop(edges, nodes) }
+  claim if succeeds and result is :odd_loop(_) {
+    every sides: List<Side> { not is_split(node_count, edges, sides) }
+  } by {
+    if result is :odd_loop(nodes) {
+      prove every sides: List<Side> { not is_split(node_count, edges, sides) } by {
+        odd_loop_prevents_split(node_count, edges, nodes, sides)
+      }
+    }
+  }
 
   match coloring.color(checked_graph(node_count, edges), List.filled(node_count, true)) {
     :places(places) =>
@@ -114,4 +123,19 @@ pub spec fn is_odd_loop(edges: [(Int, Int)], nodes: [Node]) -> Bool {
 
 pub spec fn has_edge(edges: [(Int, Int)], a: Node, b: Node) -> Bool {
   edges.has((a, b)) or edges.has((b, a))
+}
+
+proof fn odd_loop_prevents_split(
+  node_count: Int,
+  edges: [(Int, Int)],
+  nodes: [Node],
+  sides: [Side],
+) {
+  require are_within(node_count, edges), is_odd_loop(edges, nodes)
+  claim not is_split(node_count, edges, sides)
+
+  if is_split(node_count, edges, sides) {
+    prove every i in 0..nodes.size { nodes[i] < sides.size }
+    prove every i in 0..nodes.size { (sides[nodes[i]] == sides[nodes[0]]) == (i % 2 == 0) }
+  }
 }

@@ -59,18 +59,54 @@ pub fn Graph.size(self) -> Size { @neighbors.size }
 // The graph of some nodes that have no edges to the rest. They're numbered by their positions in
 // `nodes`, which `positions` has to give.
 pub fn Graph.part(self, nodes: [Node], positions: [Size]) -> Graph {
-  Graph {
-    neighbors: nodes.map(node => @neighbors[node].map(neighbor => positions[neighbor])),
-    is_protected: nodes.map(node => @is_protected[node]),
+  proved require @has_part(nodes), positions.size == @size()
+  proved require every at, node in nodes { positions[node] == at }
+  claim result.is_part_of(self, nodes)
+
+  var neighbors = List<List<Node>>()
+  for at, node in nodes {
+    invariant neighbors.size == at
+    invariant every a: Int, b: Int {
+      leads_to(neighbors, a, b)
+        == (0 <= a < at and 0 <= b < nodes.size and @joins(nodes[a], nodes[b]))
+    }
+
+    renumbered = @neighbors[node].map(neighbor => positions[neighbor])
+    prove every i, b in renumbered { b < nodes.size and nodes[b] == @neighbors[node][i] } by {
+      prove @joins(node, @neighbors[node][i])
+    }
+
+    neighbors.push(renumbered)
+    prove every b: Int {
+      leads_to(neighbors, at, b) == (0 <= b < nodes.size and @joins(node, nodes[b]))
+    }
   }
+
+  Graph { neighbors, is_protected: nodes.map(node => @is_protected[node]) }
 }
 
 // Lists the starts and all that they lead to, nearest first, and marks those as found. It doesn't
 // go through a node that was found before.
 pub fn Graph.explore(self, starts: [Node], edit is_found: List<Bool>) -> List<Node> {
+  claim are_newly_found(result, old is_found, is_found)
+  claim every start in starts { is_marked(is_found, start) }
+  claim every node in result {
+    every b: Int {
+      if @joins(node, b) { is_marked(is_found, b) }
+    }
+  }
+
   var nodes = List<Node>(), done: Size = 0
   find_all(starts, edit nodes, edit is_found)
   while done < nodes.size {
+    invariant done <= nodes.size and are_newly_found(nodes, old is_found, is_found)
+    invariant every start in starts { is_marked(is_found, start) }
+    invariant every i in 0..done {
+      every b: Int {
+        if @joins(nodes[i], b) { is_marked(is_found, b) }
+      }
+    }
+
     find_all(@neighbors[nodes[done]], edit nodes, edit is_found)
     done += 1
   }
@@ -79,7 +115,15 @@ pub fn Graph.explore(self, starts: [Node], edit is_found: List<Bool>) -> List<No
 }
 
 fn find_all(candidates: [Node], edit nodes: List<Node>, edit is_found: List<Bool>) {
-  for node in candidates {
+  claim (old nodes).is_prefix_of(nodes)
+  claim are_newly_found(nodes[old nodes.size..], old is_found, is_found)
+  claim every node in candidates { is_marked(is_found, node) }
+
+  for at, node in candidates {
+    invariant (old nodes).is_prefix_of(nodes)
+    invariant are_newly_found(nodes[old nodes.size..], old is_found, is_found)
+    invariant every i in 0..at { is_marked(is_found, candidates[i]) }
+
     if is_found[node] { continue }
     is_found[node] = true
     nodes.push(node)
@@ -119,6 +163,48 @@ pub spec fn Graph.has_odd_loop(self, nodes: [Node]) -> Bool {
     and nodes.all_distinct(node => node)
     and (every i in 1..nodes.size { @joins(nodes[i - 1], nodes[i]) })
     and @joins(nodes[nodes.size - 1], nodes[0])
+}
+
+// Different nodes, which have no edges to the rest of the graph.
+pub spec fn Graph.has_part(self, nodes: [Node]) -> Bool {
+  nodes.all_distinct(node => node) and every a in nodes {
+    a < @size() and every b in 0..@size() {
+      if @joins(a, b) { nodes.has(b) }
+    }
+  }
+}
+
+pub spec fn Graph.is_part_of(self, whole: Graph, nodes: [Node]) -> Bool {
+  @size() == nodes.size and every a, node in nodes {
+    node < whole.size()
+      and @is_protected[a] == whole.is_protected[node]
+      and every b in 0..nodes.size { @joins(a, b) == whole.joins(node, nodes[b]) }
+  }
+}
+
+pub spec fn is_aside(places: [Place], node: Int) -> Bool {
+  0 <= node < places.size and places[node] == :aside
+}
+
+pub spec fn is_marked(marks: [Bool], node: Int) -> Bool { 0 <= node < marks.size and marks[node] }
+
+// These different nodes are just the ones that are marked in `after` and weren't in `before`.
+pub spec fn are_newly_found(nodes: [Node], before: [Bool], after: [Bool]) -> Bool {
+  after.size == before.size
+    and nodes.all_distinct(node => node)
+    and (every node in nodes { is_marked(after, node) and not before[node] })
+    and every node in 0..after.size { after[node] == (before[node] or nodes.has(node)) }
+}
+
+// Going around a loop of kept nodes changes sides at each edge, so the loop can't be odd.
+pub proof fn odd_loop_is_broken(graph: Graph, nodes: [Node], places: [Place]) {
+  require graph.has_odd_loop(nodes), graph.is_split_by(places)
+  claim any node in nodes { is_aside(places, node) }
+
+  if every node in nodes { not is_aside(places, node) } {
+    prove every i in 0..nodes.size { nodes[i] < places.size }
+    prove every i in 0..nodes.size { (places[nodes[i]] == places[nodes[0]]) == (i % 2 == 0) }
+  }
 }
 
 spec fn leads_to(neighbors: [List<Node>], a: Int, b: Int) -> Bool {

@@ -1,10 +1,10 @@
 // Puts nodes on two sides by breadth-first search, or finds the odd loop that prevents it.
-import ./adjacency { Graph, Node, Place }
+import ./adjacency { Graph, Node, Place, is_marked }
 
 pub type Coloring = places(List<Place>) | odd_loop(List<Node>)
 
 // The search's trees. A node has a depth once it has been reached, and a parent unless it's a root.
-data Forest { depths: List<Int>, parents: List<Node> }
+data Forest { depths: List<Int>, parents: List<Node?> }
 
 const unreached = -1
 
@@ -20,16 +20,36 @@ pub fn color(graph: Graph, is_kept: [Bool]) -> Coloring {
   }
 
   size = graph.size()
-  var forest = Forest { depths: List.filled(size, unreached), parents: List.filled(size, 0) }
+  var forest = Forest {
+    depths: List.filled(size, unreached),
+    parents: List<Node?>.filled(size, none),
+  }
+
   var queue = List<Node>(), done: Size = 0
   for root in 0..size {
+    invariant forest.is_sound(graph, is_kept) and forest.is_listed_in(queue) and done == queue.size
+    invariant every i in 0..done { forest.is_settled(graph, is_kept, queue[i]) }
+    invariant every node in 0..root {
+      if is_kept[node] { forest.has(node) }
+    }
+
     if not is_kept[root] or forest.depths[root] != unreached { continue }
     forest.depths[root] = 0
     queue.push(root)
     while done < queue.size {
+      invariant forest.is_sound(graph, is_kept)
+        and forest.is_listed_in(queue)
+        and done <= queue.size
+      invariant every i in 0..done { forest.is_settled(graph, is_kept, queue[i]) }
+      invariant every earlier in 0..=root {
+        if is_kept[earlier] { forest.has(earlier) }
+      }
+
       node = queue[done]
       if forest.grow_from(graph, is_kept, node, edit queue) is some(clashing) {
-        return :odd_loop(forest.loop_through(node, clashing))
+        return :odd_loop(
+          forest.loop_through(node, clashing, proof_only(graph), proof_only(is_kept))
+        )
       }
 
       done += 1
@@ -51,7 +71,21 @@ fn Forest.grow_from(
   node: Node,
   edit queue: List<Node>,
 ) -> Node? {
-  for neighbor in graph.neighbors[node] {
+  proved require @is_sound(graph, is_kept), @is_listed_in(queue), @has(node)
+  claim @is_sound(graph, is_kept) and @is_listed_in(queue)
+  claim @extends(old self) and (old queue).is_prefix_of(queue)
+  claim if result is some(clashing) {
+    @has(clashing) and graph.joins(node, clashing)
+  } else {
+    @is_settled(graph, is_kept, node)
+  }
+
+  for at, neighbor in graph.neighbors[node] {
+    invariant @is_sound(graph, is_kept) and @is_listed_in(queue)
+    invariant @extends(old self) and (old queue).is_prefix_of(queue)
+    invariant every i in 0..at { @separates(is_kept, node, graph.neighbors[node][i]) }
+
+    prove graph.joins(node, neighbor)
     if not is_kept[neighbor] { continue }
     if @depths[neighbor] == unreached {
       @depths[neighbor] = @depths[node] + 1
@@ -67,18 +101,89 @@ fn Forest.grow_from(
 
 // The loop that goes down to `a` from the last ancestor that it shares with `b`, and back up from
 // `b`.
-fn Forest.loop_through(self, a: Node, b: Node) -> List<Node> {
+fn Forest.loop_through(
+  self,
+  a: Node,
+  b: Node,
+  graph: ProofOnly<Graph>,
+  is_kept: ProofOnly<[Bool]>,
+) -> List<Node> {
   // The depths of neighbors differ by at most one, so on the same side they're equal.
   require @depths[a] == @depths[b]
+  proved require @is_sound(graph, is_kept), @has(a), @has(b), graph.joins(a, b)
+  claim graph.has_odd_loop(result) and every node in result { @has(node) }
 
   var from_a = List<Node>(), from_b = List<Node>(), above_a = a, above_b = b
   while above_a != above_b {
+    invariant @is_climb(from_a + [above_a], a) and @is_climb(from_b + [above_b], b)
+    invariant from_a.size == from_b.size and every i, node in from_a { node != from_b[i] }
+
     from_a.push(above_a)
     from_b.push(above_b)
-    above_a = @parents[above_a]
-    above_b = @parents[above_b]
+    above_a = @parent(above_a)
+    above_b = @parent(above_b)
   }
 
   from_a.push(above_a)
   from_a.reversed() + from_b
+}
+
+fn Forest.parent(self, node: Node) -> Node {
+  @parents[node] else panic("two neighbors have different roots")
+}
+
+// The proofs are written in these terms.
+
+spec fn Forest.has(self, node: Int) -> Bool {
+  0 <= node < @depths.size and @depths[node] != unreached
+}
+
+// The forest has only kept nodes, and each but a root has an edge to a parent that's one level up.
+spec fn Forest.is_sound(self, graph: Graph, is_kept: [Bool]) -> Bool {
+  @depths.size == graph.size()
+    and @parents.size == graph.size()
+    and is_kept.size == graph.size()
+    and every node, depth in @depths {
+      (depth == unreached or (is_kept[node] and depth >= 0))
+        and if @parents[node] is some(parent) {
+          @has(parent) and @depths[parent] == depth - 1 and graph.joins(parent, node)
+        }
+    }
+}
+
+spec fn Forest.is_listed_in(self, queue: [Node]) -> Bool {
+  (every node in queue { @has(node) }) and every node in 0..@depths.size {
+    if @has(node) { queue.has(node) }
+  }
+}
+
+spec fn Forest.extends(self, earlier: Forest) -> Bool {
+  @depths.size == earlier.depths.size
+    and every node, depth in earlier.depths { depth == unreached or @depths[node] == depth }
+}
+
+spec fn Forest.separates(self, is_kept: [Bool], a: Int, b: Int) -> Bool {
+  if is_marked(is_kept, b) {
+    @has(a) and @has(b) and place_at(@depths[a]) != place_at(@depths[b])
+  }
+}
+
+// All of a node's kept neighbors are on the other side.
+spec fn Forest.is_settled(self, graph: Graph, is_kept: [Bool], node: Int) -> Bool {
+  every other: Int {
+    if graph.joins(node, other) { @separates(is_kept, node, other) }
+  }
+}
+
+// The nodes lead from `start` to its parent, and so on.
+spec fn Forest.is_climb(self, nodes: [Node], start: Node) -> Bool {
+  @has(start) and every i, node in nodes {
+    @has(node)
+      and @depths[node] == @depths[start] - i
+      and if i == 0 {
+        node == start
+      } else {
+        @parents.get(nodes[i - 1]) is some(parent) and parent == node
+      }
+  }
 }
