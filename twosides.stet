@@ -5,10 +5,12 @@
 
 pub module
 
-import ./src/adjacency { Graph }
+import ./src/adjacency { Graph, odd_loop_is_broken }
 import ./src/budget as budgets { Budget }
 import ./src/coloring
 import ./src/components
+
+part src/lemmas/twosides
 
 pub type Node = adjacency.Node
 pub type Side = left | right
@@ -77,18 +79,76 @@ export fn set_aside(
   protected: [Int] = [],
   budget: Steps = default_budget,
 ) -> Outcome fails UnknownNode {
+  spec is_in_range = are_within(node_count, edges)
+    and every node in protected { 0 <= node < node_count }
+
+  claim succeeds == is_in_range
+
+  // Every plan is sound, lists just the nodes that it sets aside, and has a true lower bound.
+  claim if succeeds and result is :smallest(plan) | :out_of_budget(plan) {
+    is_answer(node_count, edges, protected, plan.places)
+      and lists_aside(plan.places, plan.aside)
+      and needs(node_count, edges, protected, plan.at_least)
+  }
+
+  claim if succeeds and result is :smallest(plan) {
+    plan.steps <= budget and needs(node_count, edges, protected, plan.aside.size)
+  }
+
+  claim if succeeds and result is :out_of_budget(plan) { plan.steps > budget }
+  claim if succeeds and result is :impossible(nodes) {
+    is_odd_loop(edges, nodes)
+      and (every node in nodes { protected.has(node) })
+      and every places: List<Place> { not is_answer(node_count, edges, protected, places) }
+  }
+
   graph = checked_graph(node_count, edges, protected)
-  if coloring.color(graph, graph.is_protected) is :odd_loop(nodes) { return :impossible(nodes) }
+  prove every places: List<Place> {
+    graph.allows(places) == is_answer(node_count, edges, protected, places)
+  } by {
+    answers_agree(graph, edges, protected, places)
+  }
+
+  if coloring.color(graph, graph.is_protected) is :odd_loop(nodes) {
+    prove every places: List<Place> { not graph.allows(places) } by {
+      odd_loop_is_broken(graph, nodes, places)
+    }
+
+    return :impossible(nodes)
+  }
 
   var work = Budget(budget)
   best = components.minimize(graph, edit work)
-  aside = graph.nodes_where(node => best.places[node] == :aside)
+  aside = nodes_aside(best.places)
   plan = Plan { places: best.places, aside, at_least: best.at_least, steps: work.spent }
-  if work.is_exceeded() { :out_of_budget(plan) } else { :smallest(plan) }
+  if work.spent > budget { return :out_of_budget(plan) }
+
+  // No cut is smaller than its flow, which is proved. That it's no larger is only checked, here.
+  if plan.aside.size != plan.at_least { panic("a finished search missed its lower bound") }
+  :smallest(plan)
+}
+
+fn nodes_aside(places: [Place]) -> List<Node> {
+  claim lists_aside(places, result) and result.size == places.count_of(:aside)
+
+  var nodes = List<Node>()
+  for node, place in places {
+    invariant lists_aside(places[..node], nodes) and nodes.size == places[..node].count_of(:aside)
+
+    if place == :aside { nodes.push(node) }
+  }
+
+  nodes
 }
 
 fn checked_graph(node_count: Size, edges: [(Int, Int)], protected: [Int] = []) -> Graph
     fails UnknownNode {
+  claim succeeds
+    == (are_within(node_count, edges) and every node in protected { 0 <= node < node_count })
+  claim if succeeds {
+    result.size() == node_count and is_graph_of(result, edges, protected)
+  }
+
   for (a, b) in edges {
     check_node(node_count, a)
     check_node(node_count, b)
@@ -113,6 +173,37 @@ pub spec fn is_split(node_count: Int, edges: [(Int, Int)], sides: [Side]) -> Boo
   sides.size == node_count and every edge in edges { sides.get(edge.0) != sides.get(edge.1) }
 }
 
+// Every node has a place, every edge that remains joins opposite sides, and no protected node is
+// set aside.
+pub spec fn is_answer(
+  node_count: Int,
+  edges: [(Int, Int)],
+  protected: [Int],
+  places: [Place],
+) -> Bool {
+  places.size == node_count
+    and (every edge in edges {
+      places.get(edge.0) != places.get(edge.1) or places.get(edge.0) == :aside
+    })
+    and every node in protected { places.get(node) != :aside }
+}
+
+// No answer sets fewer than `count` nodes aside.
+pub spec fn needs(node_count: Int, edges: [(Int, Int)], protected: [Int], count: Int) -> Bool {
+  every places: List<Place> {
+    if is_answer(node_count, edges, protected, places) { places.count_of(:aside) >= count }
+  }
+}
+
+// The nodes are just those that are set aside, in order.
+pub spec fn lists_aside(places: [Place], nodes: [Node]) -> Bool {
+  (every i in 1..nodes.size { nodes[i - 1] < nodes[i] })
+    and (every node in nodes { places.get(node) == :aside })
+    and every node, place in places {
+      if place == :aside { nodes.has(node) }
+    }
+}
+
 // An odd number of different nodes, each with an edge to the next, and the last to the first.
 pub spec fn is_odd_loop(edges: [(Int, Int)], nodes: [Node]) -> Bool {
   nodes.size % 2 == 1
@@ -123,19 +214,4 @@ pub spec fn is_odd_loop(edges: [(Int, Int)], nodes: [Node]) -> Bool {
 
 pub spec fn has_edge(edges: [(Int, Int)], a: Node, b: Node) -> Bool {
   edges.has((a, b)) or edges.has((b, a))
-}
-
-proof fn odd_loop_prevents_split(
-  node_count: Int,
-  edges: [(Int, Int)],
-  nodes: [Node],
-  sides: [Side],
-) {
-  require are_within(node_count, edges), is_odd_loop(edges, nodes)
-  claim not is_split(node_count, edges, sides)
-
-  if is_split(node_count, edges, sides) {
-    prove every i in 0..nodes.size { nodes[i] < sides.size }
-    prove every i in 0..nodes.size { (sides[nodes[i]] == sides[nodes[0]]) == (i % 2 == 0) }
-  }
 }

@@ -1,4 +1,5 @@
 // An undirected graph, and what it means to split one.
+import ./counting { count_grows, count_nodes }
 
 // Nodes are numbered from 0.
 pub type Node = Size
@@ -130,15 +131,7 @@ fn find_all(candidates: [Node], edit nodes: List<Node>, edit is_found: List<Bool
   }
 }
 
-// The nodes that pass a test, in order.
-pub fn Graph.nodes_where(self, passes: fn(Node) -> Bool) -> List<Node> {
-  var nodes = List<Node>()
-  for node in 0..@size() {
-    if passes(node) { nodes.push(node) }
-  }
-
-  nodes
-}
+// Claims about a graph are written in these terms. A *rival* is any split that it allows.
 
 pub spec fn Graph.joins(self, a: Int, b: Int) -> Bool { leads_to(@neighbors, a, b) }
 
@@ -155,6 +148,20 @@ pub spec fn Graph.is_split_by(self, places: [Place]) -> Bool {
 pub spec fn Graph.allows(self, places: [Place]) -> Bool {
   @is_split_by(places) and every node in 0..@size() {
     if @is_protected[node] { places[node] != :aside }
+  }
+}
+
+// Every split that's allowed sets at least this many nodes aside.
+pub spec fn Graph.needs(self, count: Int) -> Bool {
+  every rival: List<Place> {
+    if @allows(rival) { rival.count_of(:aside) >= count }
+  }
+}
+
+// The same, of the nodes that are marked.
+pub spec fn Graph.needs_among(self, marks: [Bool], count: Int) -> Bool {
+  every rival: List<Place> {
+    if @allows(rival) { aside_among(rival, marks) >= count }
   }
 }
 
@@ -186,6 +193,12 @@ pub spec fn is_aside(places: [Place], node: Int) -> Bool {
   0 <= node < places.size and places[node] == :aside
 }
 
+pub spec fn aside_among(places: [Place], marks: [Bool]) -> Int {
+  count_nodes(marks.size, node => is_marked(marks, node) and is_aside(places, node))
+}
+
+pub spec fn mirrored(places: [Place]) -> List<Place> { places.map(place => place.opposite()) }
+
 pub spec fn is_marked(marks: [Bool], node: Int) -> Bool { 0 <= node < marks.size and marks[node] }
 
 // These different nodes are just the ones that are marked in `after` and weren't in `before`.
@@ -205,6 +218,38 @@ pub proof fn odd_loop_is_broken(graph: Graph, nodes: [Node], places: [Place]) {
     prove every i in 0..nodes.size { nodes[i] < places.size }
     prove every i in 0..nodes.size { (places[nodes[i]] == places[nodes[0]]) == (i % 2 == 0) }
   }
+}
+
+pub proof fn needs_among_all(graph: Graph, marks: [Bool], count: Int) {
+  require graph.needs_among(marks, count), marks.size == graph.size()
+  claim graph.needs(count)
+
+  prove every rival: List<Place> {
+    if graph.allows(rival) { rival.count_of(:aside) >= count }
+  } by {
+    some_are_counted(rival, marks, marks.size)
+  }
+}
+
+proof fn some_are_counted(places: [Place], marks: [Bool], size: Int) {
+  require 0 <= size <= places.size
+  claim count_nodes(size, node => is_marked(marks, node) and is_aside(places, node))
+    <= places[..size].count_of(:aside)
+
+  if size > 0 { some_are_counted(places, marks, size - 1) }
+}
+
+pub proof fn one_more_is_counted(places: [Place], marks: [Bool], node: Int) {
+  require 0 <= node < marks.size, not marks[node]
+  claim aside_among(places, marks.with_item_at(node, true))
+    >= aside_among(places, marks) + Int(is_aside(places, node))
+
+  more = marks.with_item_at(node, true)
+  count_grows(
+    marks.size,
+    other => is_marked(marks, other) and is_aside(places, other),
+    other => is_marked(more, other) and is_aside(places, other),
+  )
 }
 
 spec fn leads_to(neighbors: [List<Node>], a: Int, b: Int) -> Bool {

@@ -12,6 +12,9 @@ pub fn Budget.is_exceeded(self) -> Bool { @spent > @limit }
 
 // Once this has failed it always fails, and counts no further.
 pub fn Budget.spend(edit self, steps: Steps) fails OutOfBudget {
+  claim fails == (@spent > @limit) and @limit == old @limit
+  claim @spent == old @spent + if old @spent > @limit { 0 } else { steps }
+
   if not @is_exceeded() { @spent += steps }
   if @is_exceeded() { fail OutOfBudget {} }
 }

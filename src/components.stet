@@ -1,22 +1,51 @@
 // Searches each connected part of a graph by itself, so that the parts' work adds up and doesn't
 // multiply.
-import ./adjacency { Graph, Node, Place }
+import ./adjacency {
+  Graph, Node, Place, aside_among, can_be_neighbors, needs_among_all, one_more_is_counted,
+}
 import ./budget { Budget }
 import ./search { Best }
 
+part lemmas/components
+
 // The protected nodes mustn't have an odd loop among themselves.
 pub fn minimize(graph: Graph, edit budget: Budget) -> Best {
+  claim graph.allows(result.places) and graph.needs(result.at_least)
+
   parts = smallest_first(proof_only(graph), connected_parts(graph))
   var total = Best { places: List.filled(graph.size(), Place.aside), at_least: 0 }
   var positions = List<Size>.filled(graph.size(), 0)
-  for nodes in parts {
+  spec var is_done = total.places.map(_ => false)
+  for done, nodes in parts {
+    invariant positions.size == graph.size() and is_done.size == graph.size()
+    invariant every node in 0..graph.size() { is_done[node] == is_in_any(parts[..done], node) }
+    invariant are_placed(graph, total.places, is_done)
+      and graph.needs_among(is_done, total.at_least)
+
     for at, node in nodes { positions[node] = at }
-    best = search.minimize(graph.part(nodes, positions), edit budget)
-    for at, node in nodes { total.places[node] = best.places[at] }
+    piece = graph.part(nodes, positions)
+    best = search.minimize(piece, edit budget)
+    proof needs_add_up(graph, is_done, total.at_least, piece, nodes, best.at_least)
+    spec before = total.places
+    copy_back(best.places, nodes, edit total.places)
     total.at_least += best.at_least
+    proof part_is_placed(graph, is_done, piece, nodes, best.places, before, total.places)
+    spec is_done = with_marked(is_done, nodes)
   }
 
+  proof needs_among_all(graph, is_done, total.at_least)
   total
+}
+
+fn copy_back(part_places: [Place], nodes: [Node], edit places: List<Place>) {
+  proved require nodes.all_distinct(node => node)
+  claim is_copied_back(part_places, nodes, old places, places)
+
+  for at, node in nodes {
+    invariant is_copied_back(part_places, nodes[..at], old places, places)
+
+    places[node] = part_places[at]
+  }
 }
 
 // That order stops one hard part from using up the budget of many easy ones.
@@ -41,24 +70,4 @@ fn connected_parts(graph: Graph) -> List<List<Node>> {
   }
 
   parts
-}
-
-spec fn is_in_any(parts: [List<Node>], node: Int) -> Bool {
-  any nodes in parts { nodes.has(node) }
-}
-
-spec fn are_separate_parts(graph: Graph, parts: [List<Node>]) -> Bool {
-  every i, nodes in parts {
-    graph.has_part(nodes) and every j in 0..i { are_disjoint(nodes, parts[j]) }
-  }
-}
-
-spec fn are_disjoint(a: [Node], b: [Node]) -> Bool {
-  every x in a {
-    every y in b { x != y }
-  }
-}
-
-spec fn is_partition(graph: Graph, parts: [List<Node>]) -> Bool {
-  are_separate_parts(graph, parts) and every node in 0..graph.size() { is_in_any(parts, node) }
 }

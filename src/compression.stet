@@ -6,12 +6,15 @@
 // stay while the other crosses, so the better split has to cut the first kind off from the second.
 // The search tries the suspects' places one at a time, and drops a branch once its minimum cut is
 // too large.
-import ./adjacency { Node, Place }
+import ./adjacency { Node, Place, aside_among, is_aside, is_marked, mirrored }
 import ./budget { Budget, OutOfBudget }
 import ./coloring
-import ./flow { Flow, PathFinder }
-import ./lineup { Lineup }
-import ./round { Round }
+import ./counting { count_grows }
+import ./flow { Flow, PathFinder, cuts_every_path }
+import ./lineup { Lineup, costs_add_up }
+import ./round { Round, is_partial_split }
+
+part lemmas/compression
 
 // A place for each of the first few suspects, and paths that any split with those places has to
 // cut.
@@ -19,6 +22,21 @@ data Branch { choices: List<Place> = [], flow: Flow = Flow {} }
 
 // Returns a split that meets the round's target, if there is one.
 pub fn compress(round: Round, edit budget: Budget) -> List<Place>? fails OutOfBudget {
+  proved require round.is_sound()
+  claim if succeeds and result is some(places) {
+    is_partial_split(round.graph, places, round.is_added)
+  }
+
+  claim if succeeds and result is none {
+    every rival: List<Place> { not round.is_met_by(rival, :left) }
+  }
+
+  claim if succeeds and result is none {
+    every rival: List<Place> { not round.is_met_by(rival, :right) }
+  } by {
+    mirror_is_as_good(round, rival)
+  }
+
   budget.spend(round.graph.size())
   var finder = PathFinder(round.graph)
   lineup = Lineup(round, edit finder, edit budget)
@@ -26,6 +44,11 @@ pub fn compress(round: Round, edit budget: Budget) -> List<Place>? fails OutOfBu
   // A better split has to keep the newest node, and its mirror image is just as good.
   var pending: List<Branch> = [try Branch {}.then(round, lineup, :left, edit budget)]
   while pending.pop() is some(next) {
+    invariant every waiting in pending { waiting.is_sound(round, lineup) }
+    invariant every rival: List<Place> {
+      if round.is_met_by(rival, :left) { covers(lineup, pending, rival) }
+    }
+
     var branch = next
     if not branch.could_meet_target(round, lineup, edit finder, edit budget) { continue }
     if branch.choices.size == lineup.suspects.size {
@@ -41,6 +64,17 @@ pub fn compress(round: Round, edit budget: Budget) -> List<Place>? fails OutOfBu
 // The last is tried first. It leaves the suspect aside, as most better splits do.
 fn Branch.children(self, round: Round, lineup: Lineup, edit budget: Budget) -> List<Branch>
     fails OutOfBudget {
+  proved require @is_sound(round, lineup)
+  claim if succeeds {
+    every child in result { child.is_sound(round, lineup) }
+  }
+
+  claim every rival: List<Place> {
+    if succeeds and round.graph.allows(rival) and lineup.agrees(rival, @choices) {
+      covers(lineup, result, rival)
+    }
+  }
+
   var children = List<Branch>()
   for choice in [Place.left, Place.right, Place.aside] {
     if @then(round, lineup, choice, edit budget) is some(child) { children.push(child) }
@@ -52,6 +86,18 @@ fn Branch.children(self, round: Round, lineup: Lineup, edit budget: Budget) -> L
 // The branch that makes this choice for the next suspect, unless that clashes with an earlier one.
 fn Branch.then(self, round: Round, lineup: Lineup, choice: Place, edit budget: Budget) -> Branch?
     fails OutOfBudget {
+  proved require @is_sound(round, lineup)
+  claim @choices.size < lineup.suspects.size
+  claim if succeeds and result is some(child) { child.is_sound(round, lineup) }
+  claim every rival: List<Place> {
+    if succeeds
+        and round.graph.allows(rival)
+        and lineup.agrees(rival, @choices)
+        and rival.get(lineup.suspects[@choices.size]) == choice {
+      result is some(child) and lineup.agrees(rival, child.choices)
+    }
+  }
+
   suspect = lineup.suspects[@choices.size]
   neighbors = round.graph.neighbors[suspect]
   budget.spend(1 + @choices.size + neighbors.size)
@@ -72,9 +118,19 @@ fn Branch.could_meet_target(
   edit finder: PathFinder,
   edit budget: Budget,
 ) -> Bool fails OutOfBudget {
+  proved require @is_sound(round, lineup)
+  claim @is_sound(round, lineup)
+  claim every rival: List<Place> {
+    if succeeds and round.is_met_by(rival, :left) and lineup.agrees(rival, @choices) { result }
+  } by {
+    branch_bounds_cost(round, lineup, self, rival)
+  }
+
   region = lineup.region(@choices.size)
   largest_cut = round.target - lineup.known_cost(@choices)
   while @flow.path_count <= largest_cut {
+    invariant @is_sound(round, lineup)
+
     if not finder.add_path(round.graph, region, edit @flow, edit budget) { return true }
   }
 
@@ -89,12 +145,24 @@ fn Branch.finish(
   cut: [Node],
   edit budget: Budget,
 ) -> List<Place> fails OutOfBudget {
+  proved require round.is_sound(), lineup.is_sound(round)
+  proved require every node in cut { not is_marked(round.graph.is_protected, node) }
+  claim if succeeds { is_partial_split(round.graph, result, round.is_added) }
+
   budget.spend(round.graph.neighbors.sum(neighbors => 1 + neighbors.size))
   var is_kept = List.filled_by(round.graph.size(), node => {
     round.is_added[node] and lineup.choice_for(node, @choices) != :aside
   })
 
-  for node in cut { is_kept[node] = false }
+  for node in cut {
+    invariant is_kept.size == round.graph.size()
+    invariant every other, kept in is_kept {
+      if kept { round.is_added[other] } else { not round.graph.is_protected[other] }
+    }
+
+    is_kept[node] = false
+  }
+
   :places(places) = coloring.color(round.graph, is_kept) else panic("a cut left an odd loop")
   places
 }

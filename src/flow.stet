@@ -1,7 +1,10 @@
 // Finds the fewest unprotected nodes that cut some sources off from some sinks, by finding the most
 // paths between them that share no unprotected node. A source or a sink can be cut too.
-import ./adjacency { Graph, Node }
+import ./adjacency { Graph, Node, is_marked }
 import ./budget { Budget, OutOfBudget, Steps }
+import ./counting { count_listed, count_nodes }
+
+part lemmas/flow
 
 // The nodes that paths may use. Raising `level` opens more of them.
 pub data Region { opens_at: [Size], level: Size }
@@ -21,7 +24,10 @@ pub data Flow {
 }
 
 // The scratch space for searching one graph, which makes a search cost only as much as it reaches.
-pub type PathFinder { marks: List<Mark>, visits: List<Visit> = [], steps: Steps = 0 }
+pub type PathFinder { search: Search }
+  claim every mark in @search.marks { not mark.is_sink and mark.links_in.is_empty() }
+
+data Search { marks: List<Mark>, visits: List<Visit> = [], steps: Steps = 0 }
 
 // What a search knows about a node. Every mark is blank between searches.
 data Mark { is_reached: Bool = false, is_sink: Bool = false, links_in: List<Size> = [] }
@@ -32,7 +38,7 @@ data Mark { is_reached: Bool = false, is_sink: Bool = false, links_in: List<Size
 data Visit { node: Node, previous: Size?, taken_link: Size? }
 
 pub fn PathFinder.new(graph: Graph) -> PathFinder {
-  PathFinder { marks: List.filled(graph.size(), Mark {}) }
+  PathFinder { search: Search { marks: List.filled(graph.size(), Mark {}) } }
 }
 
 // Adds a path to the flow, rerouting others if it has to. Returns false if there's no room for one.
@@ -43,19 +49,30 @@ pub fn PathFinder.add_path(
   edit flow: Flow,
   edit budget: Budget,
 ) -> Bool fails OutOfBudget {
-  @prepare(flow)
-  end = @search(graph, region, flow)
-  @erase_marks(flow)
-  budget.spend(@steps)
-  if end is some(last) { flow.follow(@visits, last) }
+  proved require flow.is_sound(graph, region)
+  claim flow.is_sound(graph, region)
+    and flow.sources == old flow.sources
+    and flow.sinks == old flow.sinks
+  claim if succeeds { flow.path_count == old flow.path_count + Int(result) }
+
+  @search.prepare(flow)
+  end = @search.run(graph, region, flow)
+  @search.erase_marks(flow)
+  budget.spend(@search.steps)
+  if end is some(last) {
+    flow.follow(@search.visits, last, proof_only(graph), proof_only(region))
+  }
+
   end is not none
 }
 
 // A minimum cut, given the flow for which `add_path` has just returned false. It has the node of
 // each path at which that search was stopped.
 pub fn PathFinder.cut(self, graph: Graph, flow: Flow) -> List<Node> {
-  var is_reached = List.filled(@marks.size, false)
-  for visit in @visits { is_reached[visit.node] = true }
+  claim every node in result { not is_marked(graph.is_protected, node) }
+
+  var is_reached = List.filled(graph.size(), false)
+  for visit in @search.visits { is_reached[visit.node] = true }
 
   var cut = List<Node>()
   for link in flow.links {
@@ -67,37 +84,62 @@ pub fn PathFinder.cut(self, graph: Graph, flow: Flow) -> List<Node> {
   cut
 }
 
-fn PathFinder.prepare(edit self, flow: Flow) {
+fn Search.prepare(edit self, flow: Flow) {
+  proved require are_true_of(@marks, flow)
+  claim are_true_of(@marks, flow) and are_marked(flow.links, @marks) and @visits.is_empty()
+
   @visits.clear()
   @steps = flow.sources.size + flow.sinks.size + flow.links.size
   for sink in flow.sinks { @marks[sink].is_sink = true }
   for at, link in flow.links { @marks[link.to].links_in.push(at) }
 }
 
-fn PathFinder.erase_marks(edit self, flow: Flow) {
-  for sink in flow.sinks { @marks[sink].is_sink = false }
-  for link in flow.links { @marks[link.to].links_in.clear() }
+fn Search.erase_marks(edit self, flow: Flow) {
+  proved require are_true_of(@marks, flow)
+  claim every mark in @marks { not mark.is_sink and mark.links_in.is_empty() }
+
   for visit in @visits { @marks[visit.node].is_reached = false }
+  for at, sink in flow.sinks {
+    invariant are_true_of(@marks, flow)
+    invariant every node, mark in @marks { not (mark.is_sink and flow.sinks[..at].has(node)) }
+
+    @marks[sink].is_sink = false
+  }
+
+  for at, link in flow.links {
+    invariant are_true_of(@marks, flow)
+    invariant every mark in @marks {
+      not mark.is_sink and every later in mark.links_in { later >= at }
+    }
+
+    @marks[link.to].links_in.clear()
+  }
 }
 
 // Searches breadth first, and returns the position of the first visit to a sink.
-fn PathFinder.search(edit self, graph: Graph, region: Region, flow: Flow) -> Size? {
+fn Search.run(edit self, graph: Graph, region: Region, flow: Flow) -> Size? {
+  proved require @is_sound(graph, region, flow)
+  claim @is_sound(graph, region, flow)
+  claim if result is some(last) { last < @visits.size and flow.sinks.has(@visits[last].node) }
+
   @enter_all(graph, region, flow, flow.sources, none)
 
   var at: Size = 0
   while at < @visits.size {
+    invariant @is_sound(graph, region, flow)
+
     node = @visits[at].node
     if @marks[node].is_sink { return at }
     @steps += 1 + graph.neighbors[node].size
     @enter_all(graph, region, flow, graph.neighbors[node], at)
-    @take_links_into(flow, node, at)
+    @take_links_into(flow, node, at, proof_only(graph), proof_only(region))
     at += 1
   }
 
   none
 }
 
-fn PathFinder.enter_all(
+fn Search.enter_all(
   edit self,
   graph: Graph,
   region: Region,
@@ -105,18 +147,36 @@ fn PathFinder.enter_all(
   nodes: [Node],
   previous: Size?,
 ) {
+  proved require @is_sound(graph, region, flow)
+  proved require every node in nodes { @can_enter(graph, flow, previous, node) }
+  claim @is_sound(graph, region, flow) and (old @visits).is_prefix_of(@visits)
+
   for node in nodes {
+    invariant @is_sound(graph, region, flow) and (old @visits).is_prefix_of(@visits)
+
     if not region.has(node) or @marks[node].is_reached { continue }
     if @marks[node].links_in.is_empty() or graph.is_protected[node] {
       @reach(Visit { node, previous, taken_link: none })
     } else {
-      @take_links_into(flow, node, previous)
+      @take_links_into(flow, node, previous, proof_only(graph), proof_only(region))
     }
   }
 }
 
-fn PathFinder.take_links_into(edit self, flow: Flow, node: Node, previous: Size?) {
+fn Search.take_links_into(
+  edit self,
+  flow: Flow,
+  node: Node,
+  previous: Size?,
+  graph: ProofOnly<Graph>,
+  region: ProofOnly<Region>,
+) {
+  proved require @is_sound(graph, region, flow), @can_enter(graph, flow, previous, node)
+  claim @is_sound(graph, region, flow) and (old @visits).is_prefix_of(@visits)
+
   for i in 0..@marks[node].links_in.size {
+    invariant @is_sound(graph, region, flow) and (old @visits).is_prefix_of(@visits)
+
     taken_link = @marks[node].links_in[i]
     if flow.links[taken_link].from is some(from) and not @marks[from].is_reached {
       @reach(Visit { node: from, previous, taken_link })
@@ -124,15 +184,32 @@ fn PathFinder.take_links_into(edit self, flow: Flow, node: Node, previous: Size?
   }
 }
 
-fn PathFinder.reach(edit self, visit: Visit) {
+fn Search.reach(edit self, visit: Visit) {
   @marks[visit.node].is_reached = true
   @visits.push(visit)
 }
 
 // Adds the path that ends at visit `last`.
-fn Flow.follow(edit self, visits: [Visit], last: Size) {
+fn Flow.follow(
+  edit self,
+  visits: [Visit],
+  last: Size,
+  graph: ProofOnly<Graph>,
+  region: ProofOnly<Region>,
+) {
+  proved require @is_sound(graph, region), is_tree(graph, region, self, visits, last + 1)
+  proved require last < visits.size and @sinks.has(visits[last].node)
+  claim @is_sound(graph, region) and @path_count == old @path_count + 1
+
   var at = last
   loop {
+    invariant are_sound(graph, region, @sources, @links)
+      and is_tree(graph, region, self, visits, at + 1)
+    invariant every zones: List<Zone> {
+      total_rise(@links, zones) - total_rise(old @links, zones)
+        == height(zones, visits[last].node) - height(zones, visits[at].node)
+    }
+
     visit = visits[at]
     from = visit.previous.map(previous => visits[previous].node)
     if visit.taken_link is some(link) {
@@ -144,7 +221,57 @@ fn Flow.follow(edit self, visits: [Visit], last: Size) {
     at = visit.previous else break
   }
 
+  spec before = @links
+
   // A link that was taken over by the node that it leads to has been canceled.
   @links.retain(link => link.from != link.to)
+  prove every zones: List<Zone> { total_rise(@links, zones) == total_rise(before, zones) } by {
+    canceled_links_are_flat(before, zones)
+  }
+
   @path_count += 1
+}
+
+// The claims above are written in these terms.
+
+// Where a cut leaves a node: with the sources, in the cut itself, or with the sinks.
+pub type Zone = near | cut | far
+
+pub spec fn Region.is_open(self, node: Int) -> Bool {
+  0 <= node < @opens_at.size and @opens_at[node] <= @level
+}
+
+// The links really make `path_count` paths through the region. See `cuts_every_path`.
+pub spec fn Flow.is_sound(self, graph: Graph, region: Region) -> Bool {
+  are_sound(graph, region, @sources, @links) and every zones: List<Zone> {
+    if every sink in @sinks { zones.get(sink) != :near } {
+      total_rise(@links, zones) >= @path_count
+    }
+  }
+}
+
+// It has the same paths, and perhaps more sources and sinks.
+pub spec fn Flow.extends(self, earlier: Flow) -> Bool {
+  @links == earlier.links
+    and @path_count == earlier.path_count
+    and (every source in earlier.sources { @sources.has(source) })
+    and every sink in earlier.sinks { @sinks.has(sink) }
+}
+
+pub spec fn Flow.is_separated_by(self, zones: [Zone]) -> Bool {
+  (every source in @sources { source < zones.size and zones[source] != :far })
+    and every sink in @sinks { zones.get(sink) != :near }
+}
+
+// No protected node is cut, and no edge gets past the cut.
+pub spec fn is_cut(graph: Graph, zones: [Zone]) -> Bool {
+  zones.size == graph.size() and every a, zone in zones {
+    not (zone == :cut and graph.is_protected[a]) and every b in 0..zones.size {
+      not (graph.joins(a, b) and zone == :near and zones[b] == :far)
+    }
+  }
+}
+
+pub spec fn cut_size(graph: Graph, region: Region, zones: [Zone]) -> Int {
+  count_nodes(graph.size(), node => region.is_open(node) and zones.get(node) == :cut)
 }

@@ -5,12 +5,15 @@ import ./adjacency { Graph, Node }
 // Keeps the protected nodes, and then each other node that closes no odd loop. Those with few edges
 // go first, since they leave the most room for the rest.
 pub fn choose_kept(graph: Graph) -> List<Bool> {
+  claim result.size == graph.size()
+    and every node, kept in result { kept or not graph.is_protected[node] }
+
   var order = List<Node>.filled_by(graph.size(), node => node)
   order.sort_by_int(node => if graph.is_protected[node] { -1 } else { graph.neighbors[node].size })
 
   // Each node has two statements, that it's on the left and that it's on the right. Statements are
   // in one group if the edges between kept nodes make them stand or fall together.
-  var groups = UnionFind.new(), is_kept = List.filled(graph.size(), false)
+  var groups = UnionFind.new(), is_kept = copy graph.is_protected
   for node in order {
     anchors = graph.neighbors[node].filter(neighbor => is_kept[neighbor])
     fits = not graph.neighbors[node].has(node) and can_share_a_side(edit groups, anchors)

@@ -4,10 +4,13 @@
 // Where it can, each suspect reserves an odd loop that shares no node with the others. Any split
 // has to break each of those, so they count against a branch long before the search gets to them.
 // Then loops that are far apart don't multiply each other's work.
-import ./adjacency { Graph, Node, Place }
+import ./adjacency { Node, Place, aside_among, is_aside, is_marked, mirrored }
 import ./budget { Budget, OutOfBudget }
-import ./flow { Flow, PathFinder, Region }
+import ./counting { count_grows, count_nodes, counts_add }
+import ./flow { Flow, PathFinder, Region, cut_size, cuts_every_path }
 import ./round { Round }
+
+part lemmas/lineup
 
 pub data Lineup {
   suspects: List<Node>,
@@ -22,6 +25,9 @@ data Loops { holders: List<Size>, with_loop: List<Node> = [], without_loop: List
 
 pub fn Lineup.new(round: Round, edit finder: PathFinder, edit budget: Budget) -> Lineup
     fails OutOfBudget {
+  proved require round.is_sound()
+  claim if succeeds { result.is_sound(round) }
+
   size = round.graph.size()
   var loops = Loops {
     holders: List<Size>.filled_by(size, node => if round.places[node] == :aside {
@@ -32,6 +38,8 @@ pub fn Lineup.new(round: Round, edit finder: PathFinder, edit budget: Budget) ->
   }
 
   for node in 0..size {
+    invariant loops.is_sound(round, node)
+
     if round.is_suspect(node) and node != round.newest {
       loops.reserve(round, node, edit finder, edit budget)
     }
@@ -56,10 +64,34 @@ fn Loops.find(
   edit finder: PathFinder,
   edit budget: Budget,
 ) -> Flow? fails OutOfBudget {
+  proved require round.is_sound()
+  claim if succeeds and result is some(path) {
+    (every link in path.links { @holders.get(link.to) == 0 }) and every rival: List<Place> {
+      if round.graph.allows(rival) and not is_aside(rival, suspect) {
+        any link in path.links { is_aside(rival, link.to) or is_aside(round.places, link.to) }
+      }
+    }
+  }
+
   var flow = Flow {}
   round.add_demands(edit flow, suspect, :left)
   free = Region { opens_at: @holders, level: 0 }
-  if finder.add_path(round.graph, free, edit flow, edit budget) { flow } else { none }
+  if not finder.add_path(round.graph, free, edit flow, edit budget) { return none }
+
+  prove every rival: List<Place> {
+    if round.graph.allows(rival) and not is_aside(rival, suspect) {
+      any link in flow.links { is_aside(rival, link.to) or is_aside(round.places, link.to) }
+    }
+  } by {
+    if rival.get(suspect) == :left {
+      cuts_every_path(round.graph, free, flow, round.zones(rival))
+    } else {
+      prove round.graph.allows(mirrored(rival))
+      cuts_every_path(round.graph, free, flow, round.zones(mirrored(rival)))
+    }
+  }
+
+  flow
 }
 
 fn Loops.reserve(
@@ -69,8 +101,19 @@ fn Loops.reserve(
   edit finder: PathFinder,
   edit budget: Budget,
 ) fails OutOfBudget {
+  proved require round.is_sound(), @is_sound(round, suspect)
+  proved require round.has_suspect(suspect), suspect != round.newest
+  claim if succeeds { @is_sound(round, suspect + 1) }
+
   if @find(round, suspect, edit finder, edit budget) is some(path) {
-    for link in path.links { @holders[link.to] = suspect + 1 }
+    for at, link in path.links {
+      invariant @holders.size == old @holders.size
+      invariant every node, holder in old @holders { holder == 0 or @holders[node] == holder }
+      invariant every i in 0..at { @holders[path.links[i].to] == suspect + 1 }
+
+      @holders[link.to] = suspect + 1
+    }
+
     @with_loop.push(suspect)
   } else {
     @without_loop.push(suspect)
@@ -79,6 +122,8 @@ fn Loops.reserve(
 
 fn nearest_first(round: Round, nodes: [Node], starts: [Node], edit budget: Budget) -> List<Node>
     fails OutOfBudget {
+  claim if succeeds { is_permutation(result, nodes) }
+
   var is_found = round.is_added.map(is_added => not is_added)
   around = round.graph.explore(starts, edit is_found)
   budget.spend(around.sum(node => 1 + round.graph.neighbors[node].size))
@@ -90,8 +135,24 @@ fn nearest_first(round: Round, nodes: [Node], starts: [Node], edit budget: Budge
 
 // A loop's nodes open when its suspect gets a place. Paths never use a node that's aside.
 fn arrange(round: Round, take suspects: List<Node>, loop_count: Size, holders: [Size]) -> Lineup {
+  proved require round.is_sound(), holders.size == round.graph.size()
+  proved require suspects.first() == round.newest, suspects.all_distinct(node => node)
+  proved require every at, suspect in suspects {
+    round.has_suspect(suspect)
+      and if at >= suspects.size - loop_count { holds_loop(round, holders, suspect) }
+  }
+
+  claim result.is_sound(round)
+
   var levels = List<Size>.filled(holders.size, 0)
-  for at, suspect in suspects { levels[suspect] = at + 1 }
+  for at, suspect in suspects {
+    invariant levels.size == holders.size and every i in 0..at { levels[suspects[i]] == i + 1 }
+    invariant every node, level in levels {
+      level == 0 or (level <= at and suspects[level - 1] == node)
+    }
+
+    levels[suspect] = at + 1
+  }
 
   opens_at = List<Size>.filled_by(holders.size, node => {
     if round.places[node] == :aside { return suspects.size + 1 }
@@ -112,4 +173,34 @@ pub fn Lineup.known_cost(self, choices: [Place]) -> Int {
 // It's none unless the node is one of the suspects that `choices` covers.
 pub fn Lineup.choice_for(self, node: Node, choices: [Place]) -> Place? {
   choices.get(@levels[node] - 1)
+}
+
+// Claims about a lineup are written in these terms.
+
+// The newest node goes first, the levels match the suspects, paths can only use nodes that are
+// kept, and every split breaks each reserved loop.
+pub spec fn Lineup.is_sound(self, round: Round) -> Bool {
+  @suspects.first() == round.newest
+    and @levels.size == round.graph.size()
+    and @opens_at.size == round.graph.size()
+    and (every at, suspect in @suspects { suspect < @levels.size and @levels[suspect] == at + 1 })
+    and (every node, level in @levels {
+      level == 0 or (round.has_suspect(node) and @suspects.get(level - 1) == node)
+    })
+    and (every node, level in @opens_at {
+      level > @suspects.size or not is_aside(round.places, node)
+    })
+    and every at in 0..@suspects.size {
+      every rival: List<Place> {
+        if at >= @suspects.size - @loop_count and round.graph.allows(rival) {
+          @is_broken_at(at, rival)
+        }
+      }
+    }
+}
+
+// The rival makes these choices for the first suspects.
+pub spec fn Lineup.agrees(self, rival: [Place], choices: [Place]) -> Bool {
+  choices.size <= @suspects.size
+    and every at, choice in choices { rival.get(@suspects[at]) == choice }
 }

@@ -1,35 +1,50 @@
 // Iterative compression. It starts from the nodes that a greedy pass can keep, adds the others one
 // by one, and always has a best split of the nodes that have been added.
-import ./adjacency { Graph, Node, Place }
+import ./adjacency { Graph, Node, Place, aside_among, needs_among_all, one_more_is_counted }
 import ./budget { Budget, OutOfBudget }
 import ./coloring
 import ./compression { compress }
 import ./greedy
-import ./round { Round }
+import ./round { Round, is_partial_split }
 
 // The best split that was found, and the fewest nodes that any split could set aside.
 pub data Best { places: List<Place>, at_least: Size }
 
 // The protected nodes mustn't have an odd loop among themselves.
 pub fn minimize(graph: Graph, edit budget: Budget) -> Best {
+  claim graph.allows(result.places) and graph.needs(result.at_least)
+
   var is_added = greedy.choose_kept(graph)
   :places(places) = coloring.color(graph, is_added) else panic("the greedy pass left an odd loop")
 
   // A node that hasn't been added is aside, so the places are always a split of the whole graph.
   var best = Best { places, at_least: 0 }
   for node in 0..graph.size() {
+    invariant best.is_sound(graph, is_added)
+
     if is_added[node] { continue }
-    is_added[node] = true
 
     // Once the budget has run out, nodes that fit as they are can still be put back.
-    best.add(graph, is_added, node, edit budget) catch OutOfBudget(_) {}
+    best.add(graph, edit is_added, node, edit budget) catch OutOfBudget(_) {}
   }
 
+  proof needs_among_all(graph, is_added, best.at_least)
   best
 }
 
-fn Best.add(edit self, graph: Graph, is_added: [Bool], node: Node, edit budget: Budget)
+fn Best.add(edit self, graph: Graph, edit is_added: List<Bool>, node: Node, edit budget: Budget)
     fails OutOfBudget {
+  proved require @is_sound(graph, is_added), is_added.get(node) == false
+  claim @is_sound(graph, is_added)
+
+  is_added[node] = true
+  prove every rival: List<Place> {
+    aside_among(rival, is_added)
+      >= aside_among(rival, old is_added) + Int(rival.get(node) == :aside)
+  } by {
+    one_more_is_counted(rival, old is_added, node)
+  }
+
   if free_side(graph, @places, node) is some(side) {
     @places[node] = side
     return
@@ -41,9 +56,19 @@ fn Best.add(edit self, graph: Graph, is_added: [Bool], node: Node, edit budget: 
 
 // A side that the node can go on with nothing else moved.
 fn free_side(graph: Graph, places: [Place], node: Node) -> Place? {
+  claim if result is some(side) {
+    side != :aside and every other: Int {
+      if graph.joins(node, other) { other != node and places.get(other) != side }
+    }
+  }
+
   for side in [Place.left, Place.right] {
     if graph.neighbors[node].all(other => other != node and places[other] != side) { return side }
   }
 
   none
+}
+
+spec fn Best.is_sound(self, graph: Graph, is_added: [Bool]) -> Bool {
+  is_partial_split(graph, @places, is_added) and graph.needs_among(is_added, @at_least)
 }

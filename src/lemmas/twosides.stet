@@ -1,0 +1,30 @@
+// Carries facts between a Graph and the caller's own lists.
+part of twosides
+
+proof fn odd_loop_prevents_split(
+  node_count: Int,
+  edges: [(Int, Int)],
+  nodes: [Node],
+  sides: [Side],
+) {
+  require are_within(node_count, edges), is_odd_loop(edges, nodes)
+  claim not is_split(node_count, edges, sides)
+
+  if is_split(node_count, edges, sides) {
+    prove every i in 0..nodes.size { nodes[i] < sides.size }
+    prove every i in 0..nodes.size { (sides[nodes[i]] == sides[nodes[0]]) == (i % 2 == 0) }
+  }
+}
+
+proof fn answers_agree(graph: Graph, edges: [(Int, Int)], protected: [Int], places: [Place]) {
+  require is_graph_of(graph, edges, protected), are_within(graph.size(), edges)
+  claim graph.allows(places) == is_answer(graph.size(), edges, protected, places)
+
+  prove every edge in edges { graph.joins(edge.0, edge.1) }
+}
+
+spec fn is_graph_of(graph: Graph, edges: [(Int, Int)], protected: [Int]) -> Bool {
+  (every a: Int, b: Int {
+    graph.joins(a, b) == (edges.has((a, b)) or edges.has((b, a)))
+  }) and every node in 0..graph.size() { graph.is_protected[node] == protected.has(node) }
+}
