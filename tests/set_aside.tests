@@ -130,3 +130,22 @@ test "loops that share no node don't multiply each other's work" {
 
   expect set_aside(size, edges, budget: 10_000_000) is :smallest(plan) and plan.aside.size == 102
 }
+
+// These are too large for the model. They need longer paths and more rerouting, and the package
+// panics if its cuts don't meet its lower bound.
+test "numbering a larger graph backward doesn't change how many are set aside" (seed: u32) {
+  var rng = random.new(seed)
+  (edge_count, protected_count) = (40 + rng.below(40), rng.below(30))
+  edges = shapes.random_edges(edit rng, 40, edge_count)
+  protected = shapes.random_nodes(edit rng, 40, protected_count)
+  backward =
+    set_aside(40, edges.map(((a, b)) => (39 - a, 39 - b)), protected.map(node => 39 - node))
+  match set_aside(40, edges, protected) {
+    :smallest(plan) => {
+      expect_sound(40, edges, protected, plan)
+      expect backward is :smallest(other) and other.aside.size == plan.aside.size
+    }
+    :impossible(_) => expect backward is :impossible(_)
+    :out_of_budget(_) => panic("forty nodes used up the default budget")
+  }
+}
