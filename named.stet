@@ -23,6 +23,10 @@ pub type Outcome<N: Owned> = smallest(Plan<N>) | out_of_budget(Plan<N>) | imposs
 
 pub data UnknownName<N: Owned> { name: N }
 
+UnknownName<N: Owned + Shown> is Shown {
+  fn text(self) -> Text { "the graph has no node called {@name}" }
+}
+
 pub fn split<N: Key + Copy + Owned>(nodes: [N], edges: [(N, N)]) -> Split<N> fails UnknownName<N> {
   numbering = Numbering(nodes)
   numbered = numbering.edges(edges)

@@ -24,6 +24,7 @@ test "protection and the budget are passed on" {
 test "a misspelled name is refused" {
   expect split(jobs, [("weld", "pain")]) fails UnknownName { name: "pain" }
   expect set_aside(jobs, clashes, ["wled"]) fails UnknownName { name: "wled" }
+  expect "{UnknownName<Text> { name: "wled" }}" == "the graph has no node called wled"
 }
 
 test "shuffled names get the model's answer" (seed: u32) {
