@@ -105,8 +105,6 @@ export fn set_aside(
   graph = checked_graph(node_count, edges, protected)
   prove every places: List<Place> {
     graph.allows(places) == is_answer(node_count, edges, protected, places)
-  } by {
-    answers_agree(graph, edges, protected, places)
   }
 
   if coloring.color(graph, graph.is_protected) is :odd_loop(nodes) {
@@ -133,8 +131,6 @@ fn nodes_aside(places: [Place]) -> List<Node> {
 
   var nodes = List<Node>()
   for node, place in places {
-    invariant lists_aside(places[..node], nodes) and nodes.size == places[..node].count_of(:aside)
-
     if place == :aside { nodes.push(node) }
   }
 

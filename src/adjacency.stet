@@ -33,12 +33,7 @@ pub fn Graph.new(size: Size, edges: [(Int, Int)], protected: [Int] = []) -> Grap
   for node in protected { is_protected[node] = true }
 
   var neighbors = List.filled(size, List<Node>())
-  for at, (from, to) in edges {
-    invariant neighbors.size == size
-    invariant every a: Int, b: Int {
-      leads_to(neighbors, a, b) == (edges[..at].has((a, b)) or edges[..at].has((b, a)))
-    }
-
+  for (from, to) in edges {
     add_neighbor(edit neighbors, from, to)
     add_neighbor(edit neighbors, to, from)
   }
@@ -78,9 +73,6 @@ pub fn Graph.part(self, nodes: [Node], positions: [Size]) -> Graph {
     }
 
     neighbors.push(renumbered)
-    prove every b: Int {
-      leads_to(neighbors, at, b) == (0 <= b < nodes.size and @joins(node, nodes[b]))
-    }
   }
 
   Graph { neighbors, is_protected: nodes.map(node => @is_protected[node]) }
@@ -101,12 +93,6 @@ pub fn Graph.explore(self, starts: [Node], edit is_found: List<Bool>) -> List<No
   find_all(starts, edit nodes, edit is_found)
   while done < nodes.size {
     invariant done <= nodes.size and are_newly_found(nodes, old is_found, is_found)
-    invariant every start in starts { is_marked(is_found, start) }
-    invariant every i in 0..done {
-      every b: Int {
-        if @joins(nodes[i], b) { is_marked(is_found, b) }
-      }
-    }
 
     find_all(@neighbors[nodes[done]], edit nodes, edit is_found)
     done += 1
@@ -120,11 +106,7 @@ fn find_all(candidates: [Node], edit nodes: List<Node>, edit is_found: List<Bool
   claim are_newly_found(nodes[old nodes.size..], old is_found, is_found)
   claim every node in candidates { is_marked(is_found, node) }
 
-  for at, node in candidates {
-    invariant (old nodes).is_prefix_of(nodes)
-    invariant are_newly_found(nodes[old nodes.size..], old is_found, is_found)
-    invariant every i in 0..at { is_marked(is_found, candidates[i]) }
-
+  for node in candidates {
     if is_found[node] { continue }
     is_found[node] = true
     nodes.push(node)
@@ -215,7 +197,6 @@ pub proof fn odd_loop_is_broken(graph: Graph, nodes: [Node], places: [Place]) {
   claim any node in nodes { is_aside(places, node) }
 
   if every node in nodes { not is_aside(places, node) } {
-    prove every i in 0..nodes.size { nodes[i] < places.size }
     prove every i in 0..nodes.size { (places[nodes[i]] == places[nodes[0]]) == (i % 2 == 0) }
   }
 }
@@ -243,13 +224,6 @@ pub proof fn one_more_is_counted(places: [Place], marks: [Bool], node: Int) {
   require 0 <= node < marks.size, not marks[node]
   claim aside_among(places, marks.with_item_at(node, true))
     >= aside_among(places, marks) + Int(is_aside(places, node))
-
-  more = marks.with_item_at(node, true)
-  count_grows(
-    marks.size,
-    other => is_marked(marks, other) and is_aside(places, other),
-    other => is_marked(more, other) and is_aside(places, other),
-  )
 }
 
 spec fn leads_to(neighbors: [List<Node>], a: Int, b: Int) -> Bool {

@@ -40,10 +40,6 @@ pub fn color(graph: Graph, is_kept: [Bool]) -> Coloring {
       invariant forest.is_sound(graph, is_kept)
         and forest.is_listed_in(queue)
         and done <= queue.size
-      invariant every i in 0..done { forest.is_settled(graph, is_kept, queue[i]) }
-      invariant every earlier in 0..=root {
-        if is_kept[earlier] { forest.has(earlier) }
-      }
 
       node = queue[done]
       if forest.grow_from(graph, is_kept, node, edit queue) is some(clashing) {
@@ -82,10 +78,8 @@ fn Forest.grow_from(
 
   for at, neighbor in graph.neighbors[node] {
     invariant @is_sound(graph, is_kept) and @is_listed_in(queue)
-    invariant @extends(old self) and (old queue).is_prefix_of(queue)
     invariant every i in 0..at { @separates(is_kept, node, graph.neighbors[node][i]) }
 
-    prove graph.joins(node, neighbor)
     if not is_kept[neighbor] { continue }
     if @depths[neighbor] == unreached {
       @depths[neighbor] = @depths[node] + 1

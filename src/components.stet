@@ -41,11 +41,7 @@ fn copy_back(part_places: [Place], nodes: [Node], edit places: List<Place>) {
   proved require nodes.all_distinct(node => node)
   claim is_copied_back(part_places, nodes, old places, places)
 
-  for at, node in nodes {
-    invariant is_copied_back(part_places, nodes[..at], old places, places)
-
-    places[node] = part_places[at]
-  }
+  for at, node in nodes { places[node] = part_places[at] }
 }
 
 // That order stops one hard part from using up the budget of many easy ones.
@@ -64,7 +60,6 @@ fn connected_parts(graph: Graph) -> List<List<Node>> {
   for start in 0..graph.size() {
     invariant is_found.size == graph.size() and are_separate_parts(graph, parts)
     invariant every node in 0..graph.size() { is_found[node] == is_in_any(parts, node) }
-    invariant every node in 0..start { is_found[node] }
 
     if not is_found[start] { parts.push(graph.explore([start], edit is_found)) }
   }

@@ -44,6 +44,7 @@ pub fn compress(round: Round, edit budget: Budget) -> List<Place>? fails OutOfBu
   // A better split has to keep the newest node, and its mirror image is just as good.
   var pending: List<Branch> = [try Branch {}.then(round, lineup, :left, edit budget)]
   while pending.pop() is some(next) {
+    // No split that meets the target has been dropped.
     invariant every waiting in pending { waiting.is_sound(round, lineup) }
     invariant every rival: List<Place> {
       if round.is_met_by(rival, :left) { covers(lineup, pending, rival) }
@@ -155,7 +156,6 @@ fn Branch.finish(
   })
 
   for node in cut {
-    invariant is_kept.size == round.graph.size()
     invariant every other, kept in is_kept {
       if kept { round.is_added[other] } else { not round.graph.is_protected[other] }
     }

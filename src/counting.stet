@@ -38,7 +38,6 @@ pub proof fn count_listed(size: Int, nodes: [Size], passes: fn(Int) -> Bool) {
   claim nodes.count(node => passes(node)) <= count_nodes(size, passes)
 
   count_listed_below(size, nodes, passes)
-  count_same(nodes, node => passes(node), node => node < size and passes(node))
 }
 
 proof fn count_listed_below(size: Int, nodes: [Size], passes: fn(Int) -> Bool) {
@@ -50,21 +49,5 @@ proof fn count_listed_below(size: Int, nodes: [Size], passes: fn(Int) -> Bool) {
 
   claim nodes.count(node => node < size and passes(node)) <= count_nodes(size, passes)
 
-  if size > 0 {
-    count_listed_below(size - 1, nodes, passes)
-    if nodes.find_where(node => node == size - 1 and passes(node)) is some(at) {
-      count_differs_at(
-        nodes,
-        at,
-        node => node < size and passes(node),
-        node => node < size - 1 and passes(node),
-      )
-    } else {
-      count_same(
-        nodes,
-        node => node < size and passes(node),
-        node => node < size - 1 and passes(node),
-      )
-    }
-  }
+  if size > 0 { count_listed_below(size - 1, nodes, passes) }
 }

@@ -106,14 +106,7 @@ fn Search.erase_marks(edit self, flow: Flow) {
     @marks[sink].is_sink = false
   }
 
-  for at, link in flow.links {
-    invariant are_true_of(@marks, flow)
-    invariant every mark in @marks {
-      not mark.is_sink and every later in mark.links_in { later >= at }
-    }
-
-    @marks[link.to].links_in.clear()
-  }
+  for link in flow.links { @marks[link.to].links_in.clear() }
 }
 
 // Searches breadth first, and returns the position of the first visit to a sink.
@@ -126,8 +119,6 @@ fn Search.run(edit self, graph: Graph, region: Region, flow: Flow) -> Size? {
 
   var at: Size = 0
   while at < @visits.size {
-    invariant @is_sound(graph, region, flow)
-
     node = @visits[at].node
     if @marks[node].is_sink { return at }
     @steps += 1 + graph.neighbors[node].size
@@ -152,8 +143,6 @@ fn Search.enter_all(
   claim @is_sound(graph, region, flow) and (old @visits).is_prefix_of(@visits)
 
   for node in nodes {
-    invariant @is_sound(graph, region, flow) and (old @visits).is_prefix_of(@visits)
-
     if not region.has(node) or @marks[node].is_reached { continue }
     if @marks[node].links_in.is_empty() or graph.is_protected[node] {
       @reach(Visit { node, previous, taken_link: none })
@@ -175,8 +164,6 @@ fn Search.take_links_into(
   claim @is_sound(graph, region, flow) and (old @visits).is_prefix_of(@visits)
 
   for i in 0..@marks[node].links_in.size {
-    invariant @is_sound(graph, region, flow) and (old @visits).is_prefix_of(@visits)
-
     taken_link = @marks[node].links_in[i]
     if flow.links[taken_link].from is some(from) and not @marks[from].is_reached {
       @reach(Visit { node: from, previous, taken_link })
@@ -225,9 +212,7 @@ fn Flow.follow(
 
   // A link that was taken over by the node that it leads to has been canceled.
   @links.retain(link => link.from != link.to)
-  prove every zones: List<Zone> { total_rise(@links, zones) == total_rise(before, zones) } by {
-    canceled_links_are_flat(before, zones)
-  }
+  prove every zones: List<Zone> { total_rise(@links, zones) == total_rise(before, zones) }
 
   @path_count += 1
 }

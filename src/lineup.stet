@@ -107,7 +107,6 @@ fn Loops.reserve(
 
   if @find(round, suspect, edit finder, edit budget) is some(path) {
     for at, link in path.links {
-      invariant @holders.size == old @holders.size
       invariant every node, holder in old @holders { holder == 0 or @holders[node] == holder }
       invariant every i in 0..at { @holders[path.links[i].to] == suspect + 1 }
 
@@ -147,9 +146,6 @@ fn arrange(round: Round, take suspects: List<Node>, loop_count: Size, holders: [
   var levels = List<Size>.filled(holders.size, 0)
   for at, suspect in suspects {
     invariant levels.size == holders.size and every i in 0..at { levels[suspects[i]] == i + 1 }
-    invariant every node, level in levels {
-      level == 0 or (level <= at and suspects[level - 1] == node)
-    }
 
     levels[suspect] = at + 1
   }

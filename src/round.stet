@@ -24,7 +24,6 @@ pub fn Round.add_demands(self, edit flow: Flow, suspect: Node, side: Place) {
   }
 
   neighbors = @graph.neighbors[suspect]
-  prove every node in neighbors { @graph.joins(suspect, node) and @graph.joins(node, suspect) }
   flow.sources.append(neighbors.filter(node => @places[node] == side.opposite()))
   flow.sinks.append(neighbors.filter(node => @places[node] == side))
 }

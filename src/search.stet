@@ -17,9 +17,9 @@ pub fn minimize(graph: Graph, edit budget: Budget) -> Best {
   var is_added = greedy.choose_kept(graph)
   :places(places) = coloring.color(graph, is_added) else panic("the greedy pass left an odd loop")
 
-  // A node that hasn't been added is aside, so the places are always a split of the whole graph.
   var best = Best { places, at_least: 0 }
   for node in 0..graph.size() {
+    // A node that hasn't been added is aside, so the places are always a split of the whole graph.
     invariant best.is_sound(graph, is_added)
 
     if is_added[node] { continue }
@@ -38,6 +38,8 @@ fn Best.add(edit self, graph: Graph, edit is_added: List<Bool>, node: Node, edit
   claim @is_sound(graph, is_added)
 
   is_added[node] = true
+
+  // A rival that sets the new node aside misses the target, so `compress` needn't try that.
   prove every rival: List<Place> {
     aside_among(rival, is_added)
       >= aside_among(rival, old is_added) + Int(rival.get(node) == :aside)

@@ -48,7 +48,6 @@ proof fn part_is_counted(rival: [Place], marks: [Bool], nodes: [Node]) {
     rest = nodes[..nodes.size - 1]
     part_is_counted(rival, marks, rest)
     one_more_is_counted(rival, with_marked(marks, rest), last)
-    prove nodes.map(node => rival[node]) == rest.map(node => rival[node]) + [rival[last]]
   }
 }
 

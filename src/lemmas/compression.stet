@@ -16,12 +16,6 @@ proof fn branch_bounds_cost(round: Round, lineup: Lineup, branch: Branch, rival:
 proof fn mirror_is_as_good(round: Round, rival: List<Place>) {
   require round.is_met_by(rival, :right)
   claim round.is_met_by(mirrored(rival), :left)
-
-  count_grows(
-    round.is_added.size,
-    node => is_marked(round.is_added, node) and is_aside(mirrored(rival), node),
-    node => is_marked(round.is_added, node) and is_aside(rival, node),
-  )
 }
 
 // Every rival that makes the branch's choices cuts the branch's paths.

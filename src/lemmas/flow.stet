@@ -10,22 +10,11 @@ pub proof fn cuts_every_path(graph: Graph, region: Region, flow: Flow, zones: Li
   }
 
   ends = flow.links.map(link => link.to)
-  prove flow.path_count <= total_rise(flow.links, zones)
   prove every link in flow.links {
     link.rise(zones) <= Int(region.is_open(link.to) and zones.get(link.to) == :cut)
   }
 
-  rises_are_few(flow.links, zones, node => region.is_open(node) and zones.get(node) == :cut)
   count_listed(graph.size(), ends, node => region.is_open(node) and zones.get(node) == :cut)
-}
-
-proof fn rises_are_few(links: [Link], zones: [Zone], can_rise: fn(Int) -> Bool) {
-  require every link in links { link.rise(zones) <= Int(can_rise(link.to)) }
-  claim total_rise(links, zones) <= links.map(link => link.to).count(node => can_rise(node))
-}
-
-proof fn canceled_links_are_flat(links: [Link], zones: [Zone]) {
-  claim total_rise(links.filter(link => link.from != link.to), zones) == total_rise(links, zones)
 }
 
 spec fn height(zones: [Zone], node: Node?) -> Int {

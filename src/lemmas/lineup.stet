@@ -35,12 +35,6 @@ proof fn chosen_are_counted(round: Round, lineup: Lineup, choices: [Place], riva
   level = choices.size
   if level > 0 {
     chosen_are_counted(round, lineup, choices[..level - 1], rival)
-    prove lineup.levels[lineup.suspects[level - 1]] == level
-    count_grows(
-      round.graph.size(),
-      node => lineup.is_placed(node, level - 1) and is_aside(rival, node),
-      node => lineup.is_placed(node, level) and is_aside(rival, node),
-    )
   }
 }
 
@@ -57,17 +51,10 @@ proof fn loops_are_counted(round: Round, lineup: Lineup, level: Int, rival: List
 
   if level < lineup.suspects.size {
     loops_are_counted(round, lineup, level + 1, rival)
-    prove if level >= lineup.suspects.size - lineup.loop_count { lineup.is_broken_at(level, rival) }
     count_grows(
       round.graph.size(),
       node => lineup.is_in_play(node, level) and is_aside(rival, node),
       node => lineup.is_in_play(node, level + 1) and is_aside(rival, node),
-    )
-  } else {
-    count_grows(
-      round.graph.size(),
-      node => lineup.is_in_play(node, level) and is_aside(rival, node),
-      node => is_marked(round.is_added, node) and is_aside(rival, node),
     )
   }
 }

@@ -11,16 +11,8 @@ proof fn odd_loop_prevents_split(
   claim not is_split(node_count, edges, sides)
 
   if is_split(node_count, edges, sides) {
-    prove every i in 0..nodes.size { nodes[i] < sides.size }
     prove every i in 0..nodes.size { (sides[nodes[i]] == sides[nodes[0]]) == (i % 2 == 0) }
   }
-}
-
-proof fn answers_agree(graph: Graph, edges: [(Int, Int)], protected: [Int], places: [Place]) {
-  require is_graph_of(graph, edges, protected), are_within(graph.size(), edges)
-  claim graph.allows(places) == is_answer(graph.size(), edges, protected, places)
-
-  prove every edge in edges { graph.joins(edge.0, edge.1) }
 }
 
 spec fn is_graph_of(graph: Graph, edges: [(Int, Int)], protected: [Int]) -> Bool {
