@@ -121,7 +121,7 @@ export fn set_aside(
   plan = Plan { places: best.places, aside, at_least: best.at_least, steps: work.spent }
   if work.spent > budget { return :out_of_budget(plan) }
 
-  // No cut is smaller than its flow, which is proved. That it's no larger is only checked, here.
+  // The lower bound is proved. That a finished search always meets it isn't, so it's checked.
   if plan.aside.size != plan.at_least { panic("a finished search missed its lower bound") }
   :smallest(plan)
 }

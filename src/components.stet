@@ -44,7 +44,7 @@ fn copy_back(part_places: [Place], nodes: [Node], edit places: List<Place>) {
   for at, node in nodes { places[node] = part_places[at] }
 }
 
-// That order stops one hard part from using up the budget of many easy ones.
+// This order stops one hard part from using up the budget of many easy ones.
 fn smallest_first(graph: ProofOnly<Graph>, take parts: List<List<Node>>) -> List<List<Node>> {
   proved require is_partition(graph, parts)
   claim is_partition(graph, result)

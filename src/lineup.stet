@@ -19,8 +19,8 @@ pub data Lineup {
   opens_at: List<Size>,  // The level from which paths may use each node.
 }
 
-// For each node, one more than the number of the suspect whose loop it's on, or 0 if it's free. A
-// node that's aside holds itself.
+// A node's holder is one more than the number of the suspect whose loop it's on, and a node that's
+// aside holds itself. That leaves 0 for a free node, so the holders can serve as a Region.
 data Loops { holders: List<Size>, with_loop: List<Node> = [], without_loop: List<Node> = [] }
 
 pub fn Lineup.new(round: Round, edit finder: PathFinder, edit budget: Budget) -> Lineup
@@ -28,16 +28,8 @@ pub fn Lineup.new(round: Round, edit finder: PathFinder, edit budget: Budget) ->
   proved require round.is_sound()
   claim if succeeds { result.is_sound(round) }
 
-  size = round.graph.size()
-  var loops = Loops {
-    holders: List<Size>.filled_by(size, node => if round.places[node] == :aside {
-      node + 1
-    } else {
-      0
-    }),
-  }
-
-  for node in 0..size {
+  var loops = Loops(round.places)
+  for node in 0..round.graph.size() {
     invariant loops.is_sound(round, node)
 
     if round.is_suspect(node) and node != round.newest {
@@ -54,6 +46,14 @@ pub fn Lineup.new(round: Round, edit finder: PathFinder, edit budget: Budget) ->
 
   with_loop = nearest_first(round, loops.with_loop, unsettled, edit budget)
   arrange(round, [round.newest] + loops.without_loop + with_loop, with_loop.size, loops.holders)
+}
+
+fn Loops.new(places: [Place]) -> Loops {
+  holders = List<Size>.filled_by(places.size, node => {
+    if places[node] == :aside { node + 1 } else { 0 }
+  })
+
+  Loops { holders }
 }
 
 // A path through free nodes that makes an odd loop with the suspect.
