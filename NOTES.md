@@ -12,3 +12,11 @@
 4. I'm never told that there's no answer when there is one.
 5. An answer is called smallest only if the search finished within my budget, and then no answer sets fewer nodes aside.
 6. If the budget runs out, I still get an answer that keeps rules 1 and 2.
+
+## Other rules that a user would notice
+- The budget doesn't cover the first plan, so a budget of 0 still gives one. It's called smallest if the graph has no odd loop.
+- The budget is tested between passes over the graph, so `steps` can go over it by about one pass.
+- A larger budget never gives a plan that sets more aside.
+- Connected parts share the budget, and the smallest are searched first.
+- Nothing balances the sides. `split` puts the first node of each connected part on the left.
+- A name that's listed twice is one node.
