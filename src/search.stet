@@ -23,9 +23,7 @@ pub fn minimize(graph: Graph, edit budget: Budget) -> Best {
     invariant best.is_sound(graph, is_added)
 
     if is_added[node] { continue }
-
-    // Once the budget has run out, nodes that fit as they are can still be put back.
-    best.add(graph, edit is_added, node, edit budget) catch OutOfBudget(_) {}
+    best.add(graph, edit is_added, node, edit budget) catch OutOfBudget(_) { break }
   }
 
   proof needs_among_all(graph, is_added, best.at_least)
@@ -47,13 +45,27 @@ fn Best.add(edit self, graph: Graph, edit is_added: List<Bool>, node: Node, edit
     one_more_is_counted(rival, old is_added, node)
   }
 
-  if free_side(graph, @places, node) is some(side) {
-    @places[node] = side
-    return
-  }
-
   round = Round { graph, places: @places, is_added, newest: node, target: @at_least }
-  if compress(round, edit budget) is some(better) { @places = better } else { @at_least += 1 }
+  if compress(round, edit budget) is some(better) {
+    @places = better
+    @add_all_that_fit(graph, edit is_added)
+  } else {
+    @at_least += 1
+  }
+}
+
+// This is done at once, so that a search that's stopped later never has more aside than one that's
+// stopped now.
+fn Best.add_all_that_fit(edit self, graph: Graph, edit is_added: List<Bool>) {
+  proved require @is_sound(graph, is_added)
+  claim @is_sound(graph, is_added)
+
+  for node in 0..graph.size() {
+    if not is_added[node] and free_side(graph, @places, node) is some(side) {
+      @places[node] = side
+      is_added[node] = true
+    }
+  }
 }
 
 // A side that the node can go on with nothing else moved.
