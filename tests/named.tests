@@ -1,5 +1,6 @@
 import random
-import twosides/named { Sides, UnknownName, set_aside, split }
+import twosides
+import twosides/named { Plan, Sides, UnknownName, set_aside, split }
 import ./model
 import ./shapes
 
@@ -45,5 +46,60 @@ test "shuffled names get the model's answer" (seed: u32) {
       expect nodes.all(name => protected.has(name))
     }
     :out_of_budget(_) => panic("eight nodes used up the default budget")
+  }
+}
+
+test "a plan that ran out of budget still has two sides, a bound and its steps" {
+  second: List<(Text, Text)> = [("cut", "drill"), ("drill", "pack"), ("pack", "cut")]
+  :smallest(first) = set_aside(jobs, clashes) else panic("expected :smallest")
+
+  // There's just enough for the first triangle.
+  :out_of_budget(plan) = set_aside(
+    jobs + ["cut", "drill", "pack"],
+    clashes + second,
+    budget: first.steps,
+  ) else panic("expected :out_of_budget")
+  expect plan.left == ["weld", "sweep", "cut"] and plan.right == ["paint", "drill"]
+  expect plan.aside == ["sand", "pack"] and plan.at_least == 1 and plan.steps > first.steps
+}
+
+// The names aren't in the order of their numbers, so a sorted list would be noticed.
+fn name_of(node: Int) -> Text { "job {100 - node}" }
+
+fn renamed(plan: twosides.Plan) -> Plan<Text> {
+  nodes = List.filled_by(plan.places.size, node => Int(node))
+  Plan {
+    left: nodes.filter(node => plan.places[node] == :left).map(node => name_of(node)),
+    right: nodes.filter(node => plan.places[node] == :right).map(node => name_of(node)),
+    aside: plan.aside.map(node => name_of(node)),
+    at_least: plan.at_least,
+    steps: plan.steps,
+  }
+}
+
+test "names get the same answers as numbers, at any budget" (seed: u32) {
+  var rng = random.new(seed)
+  (edge_count, protected_count) = (rng.below(50), rng.below(10))
+  edges = shapes.random_edges(edit rng, 16, edge_count)
+  protected = shapes.random_nodes(edit rng, 16, protected_count)
+  nodes = List.filled_by(16, node => Int(node))
+  names = (nodes + shapes.random_nodes(edit rng, 16, 3)).map(node => name_of(node))
+  pairs = edges.map(((a, b)) => (name_of(a), name_of(b)))
+
+  expect split(names, pairs) == match twosides.split(16, edges) {
+    :sides(sides) => :sides(Sides {
+      left: nodes.filter(node => sides[node] == :left).map(node => name_of(node)),
+      right: nodes.filter(node => sides[node] == :right).map(node => name_of(node)),
+    })
+    :odd_loop(ring) => :odd_loop(ring.map(node => name_of(node)))
+  }
+
+  for budget in [0, 30, 100, 300, 1_000, 3_000, twosides.default_budget] {
+    outcome = set_aside(names, pairs, protected.map(node => name_of(node)), budget)
+    expect outcome == match twosides.set_aside(16, edges, protected, budget) {
+      :smallest(plan) => :smallest(renamed(plan))
+      :out_of_budget(plan) => :out_of_budget(renamed(plan))
+      :impossible(ring) => :impossible(ring.map(node => name_of(node)))
+    }
   }
 }
