@@ -10,8 +10,19 @@ pub fn Budget.new(limit: Steps) -> Budget { Budget { limit, spent: 0 } }
 
 pub fn Budget.is_exceeded(self) -> Bool { @spent > @limit }
 
-// Once this has failed it always fails, and counts no further.
+// Pays for work before it's done. Work that doesn't fit is never done, so however much of it there
+// is, the count stops one step over the limit.
 pub fn Budget.spend(edit self, steps: Steps) fails OutOfBudget {
+  claim fails == (@spent > @limit) and @limit == old @limit
+  claim @spent == max(old @spent, min(old @spent + steps, @limit + 1))
+
+  room = max(@limit - @spent, 0)
+  @record(if steps > room { room + 1 } else { steps })
+}
+
+// Counts work that's already done, which should be one pass over the graph at most. Once this has
+// failed it always fails, and counts no further.
+pub fn Budget.record(edit self, steps: Steps) fails OutOfBudget {
   claim fails == (@spent > @limit) and @limit == old @limit
   claim @spent == old @spent + if old @spent > @limit { 0 } else { steps }
 

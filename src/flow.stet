@@ -55,10 +55,12 @@ pub fn PathFinder.add_path(
     and flow.sinks == old flow.sinks
   claim if succeeds { flow.path_count == old flow.path_count + Int(result) }
 
+  // Paths can share protected nodes, so there may be far more links than the graph has edges.
+  budget.spend(flow.sources.size + flow.sinks.size + flow.links.size)
   @search.prepare(flow)
   end = @search.run(graph, region, flow)
   @search.erase_marks(flow)
-  budget.spend(@search.steps)
+  budget.record(@search.steps)
   if end is some(last) {
     flow.follow(@search.visits, last, proof_only(graph), proof_only(region))
   }
@@ -89,7 +91,7 @@ fn Search.prepare(edit self, flow: Flow) {
   claim are_true_of(@marks, flow) and are_marked(flow.links, @marks) and @visits.is_empty()
 
   @visits.clear()
-  @steps = flow.sources.size + flow.sinks.size + flow.links.size
+  @steps = 0
   for sink in flow.sinks { @marks[sink].is_sink = true }
   for at, link in flow.links { @marks[link.to].links_in.push(at) }
 }

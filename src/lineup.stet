@@ -125,7 +125,7 @@ fn nearest_first(round: Round, nodes: [Node], starts: [Node], edit budget: Budge
 
   var is_found = round.is_added.map(is_added => not is_added)
   around = round.graph.explore(starts, edit is_found)
-  budget.spend(around.sum(node => 1 + round.graph.neighbors[node].size))
+  budget.record(around.sum(node => 1 + round.graph.neighbors[node].size))
 
   var ranks = List.filled(round.graph.size(), around.size)
   for rank, node in around { ranks[node] = rank }
