@@ -24,6 +24,18 @@ test "paths can share a protected node" {
   expect if is_protected { cut == [0, 1] } else { cut == [2] }
 }
 
+test "a search counts its ends, the links so far, and each node and edge that it goes through" {
+  graph = Graph(4, [(0, 1), (1, 2), (2, 3)], [0, 1, 2])
+  region = Region { opens_at: [0; 4], level: 0 }
+  var flow = Flow { sources: [0], sinks: [3] }, finder = PathFinder(graph), budget = Budget(100)
+
+  // Two ends, and then nodes 0, 1 and 2, which have five neighbors in all.
+  expect finder.add_path(graph, region, edit flow, edit budget) and budget.spent == 2 + 3 + 5
+
+  // The same again, and the first path's four links.
+  expect not finder.add_path(graph, region, edit flow, edit budget) and budget.spent == 10 + 10 + 4
+}
+
 // Sets of nodes are bits here.
 fn separates(edges: [(Int, Int)], flow: Flow, removed: Int) -> Bool {
   var reached = bits(flow.sources) & ~removed

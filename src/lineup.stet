@@ -73,6 +73,7 @@ fn Loops.find(
     }
   }
 
+  budget.spend(round.graph.neighbors[suspect].size)
   var flow = Flow {}
   round.add_demands(edit flow, suspect, :left)
   free = Region { opens_at: @holders, level: 0 }

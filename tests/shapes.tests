@@ -56,3 +56,15 @@ pub fn corridor(length: Size, width: Size) -> Edges {
 
   edges
 }
+
+// Triangles whose first corners, the nodes below `count`, also make a clique. It has `3 * count`
+// nodes, and most of its edges join two nodes that are set aside.
+pub fn clique_of_triangles(count: Size) -> Edges {
+  var edges = clique(count)
+  for corner in 0..count {
+    (a, b) = (count + corner, 2 * count + corner)
+    edges.extend([(corner, a), (a, b), (b, corner)])
+  }
+
+  edges
+}
