@@ -1,5 +1,5 @@
 import random
-import twosides { set_aside }
+import twosides { Plan, set_aside }
 import ./shapes
 
 // Tries budgets from none up to nearly all that the search needs.
@@ -22,4 +22,60 @@ test "the steps go over the budget by one pass at most" (seed: u32) {
 // Together these paths are several times as long as the graph is large.
 test "paths that share protected nodes don't take the steps further over" {
   expect_little_overrun(212, shapes.corridor(200, 4), List.filled_by(200, node => Int(node)))
+}
+
+// Returns how many times a larger budget gave a better plan.
+fn expect_no_worse(size: Size, edges: [(Int, Int)], protected: [Int], budgets: [Size]) -> Size {
+  var earlier: Plan? = none, gains: Size = 0
+  for budget in budgets {
+    :smallest(plan) | :out_of_budget(plan) = set_aside(size, edges, protected, budget) else break
+    if earlier is some(before) {
+      expect before.at_least <= plan.at_least <= plan.aside.size <= before.aside.size
+
+      // A search is only ever cut short, so the same steps lead to the same plan.
+      if before.steps > budget { expect plan.places == before.places }
+      if plan.aside.size < before.aside.size { gains += 1 }
+    }
+
+    earlier = plan
+  }
+
+  gains
+}
+
+// Each is about a quarter more than the last.
+fn budgets_up_to(limit: Size) -> List<Size> {
+  var budgets = List<Size>(), budget: Size = 0
+  while budget <= limit {
+    budgets.push(budget)
+    budget += 50 + budget / 4
+  }
+
+  budgets
+}
+
+test "more budget never gives a worse plan, when several parts share it" (seed: u32) {
+  var rng = random.new(seed), edges: shapes.Edges = [], size: Size = 0
+  for _ in 0..=rng.below(5) {
+    width = 10 + rng.below(60)
+    count = width + rng.below(2 * width)
+    edges.append(shapes.shifted(shapes.random_edges(edit rng, width, count), size))
+    size += width
+  }
+
+  protected = shapes.random_nodes(edit rng, size, size / 10)
+  _ = expect_no_worse(size, edges, protected, budgets_up_to(50_000))
+}
+
+test "more budget never gives a worse plan for a large graph, and often a better one" {
+  var gains = 0
+  for (seed, strays) in [(1, 30), (2, 30), (3, 30), (1, 60), (2, 60), (3, 60)] {
+    // Two sides, and a few stray edges that mislead the first plan.
+    var rng = random.new(seed), edges: shapes.Edges = []
+    for _ in 0..2_500 { edges.push((2 * rng.below(500), 2 * rng.below(500) + 1)) }
+    edges.append(shapes.random_edges(edit rng, 1_000, strays))
+    gains += expect_no_worse(1_000, edges, [0, 1, 2], budgets_up_to(1_000_000))
+  }
+
+  expect gains >= 10
 }
