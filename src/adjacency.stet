@@ -133,6 +133,16 @@ pub spec fn Graph.allows(self, places: [Place]) -> Bool {
   }
 }
 
+// The marked nodes can be split, with none of them set aside.
+pub spec fn Graph.can_keep(self, marks: [Bool]) -> Bool {
+  any places: List<Place> { @is_split_keeping(marks, places) }
+}
+
+pub spec fn Graph.is_split_keeping(self, marks: [Bool], places: [Place]) -> Bool {
+  @is_split_by(places)
+    and every node in 0..@size() { not (is_marked(marks, node) and places[node] == :aside) }
+}
+
 // Every split that's allowed sets at least this many nodes aside.
 pub spec fn Graph.needs(self, count: Int) -> Bool {
   every rival: List<Place> {
@@ -198,6 +208,15 @@ pub proof fn odd_loop_is_broken(graph: Graph, nodes: [Node], places: [Place]) {
 
   if every node in nodes { not is_aside(places, node) } {
     prove every i in 0..nodes.size { (places[nodes[i]] == places[nodes[0]]) == (i % 2 == 0) }
+  }
+}
+
+pub proof fn odd_loop_is_not_kept(graph: Graph, marks: [Bool], nodes: [Node]) {
+  require graph.has_odd_loop(nodes), every node in nodes { is_marked(marks, node) }
+  claim not graph.can_keep(marks)
+
+  prove every places: List<Place> { not graph.is_split_keeping(marks, places) } by {
+    if graph.is_split_by(places) { odd_loop_is_broken(graph, nodes, places) }
   }
 }
 

@@ -1,5 +1,5 @@
 // Puts nodes on two sides by breadth-first search, or finds the odd loop that prevents it.
-import ./adjacency { Graph, Node, Place, is_marked }
+import ./adjacency { Graph, Node, Place, is_marked, odd_loop_is_not_kept }
 
 pub type Coloring = places(List<Place>) | odd_loop(List<Node>)
 
@@ -53,6 +53,28 @@ pub fn color(graph: Graph, is_kept: [Bool]) -> Coloring {
   }
 
   :places(forest.depths.map(depth => place_at(depth)))
+}
+
+// The same, for nodes that are known to have no odd loop.
+pub fn split(graph: Graph, is_kept: [Bool]) -> List<Place> {
+  proved require is_kept.size == graph.size(), graph.can_keep(is_kept)
+  claim graph.is_split_by(result)
+    and every node, kept in is_kept { kept == (result[node] != :aside) }
+
+  coloring = color(graph, is_kept)
+  if coloring is :odd_loop(nodes) {
+    proof odd_loop_is_not_kept(graph, is_kept, nodes)
+  }
+
+  coloring.into_places()
+}
+
+fn Coloring.into_places(take self) -> List<Place> {
+  proved require self is :places(_)
+  claim never panics
+
+  :places(places) = take self else never
+  places
 }
 
 fn place_at(depth: Int) -> Place {

@@ -8,8 +8,8 @@ import ./search { Best }
 
 part lemmas/components
 
-// The protected nodes mustn't have an odd loop among themselves.
 pub fn minimize(graph: Graph, edit budget: Budget) -> Best {
+  proved require graph.can_keep(graph.is_protected)
   claim graph.allows(result.places) and graph.needs(result.at_least)
 
   parts = smallest_first(proof_only(graph), connected_parts(graph))
@@ -24,6 +24,7 @@ pub fn minimize(graph: Graph, edit budget: Budget) -> Best {
 
     for at, node in nodes { positions[node] = at }
     piece = graph.part(nodes, positions)
+    proof part_can_keep_protected(graph, piece, nodes)
     best = search.minimize(piece, edit budget)
     proof needs_add_up(graph, is_done, total.at_least, piece, nodes, best.at_least)
     spec before = total.places

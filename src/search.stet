@@ -10,14 +10,12 @@ import ./round { Round, is_partial_split }
 // The best split that was found, and the fewest nodes that any split could set aside.
 pub data Best { places: List<Place>, at_least: Size }
 
-// The protected nodes mustn't have an odd loop among themselves.
 pub fn minimize(graph: Graph, edit budget: Budget) -> Best {
+  proved require graph.can_keep(graph.is_protected)
   claim graph.allows(result.places) and graph.needs(result.at_least)
 
   var is_added = greedy.choose_kept(graph)
-  :places(places) = coloring.color(graph, is_added) else panic("the greedy pass left an odd loop")
-
-  var best = Best { places, at_least: 0 }
+  var best = Best { places: coloring.split(graph, is_added), at_least: 0 }
   for node in 0..graph.size() {
     // A node that hasn't been added is aside, so the places are always a split of the whole graph.
     invariant best.is_sound(graph, is_added)

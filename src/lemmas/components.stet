@@ -1,6 +1,17 @@
 // Why the parts' splits make a split of the whole, and the nodes that they need set aside add up.
 part of components
 
+proof fn part_can_keep_protected(graph: Graph, piece: Graph, nodes: [Node]) {
+  require graph.can_keep(graph.is_protected), piece.is_part_of(graph, nodes)
+  claim piece.can_keep(piece.is_protected)
+
+  prove every places: List<Place> {
+    if graph.is_split_keeping(graph.is_protected, places) { piece.can_keep(piece.is_protected) }
+  } by {
+    prove piece.is_split_keeping(piece.is_protected, nodes.map(node => places[node]))
+  }
+}
+
 proof fn part_is_placed(
   graph: Graph,
   is_done: [Bool],
