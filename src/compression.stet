@@ -53,7 +53,8 @@ pub fn compress(round: Round, edit budget: Budget) -> List<Place>? fails OutOfBu
     var branch = next
     if not branch.could_meet_target(round, lineup, edit finder, edit budget) { continue }
     if branch.choices.size == lineup.suspects.size {
-      return branch.finish(round, lineup, finder.cut(round.graph, branch.flow), edit budget)
+      cut = finder.cut(round.graph, branch.flow, proof_only(lineup.region(branch.choices.size)))
+      return branch.finish(round, lineup, cut, edit budget)
     }
 
     pending.append(branch.children(round, lineup, edit budget))
@@ -121,6 +122,10 @@ fn Branch.could_meet_target(
 ) -> Bool fails OutOfBudget {
   proved require @is_sound(round, lineup)
   claim @is_sound(round, lineup)
+  claim if succeeds and result {
+    finder.is_stuck(round.graph, lineup.region(@choices.size), @flow)
+  }
+
   claim every rival: List<Place> {
     if succeeds and round.is_met_by(rival, :left) and lineup.agrees(rival, @choices) { result }
   } by {

@@ -25,7 +25,7 @@ pub data Flow {
 
 // The scratch space for searching one graph, which makes a search cost only as much as it reaches.
 pub type PathFinder { search: Search }
-  claim every mark in @search.marks { not mark.is_sink and mark.links_in.is_empty() }
+  claim are_blank(@search.marks)
 
 data Search { marks: List<Mark>, visits: List<Visit> = [], steps: Steps = 0 }
 
@@ -54,6 +54,7 @@ pub fn PathFinder.add_path(
     and flow.sources == old flow.sources
     and flow.sinks == old flow.sinks
   claim if succeeds { flow.path_count == old flow.path_count + Int(result) }
+  claim if succeeds and not result { @is_stuck(graph, region, flow) }
 
   // Paths can share protected nodes, so there may be far more links than the graph has edges.
   budget.spend(flow.sources.size + flow.sinks.size + flow.links.size)
@@ -70,14 +71,41 @@ pub fn PathFinder.add_path(
 
 // A minimum cut, given the flow for which `add_path` has just returned false. It has the node of
 // each path at which that search was stopped.
-pub fn PathFinder.cut(self, graph: Graph, flow: Flow) -> List<Node> {
+pub fn PathFinder.cut(self, graph: Graph, flow: Flow, region: ProofOnly<Region>) -> List<Node> {
+  proved require flow.is_sound(graph, region), @is_stuck(graph, region, flow)
   claim every node in result { not is_marked(graph.is_protected, node) }
+  claim result.size <= flow.path_count and @is_walled_in(graph, region, flow, result)
 
   var is_reached = List.filled(graph.size(), false)
-  for visit in @search.visits { is_reached[visit.node] = true }
+  for at, visit in @search.visits {
+    invariant is_reached.size == graph.size()
+    invariant every i in 0..at { @search.visits[i].node < graph.size() }
+    invariant every node, reached in is_reached {
+      reached == is_visited(@search.visits[..at], node)
+    }
+
+    is_reached[visit.node] = true
+  }
+
+  spec zones = is_reached.map(reached => if reached { Zone.near } else { Zone.far })
+  prove every node: Node {
+    (zones.get(node) == :near) == is_visited(@search.visits, node)
+  }
+
+  prove total_rise(flow.links, zones) == flow.path_count
 
   var cut = List<Node>()
-  for link in flow.links {
+  for at, link in flow.links {
+    invariant cut.size <= total_rise(flow.links[..at], zones)
+    invariant every node in cut { not is_marked(graph.is_protected, node) }
+    invariant every i in 0..at {
+      to = flow.links[i].to
+      if not is_marked(graph.is_protected, to) and is_drained(flow, @search.visits, to) {
+        is_visited(@search.visits, to) or cut.has(to)
+      }
+    }
+
+    prove link.rise(zones) >= 0
     if graph.is_protected[link.to] or is_reached[link.to] { continue }
     if link.from is some(from) and not is_reached[from] { continue }
     cut.push(link.to)
@@ -87,22 +115,44 @@ pub fn PathFinder.cut(self, graph: Graph, flow: Flow) -> List<Node> {
 }
 
 fn Search.prepare(edit self, flow: Flow) {
-  proved require are_true_of(@marks, flow)
-  claim are_true_of(@marks, flow) and are_marked(flow.links, @marks) and @visits.is_empty()
+  proved require are_blank(@marks)
+  claim are_true_of(@marks, flow) and are_marked(flow, @marks) and @visits.is_empty()
+  claim every mark in @marks { not mark.is_reached }
 
   @visits.clear()
   @steps = 0
-  for sink in flow.sinks { @marks[sink].is_sink = true }
-  for at, link in flow.links { @marks[link.to].links_in.push(at) }
+  for at, sink in flow.sinks {
+    invariant every i in 0..at {
+      flow.sinks[i] < @marks.size and @marks[flow.sinks[i]].is_sink
+    }
+
+    @marks[sink].is_sink = true
+  }
+
+  for at, link in flow.links {
+    invariant every i in 0..at {
+      flow.links[i].to < @marks.size and @marks[flow.links[i].to].links_in.has(i)
+    }
+
+    @marks[link.to].links_in.push(at)
+  }
 }
 
 fn Search.erase_marks(edit self, flow: Flow) {
-  proved require are_true_of(@marks, flow)
-  claim every mark in @marks { not mark.is_sink and mark.links_in.is_empty() }
+  proved require are_true_of(@marks, flow), @marks_only_visits()
+  claim are_blank(@marks) and @visits == old @visits and @steps == old @steps
 
-  for visit in @visits { @marks[visit.node].is_reached = false }
+  for at, visit in @visits {
+    invariant are_true_of(@marks, flow) and @marks_only_visits()
+    invariant every i in 0..at {
+      @visits[i].node < @marks.size and not @marks[@visits[i].node].is_reached
+    }
+
+    @marks[visit.node].is_reached = false
+  }
+
   for at, sink in flow.sinks {
-    invariant are_true_of(@marks, flow)
+    invariant are_true_of(@marks, flow) and every mark in @marks { not mark.is_reached }
     invariant every node, mark in @marks { not (mark.is_sink and flow.sinks[..at].has(node)) }
 
     @marks[sink].is_sink = false
@@ -116,16 +166,23 @@ fn Search.run(edit self, graph: Graph, region: Region, flow: Flow) -> Size? {
   proved require @is_sound(graph, region, flow)
   claim @is_sound(graph, region, flow)
   claim if result is some(last) { last < @visits.size and flow.sinks.has(@visits[last].node) }
+  claim if result is none { is_explored(graph, region, flow, @visits, @visits.size) }
 
   @enter_all(graph, region, flow, flow.sources, none)
 
   var at: Size = 0
   while at < @visits.size {
+    invariant @is_sound(graph, region, flow) and is_explored(graph, region, flow, @visits, at)
+
     node = @visits[at].node
     if @marks[node].is_sink { return at }
     @steps += 1 + graph.neighbors[node].size
+    spec before = @visits
     @enter_all(graph, region, flow, graph.neighbors[node], at)
+    spec between = @visits
     @take_links_into(flow, node, at, proof_only(graph), proof_only(region))
+    proof visits_grow(graph, region, flow, before, @visits)
+    proof visits_grow(graph, region, flow, between, @visits)
     at += 1
   }
 
@@ -143,14 +200,22 @@ fn Search.enter_all(
   proved require @is_sound(graph, region, flow)
   proved require every node in nodes { @can_enter(graph, flow, previous, node) }
   claim @is_sound(graph, region, flow) and (old @visits).is_prefix_of(@visits)
+  claim every node in nodes { is_entered(graph, region, flow, @visits, node) }
 
-  for node in nodes {
+  for at, node in nodes {
+    invariant @is_sound(graph, region, flow) and (old @visits).is_prefix_of(@visits)
+    invariant every i in 0..at { is_entered(graph, region, flow, @visits, nodes[i]) }
+
     if not region.has(node) or @marks[node].is_reached { continue }
+    spec before = @visits
     if @marks[node].links_in.is_empty() or graph.is_protected[node] {
       @reach(Visit { node, previous, taken_link: none })
     } else {
+      prove flow.links[@marks[node].links_in[0]].to == node
       @take_links_into(flow, node, previous, proof_only(graph), proof_only(region))
     }
+
+    proof visits_grow(graph, region, flow, before, @visits)
   }
 }
 
@@ -164,8 +229,16 @@ fn Search.take_links_into(
 ) {
   proved require @is_sound(graph, region, flow), @can_enter(graph, flow, previous, node)
   claim @is_sound(graph, region, flow) and (old @visits).is_prefix_of(@visits)
+  claim is_drained(flow, @visits, node)
 
   for i in 0..@marks[node].links_in.size {
+    invariant @is_sound(graph, region, flow) and (old @visits).is_prefix_of(@visits)
+    invariant @marks.size == old @marks.size
+      and @marks[node].links_in == (old @marks)[node].links_in
+    invariant every j in 0..i {
+      if flow.links[@marks[node].links_in[j]].from is some(from) { is_visited(@visits, from) }
+    }
+
     taken_link = @marks[node].links_in[i]
     if flow.links[taken_link].from is some(from) and not @marks[from].is_reached {
       @reach(Visit { node: from, previous, taken_link })
@@ -232,7 +305,7 @@ pub spec fn Region.is_open(self, node: Int) -> Bool {
 pub spec fn Flow.is_sound(self, graph: Graph, region: Region) -> Bool {
   are_sound(graph, region, @sources, @links) and every zones: List<Zone> {
     if every sink in @sinks { zones.get(sink) != :near } {
-      total_rise(@links, zones) >= @path_count
+      total_rise(@links, zones) == @path_count
     }
   }
 }
@@ -248,6 +321,33 @@ pub spec fn Flow.extends(self, earlier: Flow) -> Bool {
 pub spec fn Flow.is_separated_by(self, zones: [Zone]) -> Bool {
   (every source in @sources { source < zones.size and zones[source] != :far })
     and every sink in @sinks { zones.get(sink) != :near }
+}
+
+// The last search found no room for another path.
+pub spec fn PathFinder.is_stuck(self, graph: Graph, region: Region, flow: Flow) -> Bool {
+  is_explored(graph, region, flow, @search.visits, @search.visits.size)
+}
+
+pub spec fn PathFinder.has_reached(self, node: Int) -> Bool { is_visited(@search.visits, node) }
+
+// The nodes that the last search reached include no sink, and the region has no way out of them, or
+// from a source, except through the cut.
+pub spec fn PathFinder.is_walled_in(
+  self,
+  graph: Graph,
+  region: Region,
+  flow: Flow,
+  cut: [Node],
+) -> Bool {
+  (every sink in flow.sinks { not @has_reached(sink) })
+    and (every source in flow.sources {
+      if region.is_open(source) { @has_reached(source) or cut.has(source) }
+    })
+    and every a: Node, b: Node {
+      if @has_reached(a) and graph.joins(a, b) and region.is_open(b) {
+        @has_reached(b) or cut.has(b)
+      }
+    }
 }
 
 // No protected node is cut, and no edge gets past the cut.

@@ -4,7 +4,7 @@ import ../tests/shapes
 fn minimum_cut(graph: Graph, region: Region, edit flow: Flow) -> List<Node> {
   var finder = PathFinder(graph), budget = Budget(1_000_000)
   while finder.add_path(graph, region, edit flow, edit budget) {}
-  finder.cut(graph, flow)
+  finder.cut(graph, flow, proof_only(region))
 }
 
 test "a short path is rerouted to make room for a second" {

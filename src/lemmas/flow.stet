@@ -45,9 +45,15 @@ spec fn are_true_of(marks: [Mark], flow: Flow) -> Bool {
   }
 }
 
-spec fn are_marked(links: [Link], marks: [Mark]) -> Bool {
-  every link in links {
-    link.to < marks.size and not marks[link.to].links_in.is_empty()
+// The marks tell of every sink and link.
+spec fn are_marked(flow: Flow, marks: [Mark]) -> Bool {
+  (every sink in flow.sinks { sink < marks.size and marks[sink].is_sink })
+    and every at, link in flow.links { link.to < marks.size and marks[link.to].links_in.has(at) }
+}
+
+spec fn are_blank(marks: [Mark]) -> Bool {
+  every mark in marks {
+    not mark.is_reached and not mark.is_sink and mark.links_in.is_empty()
   }
 }
 
@@ -80,7 +86,8 @@ spec fn is_tree(graph: Graph, region: Region, flow: Flow, visits: [Visit], count
 
 spec fn Search.is_sound(self, graph: Graph, region: Region, flow: Flow) -> Bool {
   are_true_of(@marks, flow)
-    and are_marked(flow.links, @marks)
+    and are_marked(flow, @marks)
+    and @marks_only_visits()
     and is_tree(graph, region, flow, @visits, @visits.size)
     and every visit in @visits { visit.node < @marks.size and @marks[visit.node].is_reached }
 }
@@ -88,4 +95,57 @@ spec fn Search.is_sound(self, graph: Graph, region: Region, flow: Flow) -> Bool 
 spec fn Search.can_enter(self, graph: Graph, flow: Flow, previous: Size?, node: Node) -> Bool {
   (if previous is some(at) { at < @visits.size })
     and can_link(graph, flow.sources, origin(@visits, previous), node)
+}
+
+spec fn Search.marks_only_visits(self) -> Bool {
+  every node, mark in @marks {
+    if mark.is_reached { is_visited(@visits, node) }
+  }
+}
+
+// Why a search that's stuck has found a cut of just that size. No path comes back into the nodes
+// that it visited, so each leaves them once, and it's cut there.
+
+proof fn visits_grow(graph: Graph, region: Region, flow: Flow, before: [Visit], after: [Visit]) {
+  require before.is_prefix_of(after)
+  claim every node: Node {
+    if is_drained(flow, before, node) { is_drained(flow, after, node) }
+  }
+
+  claim every node: Node {
+    if is_entered(graph, region, flow, before, node) {
+      is_entered(graph, region, flow, after, node)
+    }
+  }
+}
+
+spec fn is_visited(visits: [Visit], node: Int) -> Bool {
+  any visit in visits { visit.node == node }
+}
+
+// The search has gone back along every link into the node.
+spec fn is_drained(flow: Flow, visits: [Visit], node: Int) -> Bool {
+  every link in flow.links {
+    if link.to == node and link.from is some(from) { is_visited(visits, from) }
+  }
+}
+
+// The search has done all that it can on coming to this node.
+spec fn is_entered(graph: Graph, region: Region, flow: Flow, visits: [Visit], node: Int) -> Bool {
+  is_full = not is_marked(graph.is_protected, node) and any link in flow.links { link.to == node }
+  not region.is_open(node)
+    or is_visited(visits, node)
+    or (is_full and is_drained(flow, visits, node))
+}
+
+// The search has gone on from the sources and from its first `count` visits, and met no sink.
+spec fn is_explored(graph: Graph, region: Region, flow: Flow, visits: [Visit], count: Int) -> Bool {
+  count <= visits.size
+    and (every source in flow.sources { is_entered(graph, region, flow, visits, source) })
+    and every i in 0..count {
+      node = visits[i].node
+      not flow.sinks.has(node) and is_drained(flow, visits, node) and every other: Node {
+        if graph.joins(node, other) { is_entered(graph, region, flow, visits, other) }
+      }
+    }
 }
