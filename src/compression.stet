@@ -45,7 +45,10 @@ pub fn compress(round: Round, edit budget: Budget) -> List<Place>? fails OutOfBu
   var pending: List<Branch> = [try Branch {}.then(round, lineup, :left, edit budget)]
   while pending.pop() is some(next) {
     // No split that meets the target has been dropped.
-    invariant every waiting in pending { waiting.is_sound(round, lineup) }
+    invariant every waiting in pending {
+      waiting.is_sound(round, lineup) and waiting.is_complete(round, lineup)
+    }
+
     invariant every rival: List<Place> {
       if round.is_met_by(rival, :left) { covers(lineup, pending, rival) }
     }
@@ -54,6 +57,7 @@ pub fn compress(round: Round, edit budget: Budget) -> List<Place>? fails OutOfBu
     if not branch.could_meet_target(round, lineup, edit finder, edit budget) { continue }
     if branch.choices.size == lineup.suspects.size {
       cut = finder.cut(round.graph, branch.flow, proof_only(lineup.region(branch.choices.size)))
+      proof cut_gives_split(round, lineup, branch, finder, cut)
       return branch.finish(round, lineup, cut, edit budget)
     }
 
@@ -66,9 +70,11 @@ pub fn compress(round: Round, edit budget: Budget) -> List<Place>? fails OutOfBu
 // The last is tried first. It leaves the suspect aside, as most better splits do.
 fn Branch.children(self, round: Round, lineup: Lineup, edit budget: Budget) -> List<Branch>
     fails OutOfBudget {
-  proved require @is_sound(round, lineup)
+  proved require @is_sound(round, lineup), @is_complete(round, lineup)
   claim if succeeds {
-    every child in result { child.is_sound(round, lineup) }
+    every child in result {
+      child.is_sound(round, lineup) and child.is_complete(round, lineup)
+    }
   }
 
   claim every rival: List<Place> {
@@ -88,9 +94,10 @@ fn Branch.children(self, round: Round, lineup: Lineup, edit budget: Budget) -> L
 // The branch that makes this choice for the next suspect, unless that clashes with an earlier one.
 fn Branch.then(self, round: Round, lineup: Lineup, choice: Place, edit budget: Budget) -> Branch?
     fails OutOfBudget {
-  proved require @is_sound(round, lineup)
+  proved require @is_sound(round, lineup), @is_complete(round, lineup)
   claim @choices.size < lineup.suspects.size
   claim if succeeds and result is some(child) { child.is_sound(round, lineup) }
+  claim if succeeds and result is some(child) { child.is_complete(round, lineup) }
   claim every rival: List<Place> {
     if succeeds
         and round.graph.allows(rival)
@@ -120,8 +127,8 @@ fn Branch.could_meet_target(
   edit finder: PathFinder,
   edit budget: Budget,
 ) -> Bool fails OutOfBudget {
-  proved require @is_sound(round, lineup)
-  claim @is_sound(round, lineup)
+  proved require @is_sound(round, lineup), @is_complete(round, lineup)
+  claim @is_sound(round, lineup) and @is_complete(round, lineup)
   claim if succeeds and result {
     finder.is_stuck(round.graph, lineup.region(@choices.size), @flow)
   }
@@ -135,7 +142,7 @@ fn Branch.could_meet_target(
   region = lineup.region(@choices.size)
   largest_cut = round.target - lineup.known_cost(@choices)
   while @flow.path_count <= largest_cut {
-    invariant @is_sound(round, lineup)
+    invariant @is_sound(round, lineup) and @is_complete(round, lineup)
 
     if not finder.add_path(round.graph, region, edit @flow, edit budget) { return true }
   }
@@ -153,6 +160,7 @@ fn Branch.finish(
 ) -> List<Place> fails OutOfBudget {
   proved require round.is_sound(), lineup.is_sound(round)
   proved require every node in cut { not is_marked(round.graph.is_protected, node) }
+  proved require any places: List<Place> { @leads_to(round, lineup, cut, places) }
   claim if succeeds { is_partial_split(round.graph, result, round.is_added) }
 
   budget.spend(round.graph.neighbors.sum(neighbors => 1 + neighbors.size))
@@ -160,14 +168,16 @@ fn Branch.finish(
     round.is_added[node] and lineup.choice_for(node, @choices) != :aside
   })
 
-  for node in cut {
-    invariant every other, kept in is_kept {
-      if kept { round.is_added[other] } else { not round.graph.is_protected[other] }
-    }
+  for at, node in cut {
+    invariant is_kept.size == round.graph.size()
+    invariant every other, kept in is_kept { kept == @keeps(round, lineup, cut[..at], other) }
 
     is_kept[node] = false
   }
 
-  :places(places) = coloring.color(round.graph, is_kept) else panic("a cut left an odd loop")
-  places
+  prove every places: List<Place> {
+    if @leads_to(round, lineup, cut, places) { round.graph.is_split_keeping(is_kept, places) }
+  }
+
+  coloring.split(round.graph, is_kept)
 }

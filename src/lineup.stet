@@ -26,7 +26,7 @@ data Loops { holders: List<Size>, with_loop: List<Node> = [], without_loop: List
 pub fn Lineup.new(round: Round, edit finder: PathFinder, edit budget: Budget) -> Lineup
     fails OutOfBudget {
   proved require round.is_sound()
-  claim if succeeds { result.is_sound(round) }
+  claim if succeeds { result.is_sound(round) and result.is_complete(round) }
 
   var loops = Loops(round.places)
   for node in 0..round.graph.size() {
@@ -142,7 +142,11 @@ fn arrange(round: Round, take suspects: List<Node>, loop_count: Size, holders: [
       and if at >= suspects.size - loop_count { holds_loop(round, holders, suspect) }
   }
 
-  claim result.is_sound(round)
+  proved require every node in 0..holders.size {
+    if round.has_suspect(node) { suspects.has(node) }
+  }
+
+  claim result.is_sound(round) and result.is_complete(round)
 
   var levels = List<Size>.filled(holders.size, 0)
   for at, suspect in suspects {
@@ -194,6 +198,18 @@ pub spec fn Lineup.is_sound(self, round: Round) -> Bool {
         }
       }
     }
+}
+
+// By the last level, every suspect has a place and paths can use every node that's kept.
+pub spec fn Lineup.is_complete(self, round: Round) -> Bool {
+  (every node, level in @levels {
+    if round.has_suspect(node) { level > 0 }
+  }) and every node, level in @opens_at { level <= @suspects.size or is_aside(round.places, node) }
+}
+
+// The place that the choices give a node, as in `choice_for`.
+pub spec fn Lineup.chosen(self, node: Int, choices: [Place]) -> Place? {
+  if 0 <= node < @levels.size { choices.get(@levels[node] - 1) } else { none }
 }
 
 // The rival makes these choices for the first suspects.

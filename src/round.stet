@@ -13,7 +13,7 @@ pub fn Round.is_suspect(self, node: Node) -> Bool { @is_added[node] and @places[
 // sources. Those on the same side have to cross over, and become sinks.
 pub fn Round.add_demands(self, edit flow: Flow, suspect: Node, side: Place) {
   require side != :aside
-  claim flow.extends(old flow)
+  claim flow.extends(old flow) and @has_demands(flow, suspect, side)
   claim every rival: List<Place> {
     if @is_sound()
         and @graph.allows(rival)
@@ -43,6 +43,14 @@ pub spec fn is_partial_split(graph: Graph, places: [Place], is_added: [Bool]) ->
 
 pub spec fn Round.has_suspect(self, node: Int) -> Bool {
   is_marked(@is_added, node) and is_aside(@places, node)
+}
+
+pub spec fn Round.has_demands(self, flow: Flow, suspect: Node, side: Place) -> Bool {
+  every node in 0..@places.size {
+    if @graph.joins(suspect, node) and @places[node] != :aside {
+      if @places[node] == side { flow.sinks.has(node) } else { flow.sources.has(node) }
+    }
+  }
 }
 
 // The rival meets the target, with the newest node on this side.

@@ -34,3 +34,93 @@ spec fn Branch.is_sound(self, round: Round, lineup: Lineup) -> Bool {
 spec fn covers(lineup: Lineup, branches: [Branch], rival: [Place]) -> Bool {
   any branch in branches { lineup.agrees(rival, branch.choices) }
 }
+
+// Why a cut leads to a split. The suspects go where they were chosen to, the nodes that the last
+// search reached stay on their sides, and the rest cross over.
+
+proof fn cut_gives_split(
+  round: Round,
+  lineup: Lineup,
+  branch: Branch,
+  finder: PathFinder,
+  cut: [Node],
+) {
+  require branch.is_sound(round, lineup),
+    branch.is_complete(round, lineup),
+    lineup.is_complete(round)
+  require branch.choices.size == lineup.suspects.size
+  require finder.is_walled_in(round.graph, lineup.region(branch.choices.size), branch.flow, cut)
+  claim any places: List<Place> { branch.leads_to(round, lineup, cut, places) }
+
+  places =
+    range_list(0, round.graph.size()).map(node => branch.place(round, lineup, finder, cut, node))
+  prove every a in 0..places.size {
+    every b in 0..places.size {
+      if round.graph.joins(a, b) { places[a] != places[b] or places[a] == :aside }
+    }
+  } by {
+    edge_crosses(round, lineup, branch, finder, cut, a)
+  }
+
+  prove branch.leads_to(round, lineup, cut, places)
+}
+
+proof fn edge_crosses(
+  round: Round,
+  lineup: Lineup,
+  branch: Branch,
+  finder: PathFinder,
+  cut: [Node],
+  a: Node,
+) {
+  require branch.is_sound(round, lineup),
+    branch.is_complete(round, lineup),
+    lineup.is_complete(round)
+  require branch.choices.size == lineup.suspects.size
+  require finder.is_walled_in(round.graph, lineup.region(branch.choices.size), branch.flow, cut)
+  require a < round.graph.size()
+  claim every b in 0..round.graph.size() {
+    place = branch.place(round, lineup, finder, cut, a)
+    if round.graph.joins(a, b) {
+      place == :aside or place != branch.place(round, lineup, finder, cut, b)
+    }
+  }
+}
+
+spec fn Branch.place(
+  self,
+  round: Round,
+  lineup: Lineup,
+  finder: PathFinder,
+  cut: [Node],
+  node: Int,
+) -> Place {
+  if lineup.chosen(node, @choices) is some(choice) { return choice }
+  if any other in cut { other == node } { return :aside }
+  place = round.places.get(node) else Place.aside
+  if finder.has_reached(node) { place } else { place.opposite() }
+}
+
+// No two neighbors were chosen for one side, and the flow has every choice's demands.
+spec fn Branch.is_complete(self, round: Round, lineup: Lineup) -> Bool {
+  @choices.size <= lineup.suspects.size and every at, choice in @choices {
+    suspect = lineup.suspects[at]
+    if choice != :aside {
+      round.has_demands(@flow, suspect, choice) and every other in 0..round.graph.size() {
+        if round.graph.joins(suspect, other) { lineup.chosen(other, @choices) != choice }
+      }
+    }
+  }
+}
+
+spec fn Branch.keeps(self, round: Round, lineup: Lineup, cut: [Node], node: Int) -> Bool {
+  is_marked(round.is_added, node)
+    and lineup.chosen(node, @choices) != :aside
+    and every other in cut { other != node }
+}
+
+spec fn Branch.leads_to(self, round: Round, lineup: Lineup, cut: [Node], places: [Place]) -> Bool {
+  round.graph.is_split_by(places) and every node, place in places {
+    if @keeps(round, lineup, cut, node) { place != :aside }
+  }
+}

@@ -99,6 +99,11 @@ spec fn Loops.is_sound(self, round: Round, end: Int) -> Bool {
     })
     and are_earlier_suspects(round, @with_loop, end)
     and are_earlier_suspects(round, @without_loop, end)
+    and (every node in 0..end {
+      if round.has_suspect(node) and node != round.newest {
+        @with_loop.has(node) or @without_loop.has(node)
+      }
+    })
     and every suspect in @with_loop {
       holds_loop(round, @holders, suspect) and not @without_loop.has(suspect)
     }
