@@ -95,7 +95,10 @@ export fn set_aside(
     plan.steps <= budget and needs(node_count, edges, protected, plan.aside.size)
   }
 
-  claim if succeeds and result is :out_of_budget(plan) { plan.steps > budget }
+  claim if succeeds and result is :out_of_budget(plan) {
+    budget < plan.steps <= budget + node_count + 2 * edges.size
+  }
+
   claim if succeeds and result is :impossible(nodes) {
     is_odd_loop(edges, nodes)
       and (every node in nodes { protected.has(node) })
@@ -142,7 +145,9 @@ fn checked_graph(node_count: Size, edges: [(Int, Int)], protected: [Int] = []) -
   claim succeeds
     == (are_within(node_count, edges) and every node in protected { 0 <= node < node_count })
   claim if succeeds {
-    result.size() == node_count and is_graph_of(result, edges, protected)
+    result.size() == node_count
+      and is_graph_of(result, edges, protected)
+      and result.one_pass() == node_count + 2 * edges.size
   }
 
   for (a, b) in edges {

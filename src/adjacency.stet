@@ -1,5 +1,5 @@
 // An undirected graph, and what it means to split one.
-import ./counting { count_grows, count_nodes }
+import ./counting { count_grows, count_nodes, sum_listed }
 
 // Nodes are numbered from 0.
 pub type Node = Size
@@ -22,7 +22,7 @@ pub type Graph { pub readonly neighbors: List<List<Node>>, pub readonly is_prote
 
 pub fn Graph.new(size: Size, edges: [(Int, Int)], protected: [Int] = []) -> Graph {
   proved require every edge in edges { 0 <= edge.0 < size and 0 <= edge.1 < size }
-  claim result.size() == size
+  claim result.size() == size and result.one_pass() == size + 2 * edges.size
   claim every a: Int, b: Int {
     result.joins(a, b) == (edges.has((a, b)) or edges.has((b, a)))
   }
@@ -33,7 +33,9 @@ pub fn Graph.new(size: Size, edges: [(Int, Int)], protected: [Int] = []) -> Grap
   for node in protected { is_protected[node] = true }
 
   var neighbors = List.filled(size, List<Node>())
-  for (from, to) in edges {
+  for at, (from, to) in edges {
+    invariant neighbors.sum(list => 1 + list.size) == size + 2 * at
+
     add_neighbor(edit neighbors, from, to)
     add_neighbor(edit neighbors, to, from)
   }
@@ -43,6 +45,7 @@ pub fn Graph.new(size: Size, edges: [(Int, Int)], protected: [Int] = []) -> Grap
 
 fn add_neighbor(edit neighbors: List<List<Node>>, from: Node, to: Node) {
   claim neighbors.size == old neighbors.size
+  claim neighbors.sum(list => 1 + list.size) == (old neighbors).sum(list => 1 + list.size) + 1
   claim every a: Int, b: Int {
     leads_to(neighbors, a, b) == (leads_to(old neighbors, a, b) or (a == from and b == to))
   }
@@ -57,11 +60,12 @@ pub fn Graph.size(self) -> Size { @neighbors.size }
 pub fn Graph.part(self, nodes: [Node], positions: [Size]) -> Graph {
   proved require @has_part(nodes), positions.size == @size()
   proved require every at, node in nodes { positions[node] == at }
-  claim result.is_part_of(self, nodes)
+  claim result.is_part_of(self, nodes) and result.one_pass() <= @one_pass()
 
   var neighbors = List<List<Node>>()
   for at, node in nodes {
     invariant neighbors.size == at
+    invariant neighbors.sum(list => 1 + list.size) == @steps_through(nodes[..at])
     invariant every a: Int, b: Int {
       leads_to(neighbors, a, b)
         == (0 <= a < at and 0 <= b < nodes.size and @joins(nodes[a], nodes[b]))
@@ -75,6 +79,7 @@ pub fn Graph.part(self, nodes: [Node], positions: [Size]) -> Graph {
     neighbors.push(renumbered)
   }
 
+  proof is_within_one_pass(self, nodes)
   Graph { neighbors, is_protected: nodes.map(node => @is_protected[node]) }
 }
 
@@ -116,6 +121,15 @@ fn find_all(candidates: [Node], edit nodes: List<Node>, edit is_found: List<Bool
 // Claims about a graph are written in these terms. A *rival* is any split that it allows.
 
 pub spec fn Graph.joins(self, a: Int, b: Int) -> Bool { leads_to(@neighbors, a, b) }
+
+// The steps that it takes to look at every node and at each of its edges.
+pub spec fn Graph.one_pass(self) -> Int { @neighbors.sum(list => 1 + list.size) }
+
+pub spec fn Graph.steps_through(self, nodes: [Node]) -> Int { nodes.sum(node => @steps_at(node)) }
+
+pub spec fn Graph.steps_at(self, node: Node) -> Int {
+  if node < @size() { 1 + @neighbors[node].size } else { 0 }
+}
 
 // Every node has a place, and no edge has both of its ends on one side.
 pub spec fn Graph.is_split_by(self, places: [Place]) -> Bool {
@@ -218,6 +232,15 @@ pub proof fn odd_loop_is_not_kept(graph: Graph, marks: [Bool], nodes: [Node]) {
   prove every places: List<Place> { not graph.is_split_keeping(marks, places) } by {
     if graph.is_split_by(places) { odd_loop_is_broken(graph, nodes, places) }
   }
+}
+
+pub proof fn is_within_one_pass(graph: Graph, nodes: [Node]) {
+  require nodes.all_distinct(node => node)
+  claim graph.steps_through(nodes) <= graph.one_pass()
+
+  weights = graph.neighbors.map(list => 1 + list.size)
+  sum_listed(weights, nodes)
+  sum_same(nodes, node => graph.steps_at(node), node => weights.get(node) else 0)
 }
 
 pub proof fn needs_among_all(graph: Graph, marks: [Bool], count: Int) {

@@ -29,3 +29,9 @@ pub fn Budget.record(edit self, steps: Steps) fails OutOfBudget {
   if not @is_exceeded() { @spent += steps }
   if @is_exceeded() { fail OutOfBudget {} }
 }
+
+// The count has only gone up, and it's no more than `one_pass` over the limit.
+pub spec fn Budget.follows(self, earlier: Budget, one_pass: Int) -> Bool {
+  @limit == earlier.limit
+    and earlier.spent <= @spent <= max(earlier.spent, @limit + max(one_pass, 1))
+}

@@ -10,6 +10,8 @@ part lemmas/components
 
 pub fn minimize(graph: Graph, edit budget: Budget) -> Best {
   proved require graph.can_keep(graph.is_protected)
+  claim budget.follows(old budget, graph.one_pass())
+  claim if graph.size() == 0 { budget == old budget }
   claim graph.allows(result.places) and graph.needs(result.at_least)
 
   parts = smallest_first(proof_only(graph), connected_parts(graph))

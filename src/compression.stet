@@ -23,6 +23,7 @@ data Branch { choices: List<Place> = [], flow: Flow = Flow {} }
 // Returns a split that meets the round's target, if there is one.
 pub fn compress(round: Round, edit budget: Budget) -> List<Place>? fails OutOfBudget {
   proved require round.is_sound()
+  claim budget.follows(old budget, round.graph.one_pass()) and if fails { budget.is_exceeded() }
   claim if succeeds and result is some(places) {
     is_partial_split(round.graph, places, round.is_added)
   }
@@ -71,6 +72,7 @@ pub fn compress(round: Round, edit budget: Budget) -> List<Place>? fails OutOfBu
 fn Branch.children(self, round: Round, lineup: Lineup, edit budget: Budget) -> List<Branch>
     fails OutOfBudget {
   proved require @is_sound(round, lineup), @is_complete(round, lineup)
+  claim budget.follows(old budget, round.graph.one_pass()) and if fails { budget.is_exceeded() }
   claim if succeeds {
     every child in result {
       child.is_sound(round, lineup) and child.is_complete(round, lineup)
@@ -95,6 +97,7 @@ fn Branch.children(self, round: Round, lineup: Lineup, edit budget: Budget) -> L
 fn Branch.then(self, round: Round, lineup: Lineup, choice: Place, edit budget: Budget) -> Branch?
     fails OutOfBudget {
   proved require @is_sound(round, lineup), @is_complete(round, lineup)
+  claim budget.follows(old budget, round.graph.one_pass()) and if fails { budget.is_exceeded() }
   claim @choices.size < lineup.suspects.size
   claim if succeeds and result is some(child) { child.is_sound(round, lineup) }
   claim if succeeds and result is some(child) { child.is_complete(round, lineup) }
@@ -128,6 +131,7 @@ fn Branch.could_meet_target(
   edit budget: Budget,
 ) -> Bool fails OutOfBudget {
   proved require @is_sound(round, lineup), @is_complete(round, lineup)
+  claim budget.follows(old budget, round.graph.one_pass()) and if fails { budget.is_exceeded() }
   claim @is_sound(round, lineup) and @is_complete(round, lineup)
   claim if succeeds and result {
     finder.is_stuck(round.graph, lineup.region(@choices.size), @flow)
@@ -161,6 +165,7 @@ fn Branch.finish(
   proved require round.is_sound(), lineup.is_sound(round)
   proved require every node in cut { not is_marked(round.graph.is_protected, node) }
   proved require any places: List<Place> { @leads_to(round, lineup, cut, places) }
+  claim budget.follows(old budget, round.graph.one_pass()) and if fails { budget.is_exceeded() }
   claim if succeeds { is_partial_split(round.graph, result, round.is_added) }
 
   budget.spend(round.graph.neighbors.sum(neighbors => 1 + neighbors.size))

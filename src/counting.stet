@@ -51,3 +51,17 @@ proof fn count_listed_below(size: Int, nodes: [Size], passes: fn(Int) -> Bool) {
 
   if size > 0 { count_listed_below(size - 1, nodes, passes) }
 }
+
+// Different nodes weigh no more than all the nodes do.
+pub proof fn sum_listed(weights: [Int], nodes: [Size]) {
+  require nodes.all_distinct(node => node), every weight in weights { weight >= 0 }
+  decreases nodes.size
+  claim nodes.sum(node => weights.get(node) else 0) <= weights.sum()
+
+  if nodes.last() is some(last) {
+    rest = nodes[..nodes.size - 1]
+    others = if last < weights.size { weights.with_item_at(last, 0) } else { weights }
+    sum_listed(others, rest)
+    sum_same(rest, node => weights.get(node) else 0, node => others.get(node) else 0)
+  }
+}

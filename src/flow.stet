@@ -1,6 +1,6 @@
 // Finds the fewest unprotected nodes that cut some sources off from some sinks, by finding the most
 // paths between them that share no unprotected node. A source or a sink can be cut too.
-import ./adjacency { Graph, Node, is_marked }
+import ./adjacency { Graph, Node, is_marked, is_within_one_pass }
 import ./budget { Budget, OutOfBudget, Steps }
 import ./counting { count_listed, count_nodes }
 
@@ -50,16 +50,23 @@ pub fn PathFinder.add_path(
   edit budget: Budget,
 ) -> Bool fails OutOfBudget {
   proved require flow.is_sound(graph, region)
+  claim budget.follows(old budget, graph.one_pass()) and if fails { budget.is_exceeded() }
   claim flow.is_sound(graph, region)
     and flow.sources == old flow.sources
     and flow.sinks == old flow.sinks
   claim if succeeds { flow.path_count == old flow.path_count + Int(result) }
+  claim if succeeds {
+    paid_ahead = flow.sources.size + flow.sinks.size + old flow.links.size
+    budget.spent == old budget.spent + paid_ahead + @search.steps
+  }
+
   claim if succeeds and not result { @is_stuck(graph, region, flow) }
 
   // Paths can share protected nodes, so there may be far more links than the graph has edges.
   budget.spend(flow.sources.size + flow.sinks.size + flow.links.size)
   @search.prepare(flow)
   end = @search.run(graph, region, flow)
+  proof is_within_one_pass(graph, nodes_of(@search.visits[..end else @search.visits.size]))
   @search.erase_marks(flow)
   budget.record(@search.steps)
   if end is some(last) {
@@ -117,7 +124,7 @@ pub fn PathFinder.cut(self, graph: Graph, flow: Flow, region: ProofOnly<Region>)
 fn Search.prepare(edit self, flow: Flow) {
   proved require are_blank(@marks)
   claim are_true_of(@marks, flow) and are_marked(flow, @marks) and @visits.is_empty()
-  claim every mark in @marks { not mark.is_reached }
+  claim @steps == 0 and every mark in @marks { not mark.is_reached }
 
   @visits.clear()
   @steps = 0
@@ -168,11 +175,15 @@ fn Search.run(edit self, graph: Graph, region: Region, flow: Flow) -> Size? {
   claim if result is some(last) { last < @visits.size and flow.sinks.has(@visits[last].node) }
   claim if result is none { is_explored(graph, region, flow, @visits, @visits.size) }
 
+  // Every node that the search goes on from is counted, along with its edges.
+  claim @steps == old @steps + graph.steps_through(nodes_of(@visits[..result else @visits.size]))
+
   @enter_all(graph, region, flow, flow.sources, none)
 
   var at: Size = 0
   while at < @visits.size {
     invariant @is_sound(graph, region, flow) and is_explored(graph, region, flow, @visits, at)
+    invariant @steps == old @steps + graph.steps_through(nodes_of(@visits[..at]))
 
     node = @visits[at].node
     if @marks[node].is_sink { return at }
@@ -183,6 +194,7 @@ fn Search.run(edit self, graph: Graph, region: Region, flow: Flow) -> Size? {
     @take_links_into(flow, node, at, proof_only(graph), proof_only(region))
     proof visits_grow(graph, region, flow, before, @visits)
     proof visits_grow(graph, region, flow, between, @visits)
+    prove nodes_of(@visits[..at + 1]) == nodes_of(before[..at]) + [node]
     at += 1
   }
 

@@ -4,7 +4,7 @@
 // Where it can, each suspect reserves an odd loop that shares no node with the others. Any split
 // has to break each of those, so they count against a branch long before the search gets to them.
 // Then loops that are far apart don't multiply each other's work.
-import ./adjacency { Node, Place, aside_among, is_aside, is_marked, mirrored }
+import ./adjacency { Node, Place, aside_among, is_aside, is_marked, is_within_one_pass, mirrored }
 import ./budget { Budget, OutOfBudget }
 import ./counting { count_grows, count_nodes, counts_add }
 import ./flow { Flow, PathFinder, Region, cut_size, cuts_every_path }
@@ -26,6 +26,7 @@ data Loops { holders: List<Size>, with_loop: List<Node> = [], without_loop: List
 pub fn Lineup.new(round: Round, edit finder: PathFinder, edit budget: Budget) -> Lineup
     fails OutOfBudget {
   proved require round.is_sound()
+  claim budget.follows(old budget, round.graph.one_pass()) and if fails { budget.is_exceeded() }
   claim if succeeds { result.is_sound(round) and result.is_complete(round) }
 
   var loops = Loops(round.places)
@@ -65,6 +66,7 @@ fn Loops.find(
   edit budget: Budget,
 ) -> Flow? fails OutOfBudget {
   proved require round.is_sound()
+  claim budget.follows(old budget, round.graph.one_pass()) and if fails { budget.is_exceeded() }
   claim if succeeds and result is some(path) {
     (every link in path.links { @holders.get(link.to) == 0 }) and every rival: List<Place> {
       if round.graph.allows(rival) and not is_aside(rival, suspect) {
@@ -104,6 +106,7 @@ fn Loops.reserve(
 ) fails OutOfBudget {
   proved require round.is_sound(), @is_sound(round, suspect)
   proved require round.has_suspect(suspect), suspect != round.newest
+  claim budget.follows(old budget, round.graph.one_pass()) and if fails { budget.is_exceeded() }
   claim if succeeds { @is_sound(round, suspect + 1) }
 
   if @find(round, suspect, edit finder, edit budget) is some(path) {
@@ -122,10 +125,12 @@ fn Loops.reserve(
 
 fn nearest_first(round: Round, nodes: [Node], starts: [Node], edit budget: Budget) -> List<Node>
     fails OutOfBudget {
+  claim budget.follows(old budget, round.graph.one_pass()) and if fails { budget.is_exceeded() }
   claim if succeeds { is_permutation(result, nodes) }
 
   var is_found = round.is_added.map(is_added => not is_added)
   around = round.graph.explore(starts, edit is_found)
+  proof is_within_one_pass(round.graph, around)
   budget.record(around.sum(node => 1 + round.graph.neighbors[node].size))
 
   var ranks = List.filled(round.graph.size(), around.size)

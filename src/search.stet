@@ -12,6 +12,8 @@ pub data Best { places: List<Place>, at_least: Size }
 
 pub fn minimize(graph: Graph, edit budget: Budget) -> Best {
   proved require graph.can_keep(graph.is_protected)
+  claim budget.follows(old budget, graph.one_pass())
+  claim if graph.size() == 0 { budget == old budget }
   claim graph.allows(result.places) and graph.needs(result.at_least)
 
   var is_added = greedy.choose_kept(graph)
@@ -31,6 +33,7 @@ pub fn minimize(graph: Graph, edit budget: Budget) -> Best {
 fn Best.add(edit self, graph: Graph, edit is_added: List<Bool>, node: Node, edit budget: Budget)
     fails OutOfBudget {
   proved require @is_sound(graph, is_added), is_added.get(node) == false
+  claim budget.follows(old budget, graph.one_pass()) and if fails { budget.is_exceeded() }
   claim @is_sound(graph, is_added)
 
   is_added[node] = true

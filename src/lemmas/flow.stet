@@ -57,6 +57,8 @@ spec fn are_blank(marks: [Mark]) -> Bool {
   }
 }
 
+spec fn nodes_of(visits: [Visit]) -> [Node] { visits.map(visit => visit.node) }
+
 spec fn origin(visits: [Visit], previous: Size?) -> Node? {
   if previous is some(at) and at < visits.size { visits[at].node } else { none }
 }
