@@ -92,7 +92,9 @@ export fn set_aside(
   }
 
   claim if succeeds and result is :smallest(plan) {
-    plan.steps <= budget and needs(node_count, edges, protected, plan.aside.size)
+    plan.steps <= budget
+      and needs(node_count, edges, protected, plan.aside.size)
+      and plan.at_least == plan.aside.size
   }
 
   claim if succeeds and result is :out_of_budget(plan) {
@@ -122,11 +124,7 @@ export fn set_aside(
   best = components.minimize(graph, edit work)
   aside = nodes_aside(best.places)
   plan = Plan { places: best.places, aside, at_least: best.at_least, steps: work.spent }
-  if work.spent > budget { return :out_of_budget(plan) }
-
-  // The lower bound is proved. That a finished search always meets it isn't, so it's checked.
-  if plan.aside.size != plan.at_least { panic("a finished search missed its lower bound") }
-  :smallest(plan)
+  if work.is_exceeded() { :out_of_budget(plan) } else { :smallest(plan) }
 }
 
 fn nodes_aside(places: [Place]) -> List<Node> {

@@ -262,6 +262,17 @@ proof fn some_are_counted(places: [Place], marks: [Bool], size: Int) {
   if size > 0 { some_are_counted(places, marks, size - 1) }
 }
 
+// Every node that isn't marked is aside, so those and the marked ones make up the count.
+pub proof fn unmarked_are_counted(places: [Place], marks: [Bool], size: Int) {
+  require 0 <= size <= places.size, marks.size == places.size
+  require every node, place in places { place == :aside or marks[node] }
+  claim places[..size].count_of(:aside)
+    == count_nodes(size, node => is_marked(marks, node) and is_aside(places, node))
+      + marks[..size].count_of(false)
+
+  if size > 0 { unmarked_are_counted(places, marks, size - 1) }
+}
+
 pub proof fn one_more_is_counted(places: [Place], marks: [Bool], node: Int) {
   require 0 <= node < marks.size, not marks[node]
   claim aside_among(places, marks.with_item_at(node, true))

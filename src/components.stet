@@ -1,7 +1,7 @@
 // Searches each connected part of a graph by itself, so that the parts' work adds up and doesn't
 // multiply.
 import ./adjacency {
-  Graph, Node, Place, aside_among, can_be_neighbors, needs_among_all, one_more_is_counted,
+  Graph, Node, Place, aside_among, can_be_neighbors, is_aside, needs_among_all, one_more_is_counted,
 }
 import ./budget { Budget }
 import ./search { Best }
@@ -13,6 +13,7 @@ pub fn minimize(graph: Graph, edit budget: Budget) -> Best {
   claim budget.follows(old budget, graph.one_pass())
   claim if graph.size() == 0 { budget == old budget }
   claim graph.allows(result.places) and graph.needs(result.at_least)
+  claim budget.is_exceeded() or result.places.count_of(:aside) <= result.at_least
 
   parts = smallest_first(proof_only(graph), connected_parts(graph))
   var total = Best { places: List.filled(graph.size(), Place.aside), at_least: 0 }
@@ -23,6 +24,9 @@ pub fn minimize(graph: Graph, edit budget: Budget) -> Best {
     invariant every node in 0..graph.size() { is_done[node] == is_in_any(parts[..done], node) }
     invariant are_placed(graph, total.places, is_done)
       and graph.needs_among(is_done, total.at_least)
+    invariant every node in 0..graph.size() { is_done[node] or total.places[node] == :aside }
+    invariant budget.is_exceeded()
+      or total.places.count_of(:aside) <= total.at_least + is_done.count_of(false)
 
     for at, node in nodes { positions[node] = at }
     piece = graph.part(nodes, positions)
@@ -33,6 +37,7 @@ pub fn minimize(graph: Graph, edit budget: Budget) -> Best {
     copy_back(best.places, nodes, edit total.places)
     total.at_least += best.at_least
     proof part_is_placed(graph, is_done, piece, nodes, best.places, before, total.places)
+    proof marking_is_counted(is_done, nodes)
     spec is_done = with_marked(is_done, nodes)
   }
 
@@ -42,9 +47,19 @@ pub fn minimize(graph: Graph, edit budget: Budget) -> Best {
 
 fn copy_back(part_places: [Place], nodes: [Node], edit places: List<Place>) {
   proved require nodes.all_distinct(node => node)
+  proved require every node in nodes { is_aside(places, node) }
   claim is_copied_back(part_places, nodes, old places, places)
+  claim places.count_of(:aside)
+    == (old places).count_of(:aside) - nodes.size + part_places[..nodes.size].count_of(:aside)
 
-  for at, node in nodes { places[node] = part_places[at] }
+  for at, node in nodes {
+    invariant at <= part_places.size
+      and is_copied_back(part_places, nodes[..at], old places, places)
+    invariant places.count_of(:aside)
+      == (old places).count_of(:aside) - at + part_places[..at].count_of(:aside)
+
+    places[node] = part_places[at]
+  }
 }
 
 // This order stops one hard part from using up the budget of many easy ones.

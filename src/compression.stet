@@ -9,7 +9,7 @@
 import ./adjacency { Node, Place, aside_among, is_aside, is_marked, mirrored }
 import ./budget { Budget, OutOfBudget }
 import ./coloring
-import ./counting { count_grows }
+import ./counting { count_covered, count_grows }
 import ./flow { Flow, PathFinder, cuts_every_path }
 import ./lineup { Lineup, costs_add_up }
 import ./round { Round, is_partial_split }
@@ -26,6 +26,7 @@ pub fn compress(round: Round, edit budget: Budget) -> List<Place>? fails OutOfBu
   claim budget.follows(old budget, round.graph.one_pass()) and if fails { budget.is_exceeded() }
   claim if succeeds and result is some(places) {
     is_partial_split(round.graph, places, round.is_added)
+      and aside_among(places, round.is_added) <= round.target
   }
 
   claim if succeeds and result is none {
@@ -135,6 +136,7 @@ fn Branch.could_meet_target(
   claim @is_sound(round, lineup) and @is_complete(round, lineup)
   claim if succeeds and result {
     finder.is_stuck(round.graph, lineup.region(@choices.size), @flow)
+      and lineup.known_cost(@choices) + @flow.path_count <= round.target
   }
 
   claim every rival: List<Place> {
@@ -162,11 +164,16 @@ fn Branch.finish(
   cut: [Node],
   edit budget: Budget,
 ) -> List<Place> fails OutOfBudget {
-  proved require round.is_sound(), lineup.is_sound(round)
+  proved require round.is_sound(), lineup.is_sound(round), @choices.size == lineup.suspects.size
   proved require every node in cut { not is_marked(round.graph.is_protected, node) }
   proved require any places: List<Place> { @leads_to(round, lineup, cut, places) }
   claim budget.follows(old budget, round.graph.one_pass()) and if fails { budget.is_exceeded() }
   claim if succeeds { is_partial_split(round.graph, result, round.is_added) }
+  claim if succeeds {
+    aside_among(result, round.is_added) <= @choices.count(choice => choice == :aside) + cut.size
+  } by {
+    only_choices_and_cut_are_aside(round, lineup, @choices, cut, result)
+  }
 
   budget.spend(round.graph.neighbors.sum(neighbors => 1 + neighbors.size))
   var is_kept = List.filled_by(round.graph.size(), node => {

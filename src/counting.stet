@@ -52,6 +52,19 @@ proof fn count_listed_below(size: Int, nodes: [Size], passes: fn(Int) -> Bool) {
   if size > 0 { count_listed_below(size - 1, nodes, passes) }
 }
 
+// A list that has every passing node is at least as long as there are of them.
+pub proof fn count_covered(size: Int, nodes: [Size], passes: fn(Int) -> Bool) {
+  require every node in 0..size {
+    if passes(node) {
+      any other in nodes { other == node }
+    }
+  }
+
+  claim count_nodes(size, passes) <= nodes.count(node => node < size)
+
+  if size > 0 { count_covered(size - 1, nodes, passes) }
+}
+
 // Different nodes weigh no more than all the nodes do.
 pub proof fn sum_listed(weights: [Int], nodes: [Size]) {
   require nodes.all_distinct(node => node), every weight in weights { weight >= 0 }

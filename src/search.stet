@@ -1,6 +1,8 @@
 // Iterative compression. It starts from the nodes that a greedy pass can keep, adds the others one
 // by one, and always has a best split of the nodes that have been added.
-import ./adjacency { Graph, Node, Place, aside_among, needs_among_all, one_more_is_counted }
+import ./adjacency {
+  Graph, Node, Place, aside_among, needs_among_all, one_more_is_counted, unmarked_are_counted,
+}
 import ./budget { Budget, OutOfBudget }
 import ./coloring
 import ./compression { compress }
@@ -15,12 +17,15 @@ pub fn minimize(graph: Graph, edit budget: Budget) -> Best {
   claim budget.follows(old budget, graph.one_pass())
   claim if graph.size() == 0 { budget == old budget }
   claim graph.allows(result.places) and graph.needs(result.at_least)
+  claim budget.is_exceeded() or result.places.count_of(:aside) <= result.at_least
 
   var is_added = greedy.choose_kept(graph)
   var best = Best { places: coloring.split(graph, is_added), at_least: 0 }
+  prove best.places.count_of(:aside) == is_added.count_of(false)
   for node in 0..graph.size() {
     // A node that hasn't been added is aside, so the places are always a split of the whole graph.
-    invariant best.is_sound(graph, is_added)
+    invariant best.is_sound(graph, is_added) and best.is_tight(is_added)
+    invariant every earlier in 0..node { is_added[earlier] }
 
     if is_added[node] { continue }
     best.add(graph, edit is_added, node, edit budget) catch OutOfBudget(_) { break }
@@ -32,10 +37,17 @@ pub fn minimize(graph: Graph, edit budget: Budget) -> Best {
 
 fn Best.add(edit self, graph: Graph, edit is_added: List<Bool>, node: Node, edit budget: Budget)
     fails OutOfBudget {
-  proved require @is_sound(graph, is_added), is_added.get(node) == false
+  proved require @is_sound(graph, is_added), @is_tight(is_added), is_added.get(node) == false
   claim budget.follows(old budget, graph.one_pass()) and if fails { budget.is_exceeded() }
-  claim @is_sound(graph, is_added)
+  claim @is_sound(graph, is_added) and if succeeds { @is_tight(is_added) }
+  claim is_added[node] and every other, was_added in old is_added {
+    if was_added { is_added[other] }
+  }
 
+  // Stopping the search later never gives a worse plan, or a weaker bound.
+  claim @places.count_of(:aside) <= (old @places).count_of(:aside) and @at_least >= old @at_least
+
+  proof unmarked_are_counted(@places, is_added, is_added.size)
   is_added[node] = true
 
   // A rival that sets the new node aside misses the target, so `compress` needn't try that.
@@ -48,6 +60,7 @@ fn Best.add(edit self, graph: Graph, edit is_added: List<Bool>, node: Node, edit
 
   round = Round { graph, places: @places, is_added, newest: node, target: @at_least }
   if compress(round, edit budget) is some(better) {
+    proof unmarked_are_counted(better, is_added, is_added.size)
     @places = better
     @add_all_that_fit(graph, edit is_added)
   } else {
@@ -59,7 +72,14 @@ fn Best.add(edit self, graph: Graph, edit is_added: List<Bool>, node: Node, edit
 // stopped now.
 fn Best.add_all_that_fit(edit self, graph: Graph, edit is_added: List<Bool>) {
   proved require @is_sound(graph, is_added)
-  claim @is_sound(graph, is_added)
+  claim @is_sound(graph, is_added) and @at_least == old @at_least
+  claim every node, was_added in old is_added {
+    if was_added { is_added[node] }
+  }
+
+  claim (old @places).count_of(:aside) - @places.count_of(:aside)
+    == (old is_added).count_of(false) - is_added.count_of(false)
+    >= 0
 
   for node in 0..graph.size() {
     if not is_added[node] and free_side(graph, @places, node) is some(side) {
@@ -86,4 +106,9 @@ fn free_side(graph: Graph, places: [Place], node: Node) -> Place? {
 
 spec fn Best.is_sound(self, graph: Graph, is_added: [Bool]) -> Bool {
   is_partial_split(graph, @places, is_added) and graph.needs_among(is_added, @at_least)
+}
+
+// Of the nodes that have been added, no more are aside than have to be.
+spec fn Best.is_tight(self, is_added: [Bool]) -> Bool {
+  @places.count_of(:aside) <= @at_least + is_added.count_of(false)
 }

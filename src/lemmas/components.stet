@@ -62,6 +62,13 @@ proof fn part_is_counted(rival: [Place], marks: [Bool], nodes: [Node]) {
   }
 }
 
+proof fn marking_is_counted(marks: [Bool], nodes: [Node]) {
+  require are_unmarked(marks, nodes)
+  claim with_marked(marks, nodes).count_of(false) == marks.count_of(false) - nodes.size
+
+  if nodes.size > 0 { marking_is_counted(marks, nodes[..nodes.size - 1]) }
+}
+
 spec fn with_marked(marks: [Bool], nodes: [Node]) -> [Bool] {
   require every node in nodes { node < marks.size }
   claim result.size == marks.size

@@ -87,6 +87,41 @@ proof fn edge_crosses(
   }
 }
 
+proof fn only_choices_and_cut_are_aside(
+  round: Round,
+  lineup: Lineup,
+  choices: [Place],
+  cut: [Node],
+  places: [Place],
+) {
+  require lineup.is_sound(round), choices.size == lineup.suspects.size
+  require every node in 0..round.is_added.size {
+    if round.is_added[node] and is_aside(places, node) {
+      lineup.chosen(node, choices) == :aside or any other in cut { other == node }
+    }
+  }
+
+  claim aside_among(places, round.is_added) <= choices.count(choice => choice == :aside) + cut.size
+
+  count_covered(
+    round.is_added.size,
+    chosen_aside(lineup.suspects, choices) + cut,
+    node => is_marked(round.is_added, node) and is_aside(places, node),
+  )
+}
+
+spec fn chosen_aside(suspects: [Node], choices: [Place]) -> [Node] {
+  require choices.size <= suspects.size
+  claim result.size == choices.count(choice => choice == :aside)
+  claim every at, choice in choices {
+    if choice == :aside { result.has(suspects[at]) }
+  }
+
+  last = choices.last() else return []
+  earlier = chosen_aside(suspects, choices[..choices.size - 1])
+  if last == :aside { earlier + [suspects[choices.size - 1]] } else { earlier }
+}
+
 spec fn Branch.place(
   self,
   round: Round,
