@@ -5,7 +5,9 @@
 
 pub module
 
-import ./twosides { Steps, default_budget }
+import ./twosides { Node, Place, Side, Steps, default_budget }
+
+part src/lemmas/named
 
 // Each list is in the order of `nodes`.
 pub data Sides<N: Owned> { left: List<N>, right: List<N> }
@@ -28,6 +30,12 @@ UnknownName<N: Owned + Shown> is Shown {
 }
 
 pub fn split<N: Key + Copy + Owned>(nodes: [N], edges: [(N, N)]) -> Split<N> fails UnknownName<N> {
+  claim succeeds == are_listed(nodes, edges)
+  claim if succeeds and result is :sides(sides) { is_split(nodes, edges, sides) }
+  claim if succeeds and result is :odd_loop(names) {
+    is_odd_loop(edges, names) and every sides: Sides<N> { not is_split(nodes, edges, sides) }
+  }
+
   numbering = Numbering(nodes)
   numbered = numbering.edges(edges)
   answer = twosides.split(numbering.names.size, numbered) catch e {
@@ -35,11 +43,14 @@ pub fn split<N: Key + Copy + Owned>(nodes: [N], edges: [(N, N)]) -> Split<N> fai
   }
 
   match answer {
-    :sides(sides) => :sides(Sides {
-      left: numbering.those_at(sides, :left),
-      right: numbering.those_at(sides, :right),
-    })
-    :odd_loop(numbers) => :odd_loop(numbers.map(number => numbering.names[number]))
+    :sides(sides) => {
+      (left, right) = (numbering.those_at(sides, :left), numbering.those_at(sides, :right))
+      :sides(Sides { left, right })
+    }
+    :odd_loop(numbers) => {
+      proof no_sides_by_name(numbering.names, nodes, edges, numbered)
+      :odd_loop(numbering.named_loop(numbers, proof_only(edges), proof_only(numbered)))
+    }
   }
 }
 
@@ -49,23 +60,50 @@ pub fn set_aside<N: Key + Copy + Owned>(
   protected: [N] = [],
   budget: Steps = default_budget,
 ) -> Outcome<N> fails UnknownName<N> {
+  claim succeeds == (are_listed(nodes, edges) and every name in protected { nodes.has(name) })
+
+  // Every plan is sound, and has a true lower bound.
+  claim if succeeds and result is :smallest(plan) | :out_of_budget(plan) {
+    is_answer(nodes, edges, protected, plan) and needs(nodes, edges, protected, plan.at_least)
+  }
+
+  claim if succeeds and result is :smallest(plan) {
+    plan.steps <= budget and plan.at_least == plan.aside.size
+  }
+
+  claim if succeeds and result is :out_of_budget(plan) {
+    budget < plan.steps <= budget + nodes.size + 2 * edges.size
+  }
+
+  claim if succeeds and result is :impossible(names) {
+    is_odd_loop(edges, names)
+      and (every name in names { protected.has(name) })
+      and every plan: Plan<N> { not is_answer(nodes, edges, protected, plan) }
+  }
+
   numbering = Numbering(nodes)
   (numbered, kept) = (numbering.edges(edges), protected.map(name => numbering.number(name)))
   answer = twosides.set_aside(numbering.names.size, numbered, kept, budget) catch e {
     panic("a name got a bad number: {e}")
   }
 
+  proof answers_have_numbers(numbering.names, nodes, edges, protected, numbered, kept)
   match answer {
     :smallest(plan) => :smallest(numbering.plan(plan))
     :out_of_budget(plan) => :out_of_budget(numbering.plan(plan))
-    :impossible(numbers) => :impossible(numbers.map(number => numbering.names[number]))
+    :impossible(numbers) =>
+      :impossible(numbering.named_loop(numbers, proof_only(edges), proof_only(numbered)))
   }
 }
 
 type Numbering<N: Key + Copy + Owned> { names: List<N>, numbers: Map<N, Int> }
+  claim every number, name in @names { @numbers.get(name) == number }
+  claim every name, number in @numbers { 0 <= number < @names.size and @names[number] == name }
 
 // A name that's listed twice is one node.
 fn Numbering.new(nodes: [N]) -> Numbering<N> {
+  claim result.names.size <= nodes.size and have_same_names(result.names, nodes)
+
   names = Set.of(nodes).keys()
   var numbers = Map<N, Int>()
   for number, name in names { numbers[name] = number }
@@ -73,16 +111,50 @@ fn Numbering.new(nodes: [N]) -> Numbering<N> {
 }
 
 fn Numbering.number(self, name: N) -> Int fails UnknownName<N> {
+  claim succeeds == @names.has(name)
+  claim if succeeds { is_number_of(@names, result, name) }
+
   @numbers.get(name) else fail UnknownName { name }
 }
 
 fn Numbering.edges(self, edges: [(N, N)]) -> List<(Int, Int)> fails UnknownName<N> {
+  claim succeeds == are_listed(@names, edges)
+  claim if succeeds { are_numbered(@names, edges, result) }
+
   edges.map(((a, b)) => (@number(a), @number(b)))
 }
 
+fn Numbering.named_loop(
+  self,
+  numbers: [Node],
+  edges: ProofOnly<[(N, N)]>,
+  numbered: ProofOnly<[(Int, Int)]>,
+) -> List<N> {
+  proved require are_numbered(@names, edges, numbered), twosides.is_odd_loop(numbered, numbers)
+  claim is_odd_loop(edges, result)
+  claim result.size == numbers.size
+    and every at, name in result { is_number_of(@names, numbers[at], name) }
+
+  prove every a: Node, b: Node {
+    if twosides.has_edge(numbered, a, b) {
+      a < @names.size and b < @names.size and has_edge(edges, @names[a], @names[b])
+    }
+  }
+
+  numbers.map(number => @names[number])
+}
+
 fn Numbering.those_at<N: Key + Copy + Owned, P: Equal>(self, places: [P], wanted: P) -> List<N> {
+  proved require places.size == @names.size
+  claim result.size == places.count(place => place == wanted) and is_drawn_from(@names, result)
+  claim every number, name in @names { result.has(name) == (places[number] == wanted) }
+
   var names = List<N>()
   for number, place in places {
+    invariant names.size == places[..number].count(other => other == wanted)
+      and is_drawn_from(@names, names)
+    invariant every at, name in @names { names.has(name) == (at < number and places[at] == wanted) }
+
     if place == wanted { names.push(@names[number]) }
   }
 
@@ -90,11 +162,93 @@ fn Numbering.those_at<N: Key + Copy + Owned, P: Equal>(self, places: [P], wanted
 }
 
 fn Numbering.plan(self, plan: twosides.Plan) -> Plan<N> {
+  proved require plan.places.size == @names.size
+  claim result.at_least == plan.at_least and result.steps == plan.steps
+  claim result.aside.size == plan.places.count_of(:aside)
+  claim is_drawn_from(@names, result.left)
+    and is_drawn_from(@names, result.right)
+    and is_drawn_from(@names, result.aside)
+  claim every number, name in @names {
+    result.left.has(name) == (plan.places[number] == :left)
+      and result.right.has(name) == (plan.places[number] == :right)
+      and result.aside.has(name) == (plan.places[number] == :aside)
+  }
+
   Plan {
     left: @those_at(plan.places, :left),
     right: @those_at(plan.places, :right),
     aside: @those_at(plan.places, :aside),
     at_least: plan.at_least,
     steps: plan.steps,
+  }
+}
+
+// The claims above are written in these terms.
+
+pub spec fn are_listed<N: Exact>(nodes: [N], edges: [(N, N)]) -> Bool {
+  every edge in edges { nodes.has(edge.0) and nodes.has(edge.1) }
+}
+
+pub spec fn is_split<N: Key + Copy + Owned>(nodes: [N], edges: [(N, N)], sides: Sides<N>) -> Bool {
+  are_separated(nodes, edges, sides.left, sides.right, [])
+}
+
+// The three lists have each node once between them, and no edge has both of its ends on one side.
+pub spec fn are_separated<N: Exact>(
+  nodes: [N],
+  edges: [(N, N)],
+  left: [N],
+  right: [N],
+  aside: [N],
+) -> Bool {
+  is_drawn_from(nodes, left)
+    and is_drawn_from(nodes, right)
+    and is_drawn_from(nodes, aside)
+    and (every name in nodes {
+      Int(left.has(name)) + Int(right.has(name)) + Int(aside.has(name)) == 1
+    })
+    and every edge in edges {
+      not (left.has(edge.0) and left.has(edge.1)) and not (right.has(edge.0) and right.has(edge.1))
+    }
+}
+
+pub spec fn is_drawn_from<N: Exact>(nodes: [N], names: [N]) -> Bool {
+  names.all_distinct(name => name) and every name in names { nodes.has(name) }
+}
+
+// A split that sets no protected node aside.
+pub spec fn is_answer<N: Key + Copy + Owned>(
+  nodes: [N],
+  edges: [(N, N)],
+  protected: [N],
+  plan: Plan<N>,
+) -> Bool {
+  are_separated(nodes, edges, plan.left, plan.right, plan.aside)
+    and every name in protected { not plan.aside.has(name) }
+}
+
+// No answer sets fewer than `count` nodes aside.
+pub spec fn needs<N: Key + Copy + Owned>(
+  nodes: [N],
+  edges: [(N, N)],
+  protected: [N],
+  count: Int,
+) -> Bool {
+  every plan: Plan<N> {
+    if is_answer(nodes, edges, protected, plan) { plan.aside.size >= count }
+  }
+}
+
+// An odd number of different nodes, each with an edge to the next, and the last to the first.
+pub spec fn is_odd_loop<N: Exact>(edges: [(N, N)], names: [N]) -> Bool {
+  names.size % 2 == 1
+    and names.all_distinct(name => name)
+    and (every i in 1..names.size { has_edge(edges, names[i - 1], names[i]) })
+    and has_edge(edges, names[names.size - 1], names[0])
+}
+
+pub spec fn has_edge<N: Exact>(edges: [(N, N)], a: N, b: N) -> Bool {
+  any edge in edges {
+    (edge.0 == a and edge.1 == b) or (edge.0 == b and edge.1 == a)
   }
 }

@@ -87,6 +87,7 @@ export fn set_aside(
   // Every plan is sound, lists just the nodes that it sets aside, and has a true lower bound.
   claim if succeeds and result is :smallest(plan) | :out_of_budget(plan) {
     is_answer(node_count, edges, protected, plan.places)
+      and plan.aside.size == plan.places.count_of(:aside)
       and lists_aside(plan.places, plan.aside)
       and needs(node_count, edges, protected, plan.at_least)
   }
