@@ -49,6 +49,8 @@ UnknownNode is Shown {
 
 // Takes time in proportion to the number of nodes and edges.
 export fn split(node_count: Size, edges: [(Int, Int)]) -> Split fails UnknownNode {
+  claim never panics
+  claim terminates
   claim succeeds == are_within(node_count, edges)
   claim if succeeds and result is :sides(sides) { is_split(node_count, edges, sides) }
   claim if succeeds and result is :odd_loop(nodes) { is_odd_loop(edges, nodes) }

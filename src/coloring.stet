@@ -11,6 +11,8 @@ const unreached = -1
 // Splits the nodes that are kept, and sets the others aside.
 pub fn color(graph: Graph, is_kept: [Bool]) -> Coloring {
   require is_kept.size == graph.size()
+  claim never panics
+  claim terminates
   claim if result is :places(places) {
     graph.is_split_by(places) and every node, kept in is_kept { kept == (places[node] != :aside) }
   }
@@ -34,17 +36,30 @@ pub fn color(graph: Graph, is_kept: [Bool]) -> Coloring {
     }
 
     if not is_kept[root] or forest.depths[root] != unreached { continue }
+    spec earlier = forest
     forest.depths[root] = 0
     queue.push(root)
     while done < queue.size {
       invariant forest.is_sound(graph, is_kept)
         and forest.is_listed_in(queue)
         and done <= queue.size
+      invariant every i in 0..done { forest.is_settled(graph, is_kept, queue[i]) }
+      invariant forest.has_one_more_tree(earlier, root) and forest.is_frontier(earlier, queue, done)
+      decreases forest.depths.count_of(unreached) + queue.size - done
 
       node = queue[done]
       if forest.grow_from(graph, is_kept, node, edit queue) is some(clashing) {
+        prove not forest.is_settled(graph, is_kept, clashing)
+        prove any i in done..queue.size { queue[i] == clashing }
         return :odd_loop(
-          forest.loop_through(node, clashing, proof_only(graph), proof_only(is_kept))
+          forest.loop_through(
+            node,
+            clashing,
+            proof_only(graph),
+            proof_only(is_kept),
+            proof_only(earlier),
+            proof_only(root),
+          )
         )
       }
 
@@ -89,11 +104,21 @@ fn Forest.grow_from(
   node: Node,
   edit queue: List<Node>,
 ) -> Node? {
-  proved require @is_sound(graph, is_kept), @is_listed_in(queue), @has(node)
+  proved require @is_sound(graph, is_kept),
+    @is_listed_in(queue),
+    @has(node),
+    @depths[node] < queue.size
+  claim never panics
+  claim @has_new_children(old self, node)
+  claim every i in old queue.size..queue.size { not (old self).has(queue[i]) }
+  claim @depths.count_of(unreached) + queue.size
+    == (old @depths).count_of(unreached) + old queue.size
   claim @is_sound(graph, is_kept) and @is_listed_in(queue)
   claim @extends(old self) and (old queue).is_prefix_of(queue)
   claim if result is some(clashing) {
-    @has(clashing) and graph.joins(node, clashing)
+    @has(clashing)
+      and graph.joins(node, clashing)
+      and place_at(@depths[clashing]) == place_at(@depths[node])
   } else {
     @is_settled(graph, is_kept, node)
   }
@@ -101,7 +126,9 @@ fn Forest.grow_from(
   for at, neighbor in graph.neighbors[node] {
     invariant @is_sound(graph, is_kept) and @is_listed_in(queue)
     invariant every i in 0..at { @separates(is_kept, node, graph.neighbors[node][i]) }
+    invariant @has_new_children(old self, node) and @extends(old self)
 
+    prove graph.joins(neighbor, node)
     if not is_kept[neighbor] { continue }
     if @depths[neighbor] == unreached {
       @depths[neighbor] = @depths[node] + 1
@@ -123,16 +150,24 @@ fn Forest.loop_through(
   b: Node,
   graph: ProofOnly<Graph>,
   is_kept: ProofOnly<[Bool]>,
+  earlier: ProofOnly<Forest>,
+  root: ProofOnly<Node>,
 ) -> List<Node> {
   // The depths of neighbors differ by at most one, so on the same side they're equal.
   require @depths[a] == @depths[b]
   proved require @is_sound(graph, is_kept), @has(a), @has(b), graph.joins(a, b)
+  proved require @has_one_more_tree(earlier, root), not earlier.has(a), not earlier.has(b)
+  claim never panics
+  claim terminates
   claim graph.has_odd_loop(result) and every node in result { @has(node) }
 
   var from_a = List<Node>(), from_b = List<Node>(), above_a = a, above_b = b
   while above_a != above_b {
     invariant @is_climb(from_a + [above_a], a) and @is_climb(from_b + [above_b], b)
     invariant from_a.size == from_b.size and every i, node in from_a { node != from_b[i] }
+    invariant @has(above_a) and @has(above_b) and @depths[above_a] == @depths[above_b]
+    invariant not earlier.has(above_a) and not earlier.has(above_b)
+    decreases @depths[above_a]
 
     from_a.push(above_a)
     from_b.push(above_b)
@@ -176,6 +211,38 @@ spec fn Forest.is_listed_in(self, queue: [Node]) -> Bool {
 spec fn Forest.extends(self, earlier: Forest) -> Bool {
   @depths.size == earlier.depths.size
     and every node, depth in earlier.depths { depth == unreached or @depths[node] == depth }
+}
+
+// Every node that's been reached since then is a child of this one.
+spec fn Forest.has_new_children(self, earlier: Forest, parent: Node) -> Bool {
+  @parents.size == @depths.size
+    and earlier.parents.size == @depths.size
+    and every node in 0..@depths.size {
+      if @has(node) and not earlier.has(node) {
+        @parents[node] == parent
+      } else {
+        @parents[node] == earlier.parents[node]
+      }
+    }
+}
+
+// The nodes that have been reached since then make one tree.
+spec fn Forest.has_one_more_tree(self, earlier: Forest, root: Node) -> Bool {
+  @extends(earlier) and @depths.get(root) == 0 and every node, parent in @parents {
+    if @has(node) and not earlier.has(node) {
+      if parent is some(above) { not earlier.has(above) } else { node == root }
+    }
+  }
+}
+
+// The nodes that are still queued are in the newest tree, in order of depth, and on two levels at
+// most.
+spec fn Forest.is_frontier(self, earlier: Forest, queue: [Node], done: Size) -> Bool {
+  every i in done..queue.size {
+    @has(queue[i]) and not earlier.has(queue[i]) and @depths[queue[i]] <= i and every j in done..i {
+      @has(queue[j]) and @depths[queue[j]] <= @depths[queue[i]] <= @depths[queue[j]] + 1
+    }
+  }
 }
 
 spec fn Forest.separates(self, is_kept: [Bool], a: Int, b: Int) -> Bool {
