@@ -84,6 +84,7 @@ export fn set_aside(
   spec is_in_range = are_within(node_count, edges)
     and every node in protected { 0 <= node < node_count }
 
+  claim terminates
   claim succeeds == is_in_range
 
   // Every plan is sound, lists just the nodes that it sets aside, and has a true lower bound.

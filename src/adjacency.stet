@@ -98,6 +98,7 @@ pub fn Graph.explore(self, starts: [Node], edit is_found: List<Bool>) -> List<No
   find_all(starts, edit nodes, edit is_found)
   while done < nodes.size {
     invariant done <= nodes.size and are_newly_found(nodes, old is_found, is_found)
+    decreases is_found.count_of(false) + nodes.size - done
 
     find_all(@neighbors[nodes[done]], edit nodes, edit is_found)
     done += 1
@@ -108,6 +109,7 @@ pub fn Graph.explore(self, starts: [Node], edit is_found: List<Bool>) -> List<No
 
 fn find_all(candidates: [Node], edit nodes: List<Node>, edit is_found: List<Bool>) {
   claim (old nodes).is_prefix_of(nodes)
+  claim is_found.count_of(false) + nodes.size == (old is_found).count_of(false) + old nodes.size
   claim are_newly_found(nodes[old nodes.size..], old is_found, is_found)
   claim every node in candidates { is_marked(is_found, node) }
 

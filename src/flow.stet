@@ -184,7 +184,9 @@ fn Search.run(edit self, graph: Graph, region: Region, flow: Flow) -> Size? {
   while at < @visits.size {
     invariant @is_sound(graph, region, flow) and is_explored(graph, region, flow, @visits, at)
     invariant @steps == old @steps + graph.steps_through(nodes_of(@visits[..at]))
+    decreases @marks.size - at
 
+    proof pigeonhole_in_range(@visits, visit => visit.node, 0, @marks.size)
     node = @visits[at].node
     if @marks[node].is_sink { return at }
     @steps += 1 + graph.neighbors[node].size
