@@ -2,7 +2,9 @@
 
 pub type Steps = Int where it >= 0
 
-pub type Budget { pub readonly limit: Steps, pub readonly spent: Steps }
+// The limit is private so that it can stop a search but not steer one. A larger budget then takes
+// the same steps as a smaller one before it goes further, and so can't end with a worse plan.
+pub type Budget { limit: Steps, pub readonly spent: Steps }
 
 pub data OutOfBudget {}
 
@@ -29,6 +31,8 @@ pub fn Budget.record(edit self, steps: Steps) fails OutOfBudget {
   if not @is_exceeded() { @spent += steps }
   if @is_exceeded() { fail OutOfBudget {} }
 }
+
+pub spec fn Budget.room(self) -> Int { max(@limit - @spent, 0) }
 
 // The count has only gone up, and it's no more than `one_pass` over the limit.
 pub spec fn Budget.follows(self, earlier: Budget, one_pass: Int) -> Bool {

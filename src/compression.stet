@@ -56,7 +56,7 @@ pub fn compress(round: Round, edit budget: Budget) -> List<Place>? fails OutOfBu
     }
 
     // Every branch that's added has been paid for.
-    decreases (max(budget.limit - budget.spent, 0), pending.size)
+    decreases (budget.room(), pending.size)
 
     var branch = next
     if not branch.could_meet_target(round, lineup, edit finder, edit budget) { continue }
@@ -77,7 +77,7 @@ fn Branch.children(self, round: Round, lineup: Lineup, edit budget: Budget) -> L
     fails OutOfBudget {
   proved require @is_sound(round, lineup), @is_complete(round, lineup)
   claim budget.follows(old budget, round.graph.one_pass()) and if fails { budget.is_exceeded() }
-  claim if succeeds { old budget.spent < budget.spent <= budget.limit }
+  claim if succeeds { budget.room() < (old budget).room() }
   claim if succeeds {
     every child in result {
       child.is_sound(round, lineup) and child.is_complete(round, lineup)
@@ -103,7 +103,7 @@ fn Branch.then(self, round: Round, lineup: Lineup, choice: Place, edit budget: B
     fails OutOfBudget {
   proved require @is_sound(round, lineup), @is_complete(round, lineup)
   claim budget.follows(old budget, round.graph.one_pass()) and if fails { budget.is_exceeded() }
-  claim if succeeds { old budget.spent < budget.spent <= budget.limit }
+  claim if succeeds { budget.room() < (old budget).room() }
   claim @choices.size < lineup.suspects.size
   claim if succeeds and result is some(child) { child.is_sound(round, lineup) }
   claim if succeeds and result is some(child) { child.is_complete(round, lineup) }
