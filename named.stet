@@ -30,6 +30,8 @@ UnknownName<N: Owned + Shown> is Shown {
 }
 
 pub fn split<N: Key + Copy + Owned>(nodes: [N], edges: [(N, N)]) -> Split<N> fails UnknownName<N> {
+  claim never panics
+  claim terminates
   claim succeeds == are_listed(nodes, edges)
   claim if succeeds and result is :sides(sides) { is_split(nodes, edges, sides) }
   claim if succeeds and result is :odd_loop(names) {
@@ -60,6 +62,7 @@ pub fn set_aside<N: Key + Copy + Owned>(
   protected: [N] = [],
   budget: Steps = default_budget,
 ) -> Outcome<N> fails UnknownName<N> {
+  claim terminates
   claim succeeds == (are_listed(nodes, edges) and every name in protected { nodes.has(name) })
 
   // Every plan is sound, and has a true lower bound.
@@ -84,6 +87,7 @@ pub fn set_aside<N: Key + Copy + Owned>(
   numbering = Numbering(nodes)
   (numbered, kept) = (numbering.edges(edges), protected.map(name => numbering.number(name)))
   answer = twosides.set_aside(numbering.names.size, numbered, kept, budget) catch e {
+    prove false  // Every number that's passed is a node.
     panic("a name got a bad number: {e}")
   }
 
