@@ -155,8 +155,6 @@ fn Numbering.those_at<N: Key + Copy + Owned, P: Equal>(self, places: [P], wanted
 
   var names = List<N>()
   for number, place in places {
-    invariant names.size == places[..number].count(other => other == wanted)
-      and is_drawn_from(@names, names)
     invariant every at, name in @names { names.has(name) == (at < number and places[at] == wanted) }
 
     if place == wanted { names.push(@names[number]) }

@@ -97,7 +97,6 @@ pub fn Graph.explore(self, starts: [Node], edit is_found: List<Bool>) -> List<No
   var nodes = List<Node>(), done: Size = 0
   find_all(starts, edit nodes, edit is_found)
   while done < nodes.size {
-    invariant done <= nodes.size and are_newly_found(nodes, old is_found, is_found)
     decreases is_found.count_of(false) + nodes.size - done
 
     find_all(@neighbors[nodes[done]], edit nodes, edit is_found)
@@ -242,7 +241,6 @@ pub proof fn is_within_one_pass(graph: Graph, nodes: [Node]) {
 
   weights = graph.neighbors.map(list => 1 + list.size)
   sum_listed(weights, nodes)
-  sum_same(nodes, node => graph.steps_at(node), node => weights.get(node) else 0)
 }
 
 pub proof fn needs_among_all(graph: Graph, marks: [Bool], count: Int) {

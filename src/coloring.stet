@@ -40,9 +40,6 @@ pub fn color(graph: Graph, is_kept: [Bool]) -> Coloring {
     forest.depths[root] = 0
     queue.push(root)
     while done < queue.size {
-      invariant forest.is_sound(graph, is_kept)
-        and forest.is_listed_in(queue)
-        and done <= queue.size
       invariant every i in 0..done { forest.is_settled(graph, is_kept, queue[i]) }
       invariant forest.has_one_more_tree(earlier, root) and forest.is_frontier(earlier, queue, done)
       decreases forest.depths.count_of(unreached) + queue.size - done
@@ -124,7 +121,6 @@ fn Forest.grow_from(
   }
 
   for at, neighbor in graph.neighbors[node] {
-    invariant @is_sound(graph, is_kept) and @is_listed_in(queue)
     invariant every i in 0..at { @separates(is_kept, node, graph.neighbors[node][i]) }
     invariant @has_new_children(old self, node) and @extends(old self)
 
@@ -165,7 +161,6 @@ fn Forest.loop_through(
   while above_a != above_b {
     invariant @is_climb(from_a + [above_a], a) and @is_climb(from_b + [above_b], b)
     invariant from_a.size == from_b.size and every i, node in from_a { node != from_b[i] }
-    invariant @has(above_a) and @has(above_b) and @depths[above_a] == @depths[above_b]
     invariant not earlier.has(above_a) and not earlier.has(above_b)
     decreases @depths[above_a]
 

@@ -153,8 +153,6 @@ fn Branch.could_meet_target(
   region = lineup.region(@choices.size)
   largest_cut = round.target - lineup.known_cost(@choices)
   while @flow.path_count <= largest_cut {
-    invariant @is_sound(round, lineup) and @is_complete(round, lineup)
-
     if not finder.add_path(round.graph, region, edit @flow, edit budget) { return true }
   }
 
@@ -186,14 +184,9 @@ fn Branch.finish(
   })
 
   for at, node in cut {
-    invariant is_kept.size == round.graph.size()
     invariant every other, kept in is_kept { kept == @keeps(round, lineup, cut[..at], other) }
 
     is_kept[node] = false
-  }
-
-  prove every places: List<Place> {
-    if @leads_to(round, lineup, cut, places) { round.graph.is_split_keeping(is_kept, places) }
   }
 
   coloring.split(round.graph, is_kept)

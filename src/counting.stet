@@ -75,6 +75,5 @@ pub proof fn sum_listed(weights: [Int], nodes: [Size]) {
     rest = nodes[..nodes.size - 1]
     others = if last < weights.size { weights.with_item_at(last, 0) } else { weights }
     sum_listed(others, rest)
-    sum_same(rest, node => weights.get(node) else 0, node => others.get(node) else 0)
   }
 }

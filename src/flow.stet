@@ -84,15 +84,7 @@ pub fn PathFinder.cut(self, graph: Graph, flow: Flow, region: ProofOnly<Region>)
   claim result.size <= flow.path_count and @is_walled_in(graph, region, flow, result)
 
   var is_reached = List.filled(graph.size(), false)
-  for at, visit in @search.visits {
-    invariant is_reached.size == graph.size()
-    invariant every i in 0..at { @search.visits[i].node < graph.size() }
-    invariant every node, reached in is_reached {
-      reached == is_visited(@search.visits[..at], node)
-    }
-
-    is_reached[visit.node] = true
-  }
+  for visit in @search.visits { is_reached[visit.node] = true }
 
   spec zones = is_reached.map(reached => if reached { Zone.near } else { Zone.far })
   prove every node: Node {
@@ -104,7 +96,6 @@ pub fn PathFinder.cut(self, graph: Graph, flow: Flow, region: ProofOnly<Region>)
   var cut = List<Node>()
   for at, link in flow.links {
     invariant cut.size <= total_rise(flow.links[..at], zones)
-    invariant every node in cut { not is_marked(graph.is_protected, node) }
     invariant every i in 0..at {
       to = flow.links[i].to
       if not is_marked(graph.is_protected, to) and is_drained(flow, @search.visits, to) {
@@ -112,7 +103,6 @@ pub fn PathFinder.cut(self, graph: Graph, flow: Flow, region: ProofOnly<Region>)
       }
     }
 
-    prove link.rise(zones) >= 0
     if graph.is_protected[link.to] or is_reached[link.to] { continue }
     if link.from is some(from) and not is_reached[from] { continue }
     cut.push(link.to)
@@ -128,35 +118,16 @@ fn Search.prepare(edit self, flow: Flow) {
 
   @visits.clear()
   @steps = 0
-  for at, sink in flow.sinks {
-    invariant every i in 0..at {
-      flow.sinks[i] < @marks.size and @marks[flow.sinks[i]].is_sink
-    }
+  for sink in flow.sinks { @marks[sink].is_sink = true }
 
-    @marks[sink].is_sink = true
-  }
-
-  for at, link in flow.links {
-    invariant every i in 0..at {
-      flow.links[i].to < @marks.size and @marks[flow.links[i].to].links_in.has(i)
-    }
-
-    @marks[link.to].links_in.push(at)
-  }
+  for at, link in flow.links { @marks[link.to].links_in.push(at) }
 }
 
 fn Search.erase_marks(edit self, flow: Flow) {
   proved require are_true_of(@marks, flow), @marks_only_visits()
   claim are_blank(@marks) and @visits == old @visits and @steps == old @steps
 
-  for at, visit in @visits {
-    invariant are_true_of(@marks, flow) and @marks_only_visits()
-    invariant every i in 0..at {
-      @visits[i].node < @marks.size and not @marks[@visits[i].node].is_reached
-    }
-
-    @marks[visit.node].is_reached = false
-  }
+  for visit in @visits { @marks[visit.node].is_reached = false }
 
   for at, sink in flow.sinks {
     invariant are_true_of(@marks, flow) and every mark in @marks { not mark.is_reached }
@@ -216,20 +187,16 @@ fn Search.enter_all(
   claim @is_sound(graph, region, flow) and (old @visits).is_prefix_of(@visits)
   claim every node in nodes { is_entered(graph, region, flow, @visits, node) }
 
-  for at, node in nodes {
+  for node in nodes {
     invariant @is_sound(graph, region, flow) and (old @visits).is_prefix_of(@visits)
-    invariant every i in 0..at { is_entered(graph, region, flow, @visits, nodes[i]) }
 
     if not region.has(node) or @marks[node].is_reached { continue }
-    spec before = @visits
     if @marks[node].links_in.is_empty() or graph.is_protected[node] {
       @reach(Visit { node, previous, taken_link: none })
     } else {
       prove flow.links[@marks[node].links_in[0]].to == node
       @take_links_into(flow, node, previous, proof_only(graph), proof_only(region))
     }
-
-    proof visits_grow(graph, region, flow, before, @visits)
   }
 }
 
@@ -247,8 +214,6 @@ fn Search.take_links_into(
 
   for i in 0..@marks[node].links_in.size {
     invariant @is_sound(graph, region, flow) and (old @visits).is_prefix_of(@visits)
-    invariant @marks.size == old @marks.size
-      and @marks[node].links_in == (old @marks)[node].links_in
     invariant every j in 0..i {
       if flow.links[@marks[node].links_in[j]].from is some(from) { is_visited(@visits, from) }
     }

@@ -19,7 +19,6 @@ pub fn choose_kept(graph: Graph) -> List<Bool> {
   var groups = UnionFind.new(), is_kept = copy graph.is_protected
   for done, node in order {
     invariant is_kept.size == graph.size() and are_paired(groups, is_kept)
-    invariant every other, kept in is_kept { kept or not graph.is_protected[other] }
     invariant every i in done..order.size { is_kept[order[i]] == graph.is_protected[order[i]] }
     invariant every i in 0..done { is_separated(graph, groups, is_kept, order[i]) }
     invariant if done < order.size and graph.is_protected[order[done]] {
@@ -112,9 +111,6 @@ fn face(
     invariant are_paired(groups, is_kept) and keeps_opposed(groups, old groups, is_kept.size)
     invariant can_face(groups, node, anchors)
     invariant every i in 0..at { are_opposed(groups, node, anchors[i]) }
-    invariant if are_forced(graph, old groups) and is_kept == graph.is_protected {
-      are_forced(graph, groups)
-    }
 
     oppose(edit groups, node, anchor, graph, is_kept)
   }

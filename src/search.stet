@@ -21,7 +21,6 @@ pub fn minimize(graph: Graph, edit budget: Budget) -> Best {
 
   var is_added = greedy.choose_kept(graph)
   var best = Best { places: coloring.split(graph, is_added), at_least: 0 }
-  prove best.places.count_of(:aside) == is_added.count_of(false)
   for node in 0..graph.size() {
     // A node that hasn't been added is aside, so the places are always a split of the whole graph.
     invariant best.is_sound(graph, is_added) and best.is_tight(is_added)

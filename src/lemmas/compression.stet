@@ -61,8 +61,6 @@ proof fn cut_gives_split(
   } by {
     edge_crosses(round, lineup, branch, finder, cut, a)
   }
-
-  prove branch.leads_to(round, lineup, cut, places)
 }
 
 proof fn edge_crosses(
