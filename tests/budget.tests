@@ -79,3 +79,11 @@ test "more budget never gives a worse plan for a large graph, and often a better
 
   expect gains >= 10
 }
+
+test "a graph with no odd loop needs no budget, whatever is protected" (seed: u32) {
+  var rng = random.new(seed)
+  count = rng.below(200)
+  edges = shapes.random_edges(edit rng, 60, count).filter(((a, b)) => a % 2 != b % 2)
+  protected = shapes.random_nodes(edit rng, 60, 10)
+  expect set_aside(60, edges, protected, 0) is :smallest(plan) and plan.aside.is_empty()
+}

@@ -19,6 +19,20 @@ pub fn is_real_odd_loop(edges: [(Int, Int)], nodes: [Size]) -> Bool {
   nodes.size % 2 == 1 and Set.of(nodes).size == nodes.size
 }
 
+// The nodes that no path joins to an earlier one.
+pub fn first_of_each_part(node_count: Size, edges: [(Int, Int)]) -> Set<Int> {
+  var firsts = List.filled_by(node_count, node => Int(node))
+  for _ in 0..node_count {
+    for (a, b) in edges {
+      first = min(firsts[a], firsts[b])
+      firsts[a] = first
+      firsts[b] = first
+    }
+  }
+
+  Set.of(firsts)
+}
+
 // Tries every way to put each node on the left, on the right or aside. It's none if no way works.
 pub fn fewest_aside(node_count: Size, edges: [(Int, Int)], protected: [Int]) -> Int? {
   var places = List<Place>()

@@ -21,7 +21,10 @@ test "an edge to a node that isn't there is refused" {
 
 fn expect_right_split(size: Size, edges: [(Int, Int)]) {
   match split(size, edges) {
-    :sides(sides) => expect sides.size == size and edges.all(((a, b)) => sides[a] != sides[b])
+    :sides(sides) => {
+      expect sides.size == size and edges.all(((a, b)) => sides[a] != sides[b])
+      expect model.first_of_each_part(size, edges).all(node => sides[node] == :left)
+    }
     :odd_loop(nodes) =>
       expect model.is_real_odd_loop(edges, nodes) and not model.can_be_split(size, edges)
   }
