@@ -24,6 +24,7 @@ data Branch { choices: List<Place> = [], flow: Flow = Flow {} }
 pub fn compress(round: Round, edit budget: Budget) -> List<Place>? fails OutOfBudget {
   proved require round.is_sound()
   claim budget.follows(old budget, round.graph.one_pass()) and if fails { budget.is_exceeded() }
+  claim if succeeds { budget.spent >= old budget.spent + round.graph.size() }
   claim if succeeds and result is some(places) {
     is_partial_split(round.graph, places, round.is_added)
       and aside_among(places, round.is_added) <= round.target
@@ -171,6 +172,7 @@ fn Branch.finish(
   proved require every node in cut { not is_marked(round.graph.is_protected, node) }
   proved require any places: List<Place> { @leads_to(round, lineup, cut, places) }
   claim budget.follows(old budget, round.graph.one_pass()) and if fails { budget.is_exceeded() }
+  claim if succeeds { budget.spent == old budget.spent + round.graph.one_pass() }
   claim if succeeds { is_partial_split(round.graph, result, round.is_added) }
   claim if succeeds {
     aside_among(result, round.is_added) <= @choices.count(choice => choice == :aside) + cut.size
