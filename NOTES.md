@@ -15,7 +15,7 @@
 
 ## Other rules that a user would notice
 - The budget doesn't cover the first plan, so a budget of 0 still gives one. It's called smallest if the graph has no odd loop.
-- `steps` goes over the budget by one pass over the graph at most, which is a step for each node and two for each edge.
+- `steps` goes over the budget by one pass over the graph at most, which is a step for each node and two for each edge. If the search stops because its next piece of work won't fit, `steps` is the budget plus one.
 - A larger budget never gives a plan that sets more aside.
 - Connected parts share the budget, and the smallest are searched first.
 - Nothing balances the sides. `split` puts the first node of each connected part on the left.

@@ -53,14 +53,22 @@ Tangled loops cost much more than size does. These are from bench/main.stet, wit
 | Random | 100,000 | 300,000 | 32,265, out of budget, at least 33 | 3.7 s |
 
 ## What's proved
-These hold for every answer that `twosides.split` or `twosides.set_aside` returns:
-- Every remaining edge joins opposite sides, and no protected node is set aside, even if the budget ran out.
+These hold for every answer of `split` and `set_aside`, by number or by name:
+- Every node has one place, every remaining edge joins opposite sides, and no protected node is set aside, even if the budget ran out.
 - Every loop follows your edges, repeats no node, and has an odd number of edges.
 - You only get a loop if no split exists, and only get `:impossible` if no plan does.
-- No plan sets aside fewer nodes than `at_least`.
-- A plan is called smallest just when the steps that the search counted are within the budget.
-- A call fails just when it's given a number that isn't a node.
+- No plan sets aside fewer nodes than `at_least`, and a plan that's called smallest sets aside exactly that many.
+- A plan is called smallest just when the steps that the search counted are within the budget. Otherwise they're over it by at most one step for each node and two for each edge.
+- A call fails just when it's given a number or a name that isn't a node.
 
-**Checked on every call:** a plan that's called smallest sets aside exactly `at_least` nodes, so by the proof above none is smaller. The package would panic if that, or a check of one of its own steps, ever failed.
+Every call ends, and `split` never panics. The proofs suppose that memory doesn't run out, and rely on the claims of Stet's own libraries. The named calls are proved for names that are `Int` or `Text`, and other types run the same code.
 
-**Only tested:** that calls end without such a panic, that the search finishes in a useful number of steps, and the translation of names in `named`. The tests compare answers with an exhaustive search of small graphs.
+**Checked at run time:** many of the indexes and sums in `set_aside`. It's proved never to reach a `panic` that's written in this package, but that those checks never fail is only tested. One would fail on a connected part of more than 2^31 nodes.
+
+**Only tested:**
+- That the steps match the real work. A search for a path is proved to count each node that it goes on from, and that node's edges. For the whole search, test/work.sh measures the work per step on seven kinds of graph.
+- That a larger budget never gives a worse plan. It's proved that no round of the search makes a part's plan worse. Runs with different budgets are compared by tests, on up to 1,000 nodes.
+- That the search finishes in a useful number of steps, that a graph with no odd loop needs none, and that `at_least` is any better than 0 when the budget runs out.
+- Which side a node gets, and the order of the named lists.
+
+The tests also compare answers with an exhaustive search of small graphs, and the named calls with the numbered ones.

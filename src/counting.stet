@@ -1,4 +1,4 @@
-// Lemmas about how many nodes pass a test. Nothing here is compiled.
+// Lemmas about how many nodes pass a test, and what they weigh. Nothing here is compiled.
 
 pub spec fn count_nodes(size: Int, passes: fn(Int) -> Bool) -> Int {
   claim result >= 0
