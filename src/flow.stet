@@ -91,6 +91,7 @@ pub fn PathFinder.cut(self, graph: Graph, flow: Flow, region: ProofOnly<Region>)
     (zones.get(node) == :near) == is_visited(@search.visits, node)
   }
 
+  // Each path leaves the reached nodes just once, and only a link that leaves them is cut.
   prove total_rise(flow.links, zones) == flow.path_count
 
   var cut = List<Node>()
@@ -188,8 +189,6 @@ fn Search.enter_all(
   claim every node in nodes { is_entered(graph, region, flow, @visits, node) }
 
   for node in nodes {
-    invariant @is_sound(graph, region, flow) and (old @visits).is_prefix_of(@visits)
-
     if not region.has(node) or @marks[node].is_reached { continue }
     if @marks[node].links_in.is_empty() or graph.is_protected[node] {
       @reach(Visit { node, previous, taken_link: none })
