@@ -131,6 +131,10 @@ test "loops that share no node don't multiply each other's work" {
   expect set_aside(size, edges, budget: 10_000_000) is :smallest(plan) and plan.aside.size == 102
 }
 
+test "triangles that share a protected node each lose one of their own" {
+  expect set_aside(27, shapes.windmill(13), [0]) is :smallest(plan) and plan.aside.size == 13
+}
+
 // These are too large for the model. They need longer paths and more rerouting, and the package
 // panics if its cuts don't meet its lower bound.
 test "numbering a larger graph backward doesn't change how many are set aside" (seed: u32) {

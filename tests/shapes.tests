@@ -68,3 +68,10 @@ pub fn clique_of_triangles(count: Size) -> Edges {
 
   edges
 }
+
+// Triangles that all share node 0. It has `2 * count + 1` nodes.
+pub fn windmill(count: Size) -> Edges {
+  var edges: Edges = []
+  for a in 1..2 * count by 2 { edges.extend([(0, a), (a, a + 1), (a + 1, 0)]) }
+  edges
+}
