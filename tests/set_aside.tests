@@ -135,6 +135,30 @@ test "triangles that share a protected node each lose one of their own" {
   expect set_aside(27, shapes.windmill(13), [0]) is :smallest(plan) and plan.aside.size == 13
 }
 
+// Each loop goes through a protected core, and has a path of its own that has to lose one node.
+test "loops that share only protected nodes don't multiply each other's work" (seed: u32) {
+  var rng = random.new(seed)
+  (core, loops) = (1 + rng.below(12), 20 + rng.below(20))
+
+  // The core is connected, and its edges join even nodes to odd ones.
+  var edges = shapes.random_edges(edit rng, core, core).filter(((a, b)) => a % 2 != b % 2)
+  for node in 1..core { edges.push((node - 1, node)) }
+
+  var size = core
+  for _ in 0..loops {
+    (start, end) = (rng.below(core), rng.below(core))
+    length = 2 + (start + end) % 2 + 2 * rng.below(3)
+    edges.extend([(start, size), (size + length - 1, end)])
+    for node in size + 1..size + length { edges.push((node - 1, node)) }
+    size += length
+  }
+
+  // That's a few passes over the graph for each loop.
+  budget = 10 * loops * (size + 2 * edges.size)
+  protected = List.filled_by(core, node => Int(node))
+  expect set_aside(size, edges, protected, budget) is :smallest(plan) and plan.aside.size == loops
+}
+
 // These are too large for the model. They need longer paths and more rerouting, and the package
 // panics if its cuts don't meet its lower bound.
 test "numbering a larger graph backward doesn't change how many are set aside" (seed: u32) {
