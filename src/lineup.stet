@@ -1,9 +1,9 @@
 // The order in which a round tries its suspects. The search is at level n when it has chosen places
 // for the first n.
 //
-// Where it can, each suspect reserves an odd loop that shares no node with the others. Any split
-// has to break each of those, so they count against a branch long before the search gets to them.
-// Then loops that are far apart don't multiply each other's work.
+// Where it can, each suspect reserves an odd loop that shares only protected nodes with the others.
+// Any split has to break each of those, so they count against a branch long before the search gets
+// to them. Then loops that are far apart don't multiply each other's work.
 import ./adjacency { Node, Place, aside_among, is_aside, is_marked, is_within_one_pass, mirrored }
 import ./budget { Budget, OutOfBudget }
 import ./counting { count_grows, count_nodes, counts_add }
@@ -20,7 +20,8 @@ pub data Lineup {
 }
 
 // A node's holder is one more than the number of the suspect whose loop it's on, and a node that's
-// aside holds itself. That leaves 0 for a free node, so the holders can serve as a Region.
+// aside holds itself. That leaves 0 for a free node, so the holders can serve as a Region. A
+// protected node is always free, since no loop can be broken there.
 data Loops { holders: List<Size>, with_loop: List<Node> = [], without_loop: List<Node> = [] }
 
 pub fn Lineup.new(round: Round, edit finder: PathFinder, edit budget: Budget) -> Lineup
@@ -112,9 +113,11 @@ fn Loops.reserve(
   if @find(round, suspect, edit finder, edit budget) is some(path) {
     for at, link in path.links {
       invariant every node, holder in old @holders { holder == 0 or @holders[node] == holder }
-      invariant every i in 0..at { @holders[path.links[i].to] == suspect + 1 }
+      invariant every i in 0..at {
+        round.graph.is_protected[path.links[i].to] or @holders[path.links[i].to] == suspect + 1
+      }
 
-      @holders[link.to] = suspect + 1
+      if not round.graph.is_protected[link.to] { @holders[link.to] = suspect + 1 }
     }
 
     @with_loop.push(suspect)
