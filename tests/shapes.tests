@@ -75,3 +75,26 @@ pub fn windmill(count: Size) -> Edges {
   for a in 1..2 * count by 2 { edges.extend([(0, a), (a, a + 1), (a + 1, 0)]) }
   edges
 }
+
+// A chain of `count` triangles, and then two loops of an odd `length` that share a node. At their
+// far ends are two hubs, which are joined and have `leaves` more neighbors each. Given four leaves
+// or more, the first plan sets both hubs aside, and the last round has to place every suspect to
+// find a better one. The best sets `count + 1` nodes aside.
+pub fn chain_with_hubs(count: Size, length: Size, leaves: Size) -> (Size, Edges) {
+  var edges: Edges = []
+  for first in 0..3 * count by 3 { edges.append(shifted(ring(3) + [(0, 3)], first)) }
+
+  shared = 3 * count
+  var size = shared + 1, hubs = List<Int>()
+  for _ in 0..2 {
+    (first, hub) = (size, size + length / 2)
+    size += length - 1
+    edges.extend([(shared, first), (size - 1, shared)])
+    for node in first + 1..size { edges.push((node - 1, node)) }
+    for leaf in size..size + leaves { edges.push((hub, leaf)) }
+    size += leaves
+    hubs.push(hub)
+  }
+
+  (size, edges + [(hubs[0], hubs[1])])
+}

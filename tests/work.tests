@@ -1,21 +1,39 @@
-// Searches whose real work test/work.sh measures. Each leans on a different part of the search.
+// Searches whose real work and memory the scripts in test/ measure. Each leans on a different part
+// of the search.
 import random
 import twosides { set_aside }
 import ./shapes
 
-type Shape = ring | clique | clique_of_triangles | corridor | protected_corridor | sparse | dense
+type Shape =
+  | ring
+  | clique
+  | clique_of_triangles
+  | corridor
+  | protected_corridor
+  | sparse
+  | dense
+  | hubs
 
-fn steps_taken(shape: Shape, budget: Size) -> Int {
+fn graph_of(shape: Shape) -> (Size, shapes.Edges) {
   var rng = random.new(1)
-  (size, edges) = match shape {
+  match shape {
     :ring => (2_001, shapes.ring(2_001))
     :clique => (30, shapes.clique(30))
     :clique_of_triangles => (600, shapes.clique_of_triangles(200))
     :corridor | :protected_corridor => (1_024, shapes.corridor(1_000, 8))
     :sparse => (300, shapes.random_edges(edit rng, 300, 600))
     :dense => (50, shapes.random_edges(edit rng, 50, 600))
+    :hubs => shapes.chain_with_hubs(200, 3, 2_000)
   }
+}
 
+fn one_pass(shape: Shape) -> Int {
+  (size, edges) = graph_of(shape)
+  size + 2 * edges.size
+}
+
+fn steps_taken(shape: Shape, budget: Size) -> Int {
+  (size, edges) = graph_of(shape)
   protected =
     List.filled_by(if shape == :protected_corridor { 1_000 } else { 0 }, node => Int(node))
   match set_aside(size, edges, protected, budget) {

@@ -1,0 +1,23 @@
+#!/bin/sh
+# Holds a search's memory to the size of its graph, which is one for each node and two for each
+# edge. `stet eval --cost` counts the most heap that a call held.
+set -eu
+
+# The graph and its first plan take about 70 bytes for each.
+most=300
+
+status=0
+for shape in hubs; do
+  size=$(stet eval tests/work.tests "one_pass(:$shape)" | sed -n 's/.* => \([0-9][0-9]*\)$/\1/p')
+  bytes=$(stet eval tests/work.tests --cost "steps_taken(:$shape, 5_000_000)" |
+    sed -n 's/.* \([0-9][0-9]*\) bytes of heap.*/\1/p')
+  [ -n "$size" ] && [ -n "$bytes" ] || { echo "$shape: couldn't be measured"; exit 1; }
+
+  echo "$shape: size $size, $((bytes / size)) bytes each"
+  if [ "$bytes" -gt $((most * size)) ]; then
+    echo "$shape: expected $most bytes each at most"
+    status=1
+  fi
+done
+
+exit $status
