@@ -20,6 +20,9 @@ part lemmas/compression
 // cut.
 data Branch { choices: List<Place> = [], flow: Flow = Flow {} }
 
+// The size of the flows that waiting branches may hold, in passes over the graph.
+const waiting_passes = 4
+
 // Returns a split that meets the round's target, if there is one.
 pub fn compress(round: Round, edit budget: Budget) -> List<Place>? fails OutOfBudget {
   proved require round.is_sound()
@@ -55,6 +58,10 @@ pub fn compress(round: Round, edit budget: Budget) -> List<Place>? fails OutOfBu
     invariant every rival: List<Place> {
       if round.is_met_by(rival, :left) { covers(lineup, pending, rival) }
     }
+
+    // However many branches wait, all but the last three hold no more than a few graphs' worth.
+    invariant held_by(pending[..max(pending.size - 3, 0)])
+      <= waiting_passes * round.graph.one_pass()
 
     // Every branch that's added has been paid for.
     decreases (budget.room(), pending.size)

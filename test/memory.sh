@@ -7,7 +7,8 @@ set -eu
 most=300
 
 status=0
-for shape in hubs; do
+for shape in ring clique clique_of_triangles corridor protected_corridor sparse dense hubs \
+  long_loops; do
   size=$(stet eval tests/work.tests "one_pass(:$shape)" | sed -n 's/.* => \([0-9][0-9]*\)$/\1/p')
   bytes=$(stet eval tests/work.tests --cost "steps_taken(:$shape, 5_000_000)" |
     sed -n 's/.* \([0-9][0-9]*\) bytes of heap.*/\1/p')

@@ -13,6 +13,7 @@ type Shape =
   | sparse
   | dense
   | hubs
+  | long_loops
 
 fn graph_of(shape: Shape) -> (Size, shapes.Edges) {
   var rng = random.new(1)
@@ -24,6 +25,7 @@ fn graph_of(shape: Shape) -> (Size, shapes.Edges) {
     :sparse => (300, shapes.random_edges(edit rng, 300, 600))
     :dense => (50, shapes.random_edges(edit rng, 50, 600))
     :hubs => shapes.chain_with_hubs(200, 3, 2_000)
+    :long_loops => shapes.chain_with_hubs(200, 2_001, 4)
   }
 }
 

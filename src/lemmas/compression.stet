@@ -35,6 +35,12 @@ spec fn covers(lineup: Lineup, branches: [Branch], rival: [Place]) -> Bool {
   any branch in branches { lineup.agrees(rival, branch.choices) }
 }
 
+spec fn held_by(branches: [Branch]) -> Int {
+  branches.sum(branch => {
+    branch.flow.sources.size + branch.flow.sinks.size + branch.flow.links.size
+  })
+}
+
 // Why a cut leads to a split. The suspects go where they were chosen to, the nodes that the last
 // search reached stay on their sides, and the rest cross over.
 
