@@ -55,6 +55,12 @@ fn add_neighbor(edit neighbors: List<List<Node>>, from: Node, to: Node) {
 
 pub fn Graph.size(self) -> Size { @neighbors.size }
 
+pub fn Graph.steps_in_pass(self) -> Int {
+  claim result == @one_pass() and result >= 0
+
+  @neighbors.sum(list => 1 + list.size)
+}
+
 // The graph of some nodes that have no edges to the rest. They're numbered by their positions in
 // `nodes`, which `positions` has to give.
 pub fn Graph.part(self, nodes: [Node], positions: [Size]) -> Graph {

@@ -17,14 +17,13 @@ import ./round { Round, is_partial_split }
 part lemmas/compression
 
 // A place for each of the first few suspects, and paths that any split with those places has to
-// cut.
-data Branch { choices: List<Place> = [], flow: Flow = Flow {} }
+// cut. A branch that's waiting may have dropped its flow to save memory.
+data Branch { choices: List<Place> = [], flow: Flow = Flow {}, has_dropped_flow: Bool = false }
 
-// The size of the flows that waiting branches may hold, in passes over the graph.
-const waiting_passes = 4
-
-// Returns a split that meets the round's target, if there is one.
-pub fn compress(round: Round, edit budget: Budget) -> List<Place>? fails OutOfBudget {
+// Returns a split that meets the round's target, if there is one. The flows of the branches that
+// are waiting may be as large as `waiting_passes` over the graph.
+pub fn compress(round: Round, edit budget: Budget, waiting_passes: u8 = 4) -> List<Place>?
+    fails OutOfBudget {
   proved require round.is_sound()
   claim budget.follows(old budget, round.graph.one_pass()) and if fails { budget.is_exceeded() }
   claim if succeeds { budget.spent >= old budget.spent + round.graph.size() }
@@ -47,14 +46,13 @@ pub fn compress(round: Round, edit budget: Budget) -> List<Place>? fails OutOfBu
   var finder = PathFinder(round.graph)
   lineup = Lineup(round, edit finder, edit budget)
 
+  flow_limit = waiting_passes * round.graph.steps_in_pass()
+
   // A better split has to keep the newest node, and its mirror image is just as good.
   var pending: List<Branch> = [try Branch {}.then(round, lineup, :left, edit budget)]
   while pending.pop() is some(next) {
     // No split that meets the target has been dropped.
-    invariant every waiting in pending {
-      waiting.is_sound(round, lineup) and waiting.is_complete(round, lineup)
-    }
-
+    invariant every waiting in pending { waiting.can_resume(round, lineup) }
     invariant every rival: List<Place> {
       if round.is_met_by(rival, :left) { covers(lineup, pending, rival) }
     }
@@ -66,7 +64,9 @@ pub fn compress(round: Round, edit budget: Budget) -> List<Place>? fails OutOfBu
     // Every branch that's added has been paid for.
     decreases (budget.room(), pending.size)
 
+    proof fewer_hold_less(pending + [next], max(pending.size - 3, 0), max(pending.size - 2, 0))
     var branch = next
+    if branch.has_dropped_flow { branch.restore_demands(round, lineup, edit budget) }
     if not branch.could_meet_target(round, lineup, edit finder, edit budget) { continue }
     if branch.choices.size == lineup.suspects.size {
       cut = finder.cut(round.graph, branch.flow, proof_only(lineup.region(branch.choices.size)))
@@ -74,10 +74,62 @@ pub fn compress(round: Round, edit budget: Budget) -> List<Place>? fails OutOfBu
       return branch.finish(round, lineup, cut, edit budget)
     }
 
+    drop_oldest_flows(edit pending, flow_limit, proof_only(round), proof_only(lineup))
+    spec older = pending
     pending.append(branch.children(round, lineup, edit budget))
+    proof fewer_hold_less(pending, max(pending.size - 3, 0), older.size)
   }
 
   none
+}
+
+// Two branches wait for each suspect, and each one's flow can be as large as the graph. The oldest
+// have the longest to wait, so they lose the least by starting their flows again.
+fn drop_oldest_flows(
+  edit pending: List<Branch>,
+  limit: Int,
+  round: ProofOnly<Round>,
+  lineup: ProofOnly<Lineup>,
+) {
+  proved require limit >= 0, every waiting in pending { waiting.can_resume(round, lineup) }
+  claim held_by(pending) <= limit and pending.size == old pending.size
+  claim every at, waiting in pending {
+    waiting.can_resume(round, lineup) and waiting.choices == (old pending)[at].choices
+  }
+
+  var room = limit
+  for at in reverse 0..pending.size {
+    invariant room >= 0 and held_by(pending[at..]) == limit - room
+
+    edit waiting = pending[at]
+    size = waiting.flow.size()
+    if size <= room {
+      room -= size
+    } else {
+      waiting.flow = Flow {}
+      waiting.has_dropped_flow = true
+    }
+  }
+}
+
+// Gives a dropped flow its sources and sinks again. The search then finds its paths anew.
+fn Branch.restore_demands(edit self, round: Round, lineup: Lineup, edit budget: Budget)
+    fails OutOfBudget {
+  proved require @can_resume(round, lineup)
+  claim budget.follows(old budget, round.graph.one_pass()) and if fails { budget.is_exceeded() }
+  claim @choices == old @choices
+  claim if succeeds { @is_sound(round, lineup) and @is_complete(round, lineup) }
+
+  for at, choice in @choices {
+    invariant @is_sound(round, lineup) and @has_demands_before(at, round, lineup)
+
+    if choice == :aside { continue }
+    suspect = lineup.suspects[at]
+    budget.spend(1 + round.graph.neighbors[suspect].size)
+    round.add_demands(edit @flow, suspect, choice)
+  }
+
+  @has_dropped_flow = false
 }
 
 // The last is tried first. It leaves the suspect aside, as most better splits do.
@@ -85,7 +137,7 @@ fn Branch.children(self, round: Round, lineup: Lineup, edit budget: Budget) -> L
     fails OutOfBudget {
   proved require @is_sound(round, lineup), @is_complete(round, lineup)
   claim budget.follows(old budget, round.graph.one_pass()) and if fails { budget.is_exceeded() }
-  claim if succeeds { budget.room() < (old budget).room() }
+  claim if succeeds { budget.room() < (old budget).room() and result.size <= 3 }
   claim if succeeds {
     every child in result {
       child.is_sound(round, lineup) and child.is_complete(round, lineup)
@@ -187,7 +239,7 @@ fn Branch.finish(
     only_choices_and_cut_are_aside(round, lineup, @choices, cut, result)
   }
 
-  budget.spend(round.graph.neighbors.sum(neighbors => 1 + neighbors.size))
+  budget.spend(round.graph.steps_in_pass())
   var is_kept = List.filled_by(round.graph.size(), node => {
     round.is_added[node] and lineup.choice_for(node, @choices) != :aside
   })

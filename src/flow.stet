@@ -23,6 +23,8 @@ pub data Flow {
   path_count: Size = 0,
 }
 
+pub fn Flow.size(self) -> Steps { @sources.size + @sinks.size + @links.size }
+
 // The scratch space for searching one graph, which makes a search cost only as much as it reaches.
 pub type PathFinder { search: Search }
   claim are_blank(@search.marks)
@@ -63,7 +65,7 @@ pub fn PathFinder.add_path(
   claim if succeeds and not result { @is_stuck(graph, region, flow) }
 
   // Paths can share protected nodes, so there may be far more links than the graph has edges.
-  budget.spend(flow.sources.size + flow.sinks.size + flow.links.size)
+  budget.spend(flow.size())
   @search.prepare(flow)
   end = @search.run(graph, region, flow)
   proof is_within_one_pass(graph, nodes_of(@search.visits[..end else @search.visits.size]))

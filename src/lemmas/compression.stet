@@ -41,6 +41,11 @@ spec fn held_by(branches: [Branch]) -> Int {
   })
 }
 
+proof fn fewer_hold_less(branches: [Branch], few: Int, many: Int) {
+  require 0 <= few <= many <= branches.size
+  claim held_by(branches[..few]) <= held_by(branches[..many])
+}
+
 // Why a cut leads to a split. The suspects go where they were chosen to, the nodes that the last
 // search reached stay on their sides, and the rest cross over.
 
@@ -140,15 +145,29 @@ spec fn Branch.place(
   if finder.has_reached(node) { place } else { place.opposite() }
 }
 
-// No two neighbors were chosen for one side, and the flow has every choice's demands.
 spec fn Branch.is_complete(self, round: Round, lineup: Lineup) -> Bool {
+  @has_no_clash(round, lineup) and @has_demands_before(@choices.size, round, lineup)
+}
+
+spec fn Branch.can_resume(self, round: Round, lineup: Lineup) -> Bool {
+  @is_sound(round, lineup)
+    and @has_no_clash(round, lineup)
+    and (@has_dropped_flow or @has_demands_before(@choices.size, round, lineup))
+}
+
+// No two neighbors were chosen for one side.
+spec fn Branch.has_no_clash(self, round: Round, lineup: Lineup) -> Bool {
   @choices.size <= lineup.suspects.size and every at, choice in @choices {
-    suspect = lineup.suspects[at]
-    if choice != :aside {
-      round.has_demands(@flow, suspect, choice) and every other in 0..round.graph.size() {
-        if round.graph.joins(suspect, other) { lineup.chosen(other, @choices) != choice }
-      }
+    choice == :aside or every other in 0..round.graph.size() {
+      if round.graph.joins(lineup.suspects[at], other) { lineup.chosen(other, @choices) != choice }
     }
+  }
+}
+
+// The flow has the demands of the first `count` choices.
+spec fn Branch.has_demands_before(self, count: Int, round: Round, lineup: Lineup) -> Bool {
+  @choices.size <= lineup.suspects.size and every at, choice in @choices {
+    if at < count and choice != :aside { round.has_demands(@flow, lineup.suspects[at], choice) }
   }
 }
 

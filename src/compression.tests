@@ -1,0 +1,22 @@
+import random
+import ./adjacency { Graph }
+import ./greedy
+import ../tests/model
+import ../tests/shapes
+
+test "a round gets the model's answer even if waiting branches drop every flow" (seed: u32) {
+  var rng = random.new(seed)
+  count = 14 + rng.below(16)
+  edges = shapes.random_edges(edit rng, 9, count).filter(((a, b)) => a != b) + shapes.ring(3)
+  graph = Graph(9, edges)
+  places = coloring.split(graph, greedy.choose_kept(graph))
+  newest = places.find(:aside) else panic("a triangle can't be kept")
+  fewest = model.fewest_aside(9, edges, [newest]) else panic("one node has no loop")
+  for target in max(fewest - 1, 0)..=fewest {
+    var budget = Budget(1_000_000)
+    round = Round { graph, places, is_added: [true; 9], newest, target }
+    better = compress(round, edit budget, waiting_passes: 0)
+    expect better.map(split => split.count(place => place == :aside))
+      == if target == fewest { some(fewest) } else { none }
+  }
+}
