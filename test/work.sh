@@ -15,7 +15,8 @@ measure() {
 }
 
 status=0
-for shape in ring clique clique_of_triangles corridor protected_corridor sparse dense; do
+for shape in ring clique clique_of_triangles corridor protected_corridor sparse dense hubs \
+  long_loops; do
   # A budget of 0 measures the first plan, which the budget doesn't cover.
   set -- $(measure "$shape" 0) $(measure "$shape" 1000000)
   [ $# -eq 4 ] || { echo "$shape: couldn't be measured"; exit 1; }
