@@ -16,8 +16,13 @@ pub table Place.opposite(self) -> Place {
 // Whether the two ends of an edge may have these places.
 pub fn can_be_neighbors(a: Place, b: Place) -> Bool { a != b or a == :aside }
 
-pub type Graph { pub readonly neighbors: List<List<Node>>, pub readonly is_protected: List<Bool> }
+pub type Graph {
+  pub readonly neighbors: List<List<Node>>,
+  pub readonly is_protected: List<Bool>,
+  pub readonly steps_in_pass: Int,
+}
   claim @is_protected.size == @neighbors.size
+  claim @steps_in_pass == @one_pass()
   claim is_undirected(@neighbors)
 
 pub fn Graph.new(size: Size, edges: [(Int, Int)], protected: [Int] = []) -> Graph {
@@ -40,7 +45,7 @@ pub fn Graph.new(size: Size, edges: [(Int, Int)], protected: [Int] = []) -> Grap
     add_neighbor(edit neighbors, to, from)
   }
 
-  Graph { neighbors, is_protected }
+  Graph { neighbors, is_protected, steps_in_pass: size + 2 * edges.size }
 }
 
 fn add_neighbor(edit neighbors: List<List<Node>>, from: Node, to: Node) {
@@ -54,12 +59,6 @@ fn add_neighbor(edit neighbors: List<List<Node>>, from: Node, to: Node) {
 }
 
 pub fn Graph.size(self) -> Size { @neighbors.size }
-
-pub fn Graph.steps_in_pass(self) -> Int {
-  claim result == @one_pass() and result >= 0
-
-  @neighbors.sum(list => 1 + list.size)
-}
 
 // The graph of some nodes that have no edges to the rest. They're numbered by their positions in
 // `nodes`, which `positions` has to give.
@@ -86,7 +85,8 @@ pub fn Graph.part(self, nodes: [Node], positions: [Size]) -> Graph {
   }
 
   proof is_within_one_pass(self, nodes)
-  Graph { neighbors, is_protected: nodes.map(node => @is_protected[node]) }
+  steps_in_pass = neighbors.sum(list => 1 + list.size)
+  Graph { neighbors, is_protected: nodes.map(node => @is_protected[node]), steps_in_pass }
 }
 
 // Lists the starts and all that they lead to, nearest first, and marks those as found. It doesn't

@@ -22,8 +22,12 @@ data Branch { choices: List<Place> = [], flow: Flow = Flow {}, has_dropped_flow:
 
 // Returns a split that meets the round's target, if there is one. The flows of the branches that
 // are waiting may be as large as `waiting_passes` over the graph.
-pub fn compress(round: Round, edit budget: Budget, waiting_passes: u8 = 4) -> List<Place>?
-    fails OutOfBudget {
+pub fn compress(
+  round: Round,
+  edit finder: PathFinder,
+  edit budget: Budget,
+  waiting_passes: u8 = 4,
+) -> List<Place>? fails OutOfBudget {
   proved require round.is_sound()
   claim budget.follows(old budget, round.graph.one_pass()) and if fails { budget.is_exceeded() }
   claim if succeeds { budget.spent >= old budget.spent + round.graph.size() }
@@ -43,10 +47,9 @@ pub fn compress(round: Round, edit budget: Budget, waiting_passes: u8 = 4) -> Li
   }
 
   budget.spend(round.graph.size())
-  var finder = PathFinder(round.graph)
   lineup = Lineup(round, edit finder, edit budget)
 
-  flow_limit = waiting_passes * round.graph.steps_in_pass()
+  flow_limit = waiting_passes * round.graph.steps_in_pass
 
   // A better split has to keep the newest node, and its mirror image is just as good.
   var pending: List<Branch> = [try Branch {}.then(round, lineup, :left, edit budget)]
@@ -239,7 +242,7 @@ fn Branch.finish(
     only_choices_and_cut_are_aside(round, lineup, @choices, cut, result)
   }
 
-  budget.spend(round.graph.steps_in_pass())
+  budget.spend(round.graph.steps_in_pass)
   var is_kept = List.filled_by(round.graph.size(), node => {
     round.is_added[node] and lineup.choice_for(node, @choices) != :aside
   })

@@ -13,9 +13,9 @@ test "a round gets the model's answer even if waiting branches drop every flow" 
   newest = places.find(:aside) else panic("a triangle can't be kept")
   fewest = model.fewest_aside(9, edges, [newest]) else panic("one node has no loop")
   for target in max(fewest - 1, 0)..=fewest {
-    var budget = Budget(1_000_000)
+    var finder = PathFinder(graph), budget = Budget(1_000_000)
     round = Round { graph, places, is_added: [true; 9], newest, target }
-    better = compress(round, edit budget, waiting_passes: 0)
+    better = compress(round, edit finder, edit budget, waiting_passes: 0)
     expect better.map(split => split.count(place => place == :aside))
       == if target == fewest { some(fewest) } else { none }
   }

@@ -6,6 +6,7 @@ import ./adjacency {
 import ./budget { Budget, OutOfBudget }
 import ./coloring
 import ./compression { compress }
+import ./flow { PathFinder }
 import ./greedy
 import ./round { Round, is_partial_split }
 
@@ -21,21 +22,28 @@ pub fn minimize(graph: Graph, edit budget: Budget) -> Best {
 
   var is_added = greedy.choose_kept(graph)
   var best = Best { places: coloring.split(graph, is_added), at_least: 0 }
+  var finder = PathFinder(graph)
   for node in 0..graph.size() {
     // A node that hasn't been added is aside, so the places are always a split of the whole graph.
     invariant best.is_sound(graph, is_added) and best.is_tight(is_added)
     invariant every earlier in 0..node { is_added[earlier] }
 
     if is_added[node] { continue }
-    best.add(graph, edit is_added, node, edit budget) catch OutOfBudget(_) { break }
+    best.add(graph, edit is_added, node, edit finder, edit budget) catch OutOfBudget(_) { break }
   }
 
   proof needs_among_all(graph, is_added, best.at_least)
   best
 }
 
-fn Best.add(edit self, graph: Graph, edit is_added: List<Bool>, node: Node, edit budget: Budget)
-    fails OutOfBudget {
+fn Best.add(
+  edit self,
+  graph: Graph,
+  edit is_added: List<Bool>,
+  node: Node,
+  edit finder: PathFinder,
+  edit budget: Budget,
+) fails OutOfBudget {
   proved require @is_sound(graph, is_added), @is_tight(is_added), is_added.get(node) == false
   claim budget.follows(old budget, graph.one_pass()) and if fails { budget.is_exceeded() }
   claim @is_sound(graph, is_added) and if succeeds { @is_tight(is_added) }
@@ -58,7 +66,7 @@ fn Best.add(edit self, graph: Graph, edit is_added: List<Bool>, node: Node, edit
   }
 
   round = Round { graph, places: @places, is_added, newest: node, target: @at_least }
-  if compress(round, edit budget) is some(better) {
+  if compress(round, edit finder, edit budget) is some(better) {
     proof unmarked_are_counted(better, is_added, is_added.size)
     @places = better
     @add_all_that_fit(graph, edit is_added)

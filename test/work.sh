@@ -3,7 +3,7 @@
 # that in units of about a nanosecond, by counting and not by the clock.
 set -eu
 
-# A step takes 9 to 32 units today. Too few means that the budget is wasted, and too many that some
+# A step takes 10 to 43 units today. Too few means that the budget is wasted, and too many that some
 # work isn't counted, so that the budget doesn't limit the time.
 fewest=5
 most=50
