@@ -21,7 +21,7 @@ test "the steps go over the budget by one pass at most" (seed: u32) {
 
 // Together these paths are several times as long as the graph is large.
 test "paths that share protected nodes don't take the steps further over" {
-  expect_little_overrun(212, shapes.corridor(200, 4), List.filled_by(200, node => Int(node)))
+  expect_little_overrun(213, shapes.corridor(200, 4), List.filled_by(200, node => Int(node)))
 }
 
 // Returns how many times a larger budget gave a better plan.

@@ -42,14 +42,15 @@ pub fn shifted(edges: [(Int, Int)], offset: Int) -> Edges {
   edges.map(((a, b)) => (a + offset, b + offset))
 }
 
-// A path of the nodes below `length`, with `width` more nodes at each end, and `width` that join
-// all of those. If the length is even and the path is protected, `width` odd loops share all of it.
+// A path of the nodes below `length`, with `width` more nodes at each end, and `width + 1` that
+// join all of those. If the length is even and the path is protected, `width` odd loops share all
+// of it, and the last round needs them all in one flow.
 pub fn corridor(length: Size, width: Size) -> Edges {
   var edges = ring(length)
   edges.truncate(length - 1)
   for door in length..length + width {
     edges.extend([(0, door), (length - 1, door + width)])
-    for hub in length + 2 * width..length + 3 * width {
+    for hub in length + 2 * width..=length + 3 * width {
       edges.extend([(hub, door), (hub, door + width)])
     }
   }

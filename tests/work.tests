@@ -21,7 +21,7 @@ fn graph_of(shape: Shape) -> (Size, shapes.Edges) {
     :ring => (2_001, shapes.ring(2_001))
     :clique => (30, shapes.clique(30))
     :clique_of_triangles => (600, shapes.clique_of_triangles(200))
-    :corridor | :protected_corridor => (1_024, shapes.corridor(1_000, 8))
+    :corridor | :protected_corridor => (1_025, shapes.corridor(1_000, 8))
     :sparse => (300, shapes.random_edges(edit rng, 300, 600))
     :dense => (50, shapes.random_edges(edit rng, 50, 600))
     :hubs => shapes.chain_with_hubs(200, 3, 2_000)
