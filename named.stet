@@ -5,6 +5,8 @@
 
 pub module
 
+import ./src/budget as budgets { Budget }
+import ./src/greedy
 import ./twosides { Node, Place, Side, Steps, default_budget }
 
 part src/lemmas/named
@@ -62,6 +64,7 @@ pub fn set_aside<N: Key + Copy + Owned>(
   protected: [N] = [],
   budget: Steps = default_budget,
 ) -> Outcome<N> fails UnknownName<N> {
+  claim never panics except [greedy.oppose, Budget.record]
   claim terminates
   claim succeeds == (are_listed(nodes, edges) and every name in protected { nodes.has(name) })
 
@@ -87,7 +90,6 @@ pub fn set_aside<N: Key + Copy + Owned>(
   numbering = Numbering(nodes)
   (numbered, kept) = (numbering.edges(edges), protected.map(name => numbering.number(name)))
   answer = twosides.set_aside(numbering.names.size, numbered, kept, budget) catch e {
-    prove false  // Every number that's passed is a node.
     panic("a name got a bad number: {e}")
   }
 

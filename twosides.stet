@@ -9,6 +9,7 @@ import ./src/adjacency { Graph, odd_loop_is_broken }
 import ./src/budget as budgets { Budget }
 import ./src/coloring
 import ./src/components
+import ./src/greedy
 
 part src/lemmas/twosides
 
@@ -84,6 +85,8 @@ export fn set_aside(
   spec is_in_range = are_within(node_count, edges)
     and every node in protected { 0 <= node < node_count }
 
+  // Those two only panic on a connected part of more than 2^31 nodes, or after 2^63 steps.
+  claim never panics except [greedy.oppose, Budget.record]
   claim terminates
   claim succeeds == is_in_range
 

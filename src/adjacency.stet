@@ -19,11 +19,12 @@ pub fn can_be_neighbors(a: Place, b: Place) -> Bool { a != b or a == :aside }
 pub type Graph {
   pub readonly neighbors: List<List<Node>>,
   pub readonly is_protected: List<Bool>,
-  pub readonly steps_in_pass: Int,
+  pub readonly steps_in_pass: Size,
 }
   claim @is_protected.size == @neighbors.size
   claim @steps_in_pass == @one_pass()
   claim is_undirected(@neighbors)
+  claim every list in @neighbors { are_below(list, @neighbors.size) }
 
 pub fn Graph.new(size: Size, edges: [(Int, Int)], protected: [Int] = []) -> Graph {
   proved require every edge in edges { 0 <= edge.0 < size and 0 <= edge.1 < size }
@@ -92,6 +93,7 @@ pub fn Graph.part(self, nodes: [Node], positions: [Size]) -> Graph {
 // Lists the starts and all that they lead to, nearest first, and marks those as found. It doesn't
 // go through a node that was found before.
 pub fn Graph.explore(self, starts: [Node], edit is_found: List<Bool>) -> List<Node> {
+  proved require is_found.size == @size(), are_below(starts, @size())
   claim are_newly_found(result, old is_found, is_found)
   claim every start in starts { is_marked(is_found, start) }
   claim every node in result {
@@ -113,6 +115,7 @@ pub fn Graph.explore(self, starts: [Node], edit is_found: List<Bool>) -> List<No
 }
 
 fn find_all(candidates: [Node], edit nodes: List<Node>, edit is_found: List<Bool>) {
+  proved require are_below(candidates, is_found.size)
   claim (old nodes).is_prefix_of(nodes)
   claim is_found.count_of(false) + nodes.size == (old is_found).count_of(false) + old nodes.size
   claim are_newly_found(nodes[old nodes.size..], old is_found, is_found)
@@ -211,6 +214,10 @@ pub spec fn aside_among(places: [Place], marks: [Bool]) -> Int {
 }
 
 pub spec fn mirrored(places: [Place]) -> List<Place> { places.map(place => place.opposite()) }
+
+pub spec fn are_below(nodes: [Node], size: Int) -> Bool {
+  every node in nodes { node < size }
+}
 
 pub spec fn is_marked(marks: [Bool], node: Int) -> Bool { 0 <= node < marks.size and marks[node] }
 

@@ -25,6 +25,7 @@ pub fn minimize(graph: Graph, edit budget: Budget) -> Best {
     invariant are_placed(graph, total.places, is_done)
       and graph.needs_among(is_done, total.at_least)
     invariant every node in 0..graph.size() { is_done[node] or total.places[node] == :aside }
+    invariant total.at_least + is_done.count_of(false) <= graph.size()
     invariant budget.is_exceeded()
       or total.places.count_of(:aside) <= total.at_least + is_done.count_of(false)
 
@@ -46,6 +47,7 @@ pub fn minimize(graph: Graph, edit budget: Budget) -> Best {
 }
 
 fn copy_back(part_places: [Place], nodes: [Node], edit places: List<Place>) {
+  proved require part_places.size == nodes.size
   proved require nodes.all_distinct(node => node)
   proved require every node in nodes { is_aside(places, node) }
   claim is_copied_back(part_places, nodes, old places, places)

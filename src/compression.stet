@@ -28,6 +28,7 @@ pub fn compress(
   edit budget: Budget,
   waiting_passes: u8 = 4,
 ) -> List<Place>? fails OutOfBudget {
+  proved require finder.fits(round.graph)
   proved require round.is_sound()
   claim budget.follows(old budget, round.graph.one_pass()) and if fails { budget.is_exceeded() }
   claim if succeeds { budget.spent >= old budget.spent + round.graph.size() }
@@ -138,6 +139,7 @@ fn Branch.restore_demands(edit self, round: Round, lineup: Lineup, edit budget: 
 // The last is tried first. It leaves the suspect aside, as most better splits do.
 fn Branch.children(self, round: Round, lineup: Lineup, edit budget: Budget) -> List<Branch>
     fails OutOfBudget {
+  proved require @choices.size < lineup.suspects.size
   proved require @is_sound(round, lineup), @is_complete(round, lineup)
   claim budget.follows(old budget, round.graph.one_pass()) and if fails { budget.is_exceeded() }
   claim if succeeds { budget.room() < (old budget).room() and result.size <= 3 }
@@ -164,10 +166,10 @@ fn Branch.children(self, round: Round, lineup: Lineup, edit budget: Budget) -> L
 // The branch that makes this choice for the next suspect, unless that clashes with an earlier one.
 fn Branch.then(self, round: Round, lineup: Lineup, choice: Place, edit budget: Budget) -> Branch?
     fails OutOfBudget {
+  proved require @choices.size < lineup.suspects.size
   proved require @is_sound(round, lineup), @is_complete(round, lineup)
   claim budget.follows(old budget, round.graph.one_pass()) and if fails { budget.is_exceeded() }
   claim if succeeds { budget.room() < (old budget).room() }
-  claim @choices.size < lineup.suspects.size
   claim if succeeds and result is some(child) { child.is_sound(round, lineup) }
   claim if succeeds and result is some(child) { child.is_complete(round, lineup) }
   claim every rival: List<Place> {
@@ -199,6 +201,7 @@ fn Branch.could_meet_target(
   edit finder: PathFinder,
   edit budget: Budget,
 ) -> Bool fails OutOfBudget {
+  proved require finder.fits(round.graph)
   proved require @is_sound(round, lineup), @is_complete(round, lineup)
   claim budget.follows(old budget, round.graph.one_pass()) and if fails { budget.is_exceeded() }
   claim @is_sound(round, lineup) and @is_complete(round, lineup)
@@ -231,7 +234,10 @@ fn Branch.finish(
   edit budget: Budget,
 ) -> List<Place> fails OutOfBudget {
   proved require round.is_sound(), lineup.is_sound(round), @choices.size == lineup.suspects.size
-  proved require every node in cut { not is_marked(round.graph.is_protected, node) }
+  proved require every node in cut {
+    node < round.graph.size() and not is_marked(round.graph.is_protected, node)
+  }
+
   proved require any places: List<Place> { @leads_to(round, lineup, cut, places) }
   claim budget.follows(old budget, round.graph.one_pass()) and if fails { budget.is_exceeded() }
   claim if succeeds { budget.spent == old budget.spent + round.graph.one_pass() }

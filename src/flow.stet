@@ -1,6 +1,6 @@
 // Finds the fewest unprotected nodes that cut some sources off from some sinks, by finding the most
 // paths between them that share no unprotected node. A source or a sink can be cut too.
-import ./adjacency { Graph, Node, is_marked, is_within_one_pass }
+import ./adjacency { Graph, Node, are_below, is_marked, is_within_one_pass }
 import ./budget { Budget, OutOfBudget, Steps }
 import ./counting { count_listed, count_nodes }
 
@@ -40,6 +40,8 @@ data Mark { is_reached: Bool = false, is_sink: Bool = false, links_in: List<Size
 data Visit { node: Node, previous: Size?, taken_link: Size? }
 
 pub fn PathFinder.new(graph: Graph) -> PathFinder {
+  claim result.fits(graph)
+
   PathFinder { search: Search { marks: List.filled(graph.size(), Mark {}) } }
 }
 
@@ -51,7 +53,8 @@ pub fn PathFinder.add_path(
   edit flow: Flow,
   edit budget: Budget,
 ) -> Bool fails OutOfBudget {
-  proved require flow.is_sound(graph, region)
+  proved require @fits(graph), flow.is_sound(graph, region)
+  claim @fits(graph)
   claim budget.follows(old budget, graph.one_pass()) and if fails { budget.is_exceeded() }
   claim flow.is_sound(graph, region)
     and flow.sources == old flow.sources
@@ -82,7 +85,10 @@ pub fn PathFinder.add_path(
 // each path at which that search was stopped.
 pub fn PathFinder.cut(self, graph: Graph, flow: Flow, region: ProofOnly<Region>) -> List<Node> {
   proved require flow.is_sound(graph, region), @is_stuck(graph, region, flow)
-  claim every node in result { not is_marked(graph.is_protected, node) }
+  claim every node in result {
+    node < graph.size() and not is_marked(graph.is_protected, node)
+  }
+
   claim result.size <= flow.path_count and @is_walled_in(graph, region, flow, result)
 
   var is_reached = List.filled(graph.size(), false)
@@ -115,7 +121,7 @@ pub fn PathFinder.cut(self, graph: Graph, flow: Flow, region: ProofOnly<Region>)
 }
 
 fn Search.prepare(edit self, flow: Flow) {
-  proved require are_blank(@marks)
+  proved require are_blank(@marks), flow.is_below(@marks.size)
   claim are_true_of(@marks, flow) and are_marked(flow, @marks) and @visits.is_empty()
   claim @steps == 0 and every mark in @marks { not mark.is_reached }
 
@@ -127,7 +133,8 @@ fn Search.prepare(edit self, flow: Flow) {
 }
 
 fn Search.erase_marks(edit self, flow: Flow) {
-  proved require are_true_of(@marks, flow), @marks_only_visits()
+  proved require are_true_of(@marks, flow), @marks_only_visits(), flow.is_below(@marks.size)
+  proved require every visit in @visits { visit.node < @marks.size }
   claim are_blank(@marks) and @visits == old @visits and @steps == old @steps
 
   for visit in @visits { @marks[visit.node].is_reached = false }
@@ -144,7 +151,7 @@ fn Search.erase_marks(edit self, flow: Flow) {
 
 // Searches breadth first, and returns the position of the first visit to a sink.
 fn Search.run(edit self, graph: Graph, region: Region, flow: Flow) -> Size? {
-  proved require @is_sound(graph, region, flow)
+  proved require @is_sound(graph, region, flow), @steps == 0
   claim @is_sound(graph, region, flow)
   claim if result is some(last) { last < @visits.size and flow.sinks.has(@visits[last].node) }
   claim if result is none { is_explored(graph, region, flow, @visits, @visits.size) }
@@ -163,6 +170,7 @@ fn Search.run(edit self, graph: Graph, region: Region, flow: Flow) -> Size? {
     proof pigeonhole_in_range(@visits, visit => visit.node, 0, @marks.size)
     node = @visits[at].node
     if @marks[node].is_sink { return at }
+    proof is_within_one_pass(graph, nodes_of(@visits[..at]))
     @steps += 1 + graph.neighbors[node].size
     spec before = @visits
     @enter_all(graph, region, flow, graph.neighbors[node], at)
@@ -269,6 +277,8 @@ fn Flow.follow(
   @links.retain(link => link.from != link.to)
   prove every zones: List<Zone> { total_rise(@links, zones) == total_rise(before, zones) }
 
+  // Each path has a link, so the count can't overflow.
+  prove total_rise(@links, []) <= @links.size
   @path_count += 1
 }
 
@@ -283,12 +293,24 @@ pub spec fn Region.is_open(self, node: Int) -> Bool {
 
 // The links really make `path_count` paths through the region. See `cuts_every_path`.
 pub spec fn Flow.is_sound(self, graph: Graph, region: Region) -> Bool {
-  are_sound(graph, region, @sources, @links) and every zones: List<Zone> {
+  @fits(graph, region) and are_sound(graph, region, @sources, @links) and every zones: List<Zone> {
     if every sink in @sinks { zones.get(sink) != :near } {
       total_rise(@links, zones) == @path_count
     }
   }
 }
+
+pub spec fn Flow.fits(self, graph: Graph, region: Region) -> Bool {
+  region.opens_at.size == graph.size() and @is_below(graph.size())
+}
+
+pub spec fn Flow.is_below(self, size: Int) -> Bool {
+  are_below(@sources, size) and are_below(@sinks, size) and every link in @links {
+    link.to < size and if link.from is some(from) { from < size }
+  }
+}
+
+pub spec fn PathFinder.fits(self, graph: Graph) -> Bool { @search.marks.size == graph.size() }
 
 // It has the same paths, and perhaps more sources and sinks.
 pub spec fn Flow.extends(self, earlier: Flow) -> Bool {
@@ -306,6 +328,7 @@ pub spec fn Flow.is_separated_by(self, zones: [Zone]) -> Bool {
 // The last search found no room for another path.
 pub spec fn PathFinder.is_stuck(self, graph: Graph, region: Region, flow: Flow) -> Bool {
   is_explored(graph, region, flow, @search.visits, @search.visits.size)
+    and every visit in @search.visits { visit.node < graph.size() }
 }
 
 pub spec fn PathFinder.has_reached(self, node: Int) -> Bool { is_visited(@search.visits, node) }

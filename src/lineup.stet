@@ -4,7 +4,9 @@
 // Where it can, each suspect reserves an odd loop that shares only protected nodes with the others.
 // Any split has to break each of those, so they count against a branch long before the search gets
 // to them. Then loops that are far apart don't multiply each other's work.
-import ./adjacency { Node, Place, aside_among, is_aside, is_marked, is_within_one_pass, mirrored }
+import ./adjacency {
+  Node, Place, are_below, aside_among, is_aside, is_marked, is_within_one_pass, mirrored,
+}
 import ./budget { Budget, OutOfBudget }
 import ./counting { count_grows, count_nodes, counts_add }
 import ./flow { Flow, PathFinder, Region, cut_size, cuts_every_path }
@@ -26,6 +28,7 @@ data Loops { holders: List<Size>, with_loop: List<Node> = [], without_loop: List
 
 pub fn Lineup.new(round: Round, edit finder: PathFinder, edit budget: Budget) -> Lineup
     fails OutOfBudget {
+  proved require finder.fits(round.graph)
   proved require round.is_sound()
   claim budget.follows(old budget, round.graph.one_pass()) and if fails { budget.is_exceeded() }
   claim if succeeds { result.is_sound(round) and result.is_complete(round) }
@@ -66,6 +69,8 @@ fn Loops.find(
   edit finder: PathFinder,
   edit budget: Budget,
 ) -> Flow? fails OutOfBudget {
+  proved require @holders.size == round.graph.size(), suspect < round.graph.size()
+  proved require finder.fits(round.graph)
   proved require round.is_sound()
   claim budget.follows(old budget, round.graph.one_pass()) and if fails { budget.is_exceeded() }
   claim if succeeds and result is some(path) {
@@ -105,6 +110,7 @@ fn Loops.reserve(
   edit finder: PathFinder,
   edit budget: Budget,
 ) fails OutOfBudget {
+  proved require finder.fits(round.graph)
   proved require round.is_sound(), @is_sound(round, suspect)
   proved require round.has_suspect(suspect), suspect != round.newest
   claim budget.follows(old budget, round.graph.one_pass()) and if fails { budget.is_exceeded() }
@@ -128,6 +134,8 @@ fn Loops.reserve(
 
 fn nearest_first(round: Round, nodes: [Node], starts: [Node], edit budget: Budget) -> List<Node>
     fails OutOfBudget {
+  proved require round.is_added.size == round.graph.size()
+  proved require are_below(nodes, round.graph.size()), are_below(starts, round.graph.size())
   claim budget.follows(old budget, round.graph.one_pass()) and if fails { budget.is_exceeded() }
   claim if succeeds { is_permutation(result, nodes) }
 
@@ -144,6 +152,7 @@ fn nearest_first(round: Round, nodes: [Node], starts: [Node], edit budget: Budge
 // A loop's nodes open when its suspect gets a place. Paths never use a node that's aside.
 fn arrange(round: Round, take suspects: List<Node>, loop_count: Size, holders: [Size]) -> Lineup {
   proved require round.is_sound(), holders.size == round.graph.size()
+  proved require every holder in holders { holder <= holders.size }
   proved require suspects.first() == round.newest, suspects.all_distinct(node => node)
   proved require every at, suspect in suspects {
     round.has_suspect(suspect)

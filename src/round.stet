@@ -12,6 +12,7 @@ pub fn Round.is_suspect(self, node: Node) -> Bool { @is_added[node] and @places[
 // If a suspect is to go on a side, its neighbors on the other side have to stay there, and become
 // sources. Those on the same side have to cross over, and become sinks.
 pub fn Round.add_demands(self, edit flow: Flow, suspect: Node, side: Place) {
+  proved require suspect < @graph.size(), @places.size == @graph.size()
   require side != :aside
   claim flow.extends(old flow) and @has_demands(flow, suspect, side)
   claim every rival: List<Place> {

@@ -44,6 +44,7 @@ fn Best.add(
   edit finder: PathFinder,
   edit budget: Budget,
 ) fails OutOfBudget {
+  proved require finder.fits(graph)
   proved require @is_sound(graph, is_added), @is_tight(is_added), is_added.get(node) == false
   claim budget.follows(old budget, graph.one_pass()) and if fails { budget.is_exceeded() }
   claim @is_sound(graph, is_added) and if succeeds { @is_tight(is_added) }
@@ -98,6 +99,7 @@ fn Best.add_all_that_fit(edit self, graph: Graph, edit is_added: List<Bool>) {
 
 // A side that the node can go on with nothing else moved.
 fn free_side(graph: Graph, places: [Place], node: Node) -> Place? {
+  proved require node < graph.size(), places.size == graph.size()
   claim if result is some(side) {
     side != :aside and every other: Int {
       if graph.joins(node, other) { other != node and places.get(other) != side }

@@ -87,7 +87,9 @@ spec fn is_tree(graph: Graph, region: Region, flow: Flow, visits: [Visit], count
 }
 
 spec fn Search.is_sound(self, graph: Graph, region: Region, flow: Flow) -> Bool {
-  are_true_of(@marks, flow)
+  @marks.size == graph.size()
+    and flow.fits(graph, region)
+    and are_true_of(@marks, flow)
     and are_marked(flow, @marks)
     and @marks_only_visits()
     and is_tree(graph, region, flow, @visits, @visits.size)

@@ -95,7 +95,7 @@ spec fn are_earlier_suspects(round: Round, nodes: [Node], end: Int) -> Bool {
 spec fn Loops.is_sound(self, round: Round, end: Int) -> Bool {
   @holders.size == round.graph.size()
     and (every node, holder in @holders {
-      if holder == 0 { not is_aside(round.places, node) }
+      holder <= @holders.size and if holder == 0 { not is_aside(round.places, node) }
     })
     and are_earlier_suspects(round, @with_loop, end)
     and are_earlier_suspects(round, @without_loop, end)
