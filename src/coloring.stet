@@ -124,7 +124,6 @@ fn Forest.grow_from(
     invariant every i in 0..at { @separates(is_kept, node, graph.neighbors[node][i]) }
     invariant @has_new_children(old self, node) and @extends(old self)
 
-    prove graph.joins(neighbor, node)
     if not is_kept[neighbor] { continue }
     if @depths[neighbor] == unreached {
       @depths[neighbor] = @depths[node] + 1

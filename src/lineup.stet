@@ -95,7 +95,6 @@ fn Loops.find(
     if rival.get(suspect) == :left {
       cuts_every_path(round.graph, free, flow, round.zones(rival))
     } else {
-      prove round.graph.allows(mirrored(rival))
       cuts_every_path(round.graph, free, flow, round.zones(mirrored(rival)))
     }
   }
