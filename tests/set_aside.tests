@@ -131,6 +131,15 @@ test "loops that share no node don't multiply each other's work" {
   expect set_aside(size, edges, budget: 10_000_000) is :smallest(plan) and plan.aside.size == 102
 }
 
+test "a better plan is found when most waiting branches have dropped their flows" {
+  (length, leaves) = each((3, 500), (501, 4))
+  (size, edges) = shapes.chain_with_hubs(50, length, leaves)
+  expect set_aside(size, edges, budget: 0) is :out_of_budget(first) and first.aside.size == 52
+  :smallest(plan) = set_aside(size, edges) else panic("expected :smallest")
+  expect_sound(size, edges, [], plan)
+  expect plan.aside.size == 51
+}
+
 test "triangles that share a protected node each lose one of their own" {
   expect set_aside(27, shapes.windmill(13), [0]) is :smallest(plan) and plan.aside.size == 13
 }
@@ -159,8 +168,7 @@ test "loops that share only protected nodes don't multiply each other's work" (s
   expect set_aside(size, edges, protected, budget) is :smallest(plan) and plan.aside.size == loops
 }
 
-// These are too large for the model. They need longer paths and more rerouting, and the package
-// panics if its cuts don't meet its lower bound.
+// These are too large for the model. They need longer paths and more rerouting.
 test "numbering a larger graph backward doesn't change how many are set aside" (seed: u32) {
   var rng = random.new(seed)
   (edge_count, protected_count) = (40 + rng.below(40), rng.below(30))
