@@ -4,6 +4,7 @@
 - **What is a budget measured in?** The spec doesn't say. Here it's steps of work and not time, so that the same call gives the same answer on every machine.
 - **What if the protected nodes hold an odd loop by themselves?** Then no answer exists, and the caller gets that loop.
 - **May an edge join a node to itself?** Here it may. It's an odd loop of one edge, so that node has to be set aside.
+- **How hard a graph should the default budget finish?** The spec doesn't say. Here only parts with no edge between them are searched separately, so a chain of nine small cliques runs out of budget. Also splitting at an edge that's on no loop would finish it, but needs new proofs.
 
 ## Rules that must always hold
 1. Two nodes that I asked to separate are never on the same side.
