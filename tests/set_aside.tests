@@ -128,6 +128,8 @@ test "loops that share no node don't multiply each other's work" {
     size += width
   }
 
+  // Closing the chain puts every edge on a loop.
+  if each(false, true) { edges.push((size - 1, 0)) }
   expect set_aside(size, edges, budget: 10_000_000) is :smallest(plan) and plan.aside.size == 102
 }
 

@@ -81,19 +81,24 @@ pub fn windmill(count: Size) -> Edges {
 // far ends are two hubs, which are joined and have `leaves` more neighbors each. Given four leaves
 // or more, the first plan sets both hubs aside, and the last round has to place every suspect to
 // find a better one. The best sets `count + 1` nodes aside.
+//
+// Even loops close the chain and tie each hub's leaves together, so that it's all one cluster.
 pub fn chain_with_hubs(count: Size, length: Size, leaves: Size) -> (Size, Edges) {
   var edges: Edges = []
   for first in 0..3 * count by 3 { edges.append(shifted(ring(3) + [(0, 3)], first)) }
 
   shared = 3 * count
-  var size = shared + 1, hubs = List<Int>()
+  var size = shared + count, hubs = List<Int>()
+
+  // The way back is as long as the chain, so that the hubs are still the last to be added.
+  for node in shared..size { edges.push((node, (node + 1) % size)) }
   for _ in 0..2 {
     (first, hub) = (size, size + length / 2)
     size += length - 1
     edges.extend([(shared, first), (size - 1, shared)])
     for node in first + 1..size { edges.push((node - 1, node)) }
-    for leaf in size..size + leaves { edges.push((hub, leaf)) }
-    size += leaves
+    for leaf in size..size + leaves { edges.extend([(hub, leaf), (leaf, size + leaves)]) }
+    size += leaves + 1
     hubs.push(hub)
   }
 
