@@ -104,3 +104,17 @@ pub fn chain_with_hubs(count: Size, length: Size, leaves: Size) -> (Size, Edges)
 
   (size, edges + [(hubs[0], hubs[1])])
 }
+
+// Cliques of four nodes, with no edge between them.
+pub fn groups(count: Size) -> Edges {
+  var edges: Edges = []
+  for group in 0..count { edges.append(shifted(clique(4), 4 * group)) }
+  edges
+}
+
+// The same, with a link from the last node of each to the first of the next.
+pub fn chain_of_groups(count: Size) -> Edges {
+  var edges = groups(count)
+  for group in 1..count { edges.push((4 * group - 1, 4 * group)) }
+  edges
+}
