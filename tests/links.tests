@@ -1,6 +1,9 @@
 // A link is an edge that's on no loop, and clusters are the connected pieces without the links.
-import twosides { set_aside }
+import random
+import twosides { Plan, default_budget, set_aside }
 import twosides/named
+import ./model
+import ./set_aside as plans { expect_sound }
 import ./shapes
 
 test "a chain of nine groups loses two nodes of each, by number or by name" {
@@ -11,4 +14,78 @@ test "a chain of nine groups loses two nodes of each, by number or by name" {
   pairs = edges.map(((a, b)) => (names[a], names[b]))
   expect named.set_aside(names, pairs, budget: 100_000) is :smallest(by_name)
     and by_name.aside.size == 18
+}
+
+data Board { size: Size, edges: shapes.Edges, protected: List<Int> = [] }
+
+fn Board.sound_plan(self, budget: Size = default_budget) -> Plan {
+  :smallest(plan) | :out_of_budget(plan) =
+    set_aside(@size, @edges, @protected, budget) else panic("expected a plan")
+  expect_sound(@size, @edges, @protected, plan)
+  plan
+}
+
+// Random pieces, most with a link to an earlier one that's listed up to three times. The nodes and
+// edges are then shuffled. Each piece protects two nodes at most, so there's always a plan.
+fn linked_pieces(edit rng: random.Rng) -> Board {
+  var size: Size = 0, edges: shapes.Edges = [], protected = List<Int>()
+  for _ in 0..=rng.below(12) {
+    width = 1 + rng.below(8)
+    count = rng.below(1 + width * width / 2)
+    edges.append(shapes.shifted(shapes.random_edges(edit rng, width, count), size))
+    for _ in 0..rng.below(3) { protected.push(size + rng.below(width)) }
+    if size > 0 and rng.chance(0.9) {
+      (a, b) = (rng.below(size), size + rng.below(width))
+      for _ in 0..=rng.below(3) {
+        edges.push(if rng.chance(0.5) { (a, b) } else { (b, a) })
+      }
+    }
+
+    size += width
+  }
+
+  protected.retain(node => not edges.has((node, node)))
+  var numbers = List.filled_by(size, node => Int(node))
+  rng.shuffle(edit numbers)
+  rng.shuffle(edit edges)
+  Board {
+    size,
+    edges: edges.map(((a, b)) => (numbers[a], numbers[b])),
+    protected: protected.map(node => numbers[node]),
+  }
+}
+
+// Each cluster as a board of its own, with its nodes in the same order.
+fn Board.clusters(self) -> List<Board> {
+  edges = model.without_links(@edges)
+  model.first_of_each_part(@size, edges).map(first => {
+    nodes = model.reached_from(first, edges).keys().sorted()
+    Board {
+      size: nodes.size,
+      edges: edges.filter_map(((a, b)) => (Int(try nodes.find(a)), Int(try nodes.find(b)))),
+      protected: @protected.filter_map(node => Int(try nodes.find(node))),
+    }
+  })
+}
+
+test "a graph takes the steps that its clusters take alone" (seed: u32) {
+  var rng = random.new(seed)
+  board = linked_pieces(edit rng)
+  alone = board.clusters().map(cluster => cluster.sound_plan())
+  steps = alone.sum(plan => plan.steps)
+  whole = board.sound_plan(budget: steps)
+  expect whole.steps == steps
+  expect whole.aside.size == whole.at_least == alone.sum(plan => plan.aside.size)
+}
+
+test "at any budget, links change nothing but the sides" (seed: u32) {
+  var rng = random.new(seed)
+  board = linked_pieces(edit rng)
+  unlinked = Board { ..board, edges: model.without_links(board.edges) }
+  steps = unlinked.sound_plan().steps
+  for tenths in 0..=10 {
+    budget = steps * tenths / 10
+    plan = board.sound_plan(budget)
+    expect plan == Plan { ..unlinked.sound_plan(budget), places: plan.places }
+  }
 }

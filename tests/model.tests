@@ -33,6 +33,25 @@ pub fn first_of_each_part(node_count: Size, edges: [(Int, Int)]) -> Set<Int> {
   Set.of(firsts)
 }
 
+// The edges that are on a loop: their ends are still joined when every listing of the pair is gone.
+pub fn without_links(edges: [(Int, Int)]) -> List<(Int, Int)> {
+  edges.filter(((a, b)) => {
+    reached_from(a, edges.filter(edge => edge != (a, b) and edge != (b, a))).has(b)
+  })
+}
+
+pub fn reached_from(start: Int, edges: [(Int, Int)]) -> Set<Int> {
+  var reached = Set.of([start])
+  loop {
+    count = reached.size
+    for (a, b) in edges {
+      if reached.has(a) != reached.has(b) { reached.extend([a, b]) }
+    }
+
+    if reached.size == count { return reached }
+  }
+}
+
 // Tries every way to put each node on the left, on the right or aside. It's none if no way works.
 pub fn fewest_aside(node_count: Size, edges: [(Int, Int)], protected: [Int]) -> Int? {
   var places = List<Place>()

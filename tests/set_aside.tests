@@ -28,7 +28,7 @@ test "only a graph with an odd loop needs any budget" {
   expect set_aside(7, shapes.ring(7), budget: Int.max_value()) is :smallest(_)
 }
 
-fn expect_sound(size: Size, edges: [(Int, Int)], protected: [Int], plan: Plan) {
+pub fn expect_sound(size: Size, edges: [(Int, Int)], protected: [Int], plan: Plan) {
   expect plan.places.size == size
   expect edges.all(((a, b)) => plan.places[a] == :aside or plan.places[a] != plan.places[b])
   expect protected.all(node => plan.places[node] != :aside)
