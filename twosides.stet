@@ -8,8 +8,8 @@ pub module
 import ./src/adjacency { Graph, odd_loop_is_broken }
 import ./src/budget as budgets { Budget }
 import ./src/coloring
-import ./src/components
 import ./src/greedy
+import ./src/links
 
 part src/lemmas/twosides
 
@@ -75,7 +75,9 @@ export fn split(node_count: Size, edges: [(Int, Int)]) -> Split fails UnknownNod
 // Finds the fewest unprotected nodes to set aside so that the rest can be split.
 //
 // That can take time that's exponential in their number, so the search stops as soon as it's over
-// its budget. The budget leaves out a few passes over the graph, which make the first plan.
+// its budget. The budget leaves out a few passes over the graph, which find its clusters and make
+// the first plan. A cluster is a piece that stays connected without the edges that are on no loop,
+// and each is searched by itself.
 export fn set_aside(
   node_count: Size,
   edges: [(Int, Int)],
@@ -85,7 +87,7 @@ export fn set_aside(
   spec is_in_range = are_within(node_count, edges)
     and every node in protected { 0 <= node < node_count }
 
-  // Those two only panic on a connected part of more than 2^31 nodes, or after 2^63 steps.
+  // Those two only panic on a cluster of more than 2^31 nodes, or after 2^63 steps.
   claim never panics except [greedy.oppose, Budget.record]
   claim terminates
   claim succeeds == is_in_range
@@ -128,7 +130,7 @@ export fn set_aside(
   }
 
   var work = Budget(budget)
-  best = components.minimize(graph, edit work)
+  best = links.minimize(graph, edit work)
   aside = nodes_aside(best.places)
   plan = Plan { places: best.places, aside, at_least: best.at_least, steps: work.spent }
   if work.is_exceeded() { :out_of_budget(plan) } else { :smallest(plan) }

@@ -90,6 +90,26 @@ pub fn Graph.part(self, nodes: [Node], positions: [Size]) -> Graph {
   Graph { neighbors, is_protected: nodes.map(node => @is_protected[node]), steps_in_pass }
 }
 
+// Drops each edge whose ends are in different groups.
+pub fn Graph.keep_edges_within(edit self, groups: [Size]) {
+  proved require groups.size == @size()
+  claim @has_edges_within(old self, groups) and @one_pass() <= (old self).one_pass()
+
+  for node, group in groups {
+    invariant @neighbors.size == groups.size
+    invariant @neighbors.sum(list => 1 + list.size) <= (old self).one_pass()
+    invariant every list in @neighbors { are_below(list, groups.size) }
+    invariant every a: Int, b: Int {
+      leads_to(@neighbors, a, b)
+        == ((old self).joins(a, b) and (a >= node or groups.get(a) == groups.get(b)))
+    }
+
+    @neighbors[node].retain(neighbor => groups[neighbor] == group)
+  }
+
+  @steps_in_pass = @neighbors.sum(list => 1 + list.size)
+}
+
 // Lists the starts and all that they lead to, nearest first, and marks those as found. It doesn't
 // go through a node that was found before.
 pub fn Graph.explore(self, starts: [Node], edit is_found: List<Bool>) -> List<Node> {
@@ -202,6 +222,13 @@ pub spec fn Graph.is_part_of(self, whole: Graph, nodes: [Node]) -> Bool {
     node < whole.size()
       and @is_protected[a] == whole.is_protected[node]
       and every b in 0..nodes.size { @joins(a, b) == whole.joins(node, nodes[b]) }
+  }
+}
+
+// It's the whole graph, less the edges between groups.
+pub spec fn Graph.has_edges_within(self, whole: Graph, groups: [Size]) -> Bool {
+  @size() == whole.size() and @is_protected == whole.is_protected and every a: Int, b: Int {
+    @joins(a, b) == (whole.joins(a, b) and groups.get(a) == groups.get(b))
   }
 }
 

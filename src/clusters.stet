@@ -154,7 +154,7 @@ spec fn Clusters.fits(self, graph: Graph) -> Bool {
   }
 }
 
-spec fn Clusters.has_link(self, a: Int, b: Int) -> Bool {
+pub spec fn Clusters.has_link(self, a: Int, b: Int) -> Bool {
   0 <= a < @numbers.size
     and @numbers[a] < @links.size
     and @links[@numbers[a]] is some(link)

@@ -1,0 +1,66 @@
+// Why a graph needs just as many nodes set aside with its links as without them.
+part of links
+
+proof fn fewer_edges_ask_less(whole: Graph, unlinked: Graph, numbers: [Size]) {
+  require unlinked.has_edges_within(whole, numbers), whole.can_keep(whole.is_protected)
+  claim unlinked.can_keep(unlinked.is_protected)
+  claim every rival: List<Place> {
+    if whole.allows(rival) { unlinked.allows(rival) }
+  }
+
+  prove every places: List<Place> {
+    if whole.is_split_keeping(whole.is_protected, places) {
+      unlinked.is_split_keeping(unlinked.is_protected, places)
+    }
+  }
+}
+
+proof fn links_are_put_back(
+  whole: Graph,
+  unlinked: Graph,
+  clusters: Clusters,
+  before: [Place],
+  after: [Place],
+) {
+  require clusters.is_sound(whole), unlinked.has_edges_within(whole, clusters.numbers)
+  require unlinked.allows(before), only_swaps_clusters(clusters, before, after)
+  require separates_links(clusters, after)
+  claim whole.allows(after)
+}
+
+// The same nodes are aside, and within a cluster the same nodes are together.
+spec fn only_swaps_clusters(clusters: Clusters, before: [Place], after: [Place]) -> Bool {
+  before.size == after.size == clusters.numbers.size and every a in 0..after.size {
+    (after[a] == :aside) == (before[a] == :aside) and every b in 0..after.size {
+      if clusters.numbers[a] == clusters.numbers[b] {
+        (after[a] == after[b]) == (before[a] == before[b])
+      }
+    }
+  }
+}
+
+spec fn separates_links(clusters: Clusters, places: [Place]) -> Bool {
+  places.size == clusters.numbers.size and every a in 0..places.size {
+    every b in 0..places.size {
+      if clusters.has_link(a, b) and clusters.numbers[a] < clusters.numbers[b] {
+        can_be_neighbors(places[a], places[b])
+      }
+    }
+  }
+}
+
+// These swaps separate the ends of this cluster's link.
+spec fn is_settled(clusters: Clusters, places: [Place], is_swapped: [Bool], number: Int) -> Bool {
+  places.size == clusters.numbers.size and every a in 0..places.size {
+    every b in 0..places.size {
+      if clusters.has_link(a, b)
+          and clusters.numbers[a] == number
+          and number < clusters.numbers[b] < is_swapped.size {
+        can_be_neighbors(
+          swapped_if(is_swapped[number], places[a]),
+          swapped_if(is_swapped[clusters.numbers[b]], places[b]),
+        )
+      }
+    }
+  }
+}
