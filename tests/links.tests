@@ -25,6 +25,54 @@ fn Board.sound_plan(self, budget: Size = default_budget) -> Plan {
   plan
 }
 
+fn Board.smallest_plan(self, budget: Size = default_budget) -> Plan {
+  :smallest(plan) = set_aside(@size, @edges, @protected, budget) else panic("expected :smallest")
+  expect_sound(@size, @edges, @protected, plan)
+  plan
+}
+
+test "a chain of 100,000 groups finishes" {
+  set_time_limit(120s)
+  board = Board { size: 400_000, edges: shapes.chain_of_groups(100_000) }
+  expect board.smallest_plan().aside.size == 200_000
+}
+
+test "a pair that's listed in both directions is still a link" {
+  edges = shapes.chain_of_groups(9)
+  board = Board { size: 36, edges: edges + edges.map(((a, b)) => (b, a)) }
+  expect board.smallest_plan(budget: 100_000).aside.size == 18
+}
+
+test "both ends of every link may be protected" {
+  ends: List<Int> = [3, 4, 7, 8, 11, 12, 15, 16, 19, 20, 23, 24, 27, 28, 31, 32]
+  board = Board { size: 36, edges: shapes.chain_of_groups(9), protected: ends }
+  plan = board.smallest_plan(budget: 100_000)
+  expect plan.aside.size == 18
+  expect plan.aside[2..16] == [5, 6, 9, 10, 13, 14, 17, 18, 21, 22, 25, 26, 29, 30]
+  for at in 1..ends.size { expect plan.places[ends[at - 1]] != plan.places[ends[at]] }
+}
+
+test "a node with links to 1,000 groups has a side" {
+  plan = Board { size: 4_001, edges: shapes.star_of_groups(1_000) }.smallest_plan()
+  expect plan.aside.size == 2_000 and plan.places[4_000] != :aside
+}
+
+test "links stop being links when an edge closes a loop through them" {
+  var edges: shapes.Edges = [(2, 4), (6, 8)]
+  for first in [0, 4, 8] { edges.append(shapes.shifted(shapes.ring(4), first)) }
+  expect Board { size: 12, edges }.smallest_plan(budget: 0).aside.is_empty()
+  expect Board { size: 12, edges: edges + [(10, 0)] }.smallest_plan().aside.size == 1
+}
+
+test "a hard cluster doesn't use up the budget of the easy ones, wherever it's numbered" {
+  var edges = shapes.chain_of_groups(1_000) + [(3_999, 4_000)]
+  edges.append(shapes.shifted(shapes.clique(300), 4_000))
+  (is_backward, budget) = each((false, default_budget), (true, 200_000))
+  if is_backward { edges = edges.map(((a, b)) => (4_299 - a, 4_299 - b)) }
+  plan = Board { size: 4_300, edges }.sound_plan(budget)
+  expect plan.aside.size == 2_298 and plan.at_least >= 2_000
+}
+
 // Random pieces, most with a link to an earlier one that's listed up to three times. The nodes and
 // edges are then shuffled. Each piece protects two nodes at most, so there's always a plan.
 fn linked_pieces(edit rng: random.Rng) -> Board {

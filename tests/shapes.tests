@@ -118,3 +118,10 @@ pub fn chain_of_groups(count: Size) -> Edges {
   for group in 1..count { edges.push((4 * group - 1, 4 * group)) }
   edges
 }
+
+// The same, with a link from the first node of each to one more node, which is the last.
+pub fn star_of_groups(count: Size) -> Edges {
+  var edges = groups(count)
+  for group in 0..count { edges.push((4 * count, 4 * group)) }
+  edges
+}
