@@ -43,3 +43,22 @@ fn steps_taken(shape: Shape, budget: Size) -> Int {
     :impossible(_) => panic("a path has no loop")
   }
 }
+
+// Graphs of many clusters, and one whose last edge merges them all.
+type Linkage = chain | star | path | closed_chain
+
+fn linked_graph(linkage: Linkage, count: Size) -> (Size, shapes.Edges) {
+  match linkage {
+    :chain => (4 * count, shapes.chain_of_groups(count))
+    :star => (4 * count + 1, shapes.star_of_groups(count))
+    :path => (count, copy shapes.ring(count)[1..])
+    :closed_chain => (4 * count, shapes.chain_of_groups(count) + [(4 * count - 1, 0)])
+  }
+}
+
+// Does just the work that the budget leaves out, and returns the steps in one pass over the graph.
+fn make_first_plan(linkage: Linkage, count: Size) -> Int {
+  (size, edges) = linked_graph(linkage, count)
+  expect set_aside(size, edges, budget: 0) is not :impossible(_)
+  size + 2 * edges.size
+}
