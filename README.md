@@ -46,31 +46,36 @@ Tangled loops cost much more than size does. These are from bench/main.stet, wit
 | Graph | Nodes | Edges | Set aside | Time |
 |-|-:|-:|-|-:|
 | Separate triangles | 900,000 | 900,000 | 300,000, the smallest | 0.3 s |
-| A grid with 30 diagonals | 1,000,000 | 1,998,030 | 30, the smallest | 0.4 s |
+| A chain of four-node cliques | 400,000 | 699,999 | 200,000, the smallest | 0.2 s |
+| A grid with 30 diagonals | 1,000,000 | 1,998,030 | 30, the smallest | 0.5 s |
 | Two sides and 70 stray nodes | 1,000 | 3,420 | 66, the smallest | 0.03 s |
 | Random | 50 | 400 | 30, the smallest | 0.1 s |
 | Random | 100 | 300 | 29, out of budget, at least 20 | 0.5 s |
-| Random | 100,000 | 300,000 | 32,265, out of budget, at least 33 | 2.6 s |
+| Random | 100,000 | 300,000 | 32,213, out of budget, at least 34 | 2.6 s |
 
-Loops that share no node, or only protected ones, usually don't multiply each other's work. Tangles in one connected part do, even if they're far apart: a chain of nine cliques, of four nodes each, runs out of the default budget.
+An edge that's on no loop is a *link*, however often it's listed, and the connected pieces that remain without the links are *clusters*. Each cluster is searched by itself, smallest first, so a graph takes the steps that its clusters would take alone. A link's ends are still separated, and that never costs a node.
 
-Memory is mostly in proportion to the graph, at under 300 bytes for each node and each end of an edge in most of the tests. Two things add to that as the search goes on. It takes a few bytes for each pair of nodes that one part sets aside. And a protected node counts once for each loop that shares it, so 40 loops through the same 10,000 protected nodes take 50 MB.
+Within one cluster, loops that share no node, or only protected ones, usually don't multiply each other's work. Tangles within one cluster do, even if they're far apart, and can still use up the budget. A chain of nine cliques, of four nodes each, takes 837 steps. One more edge that joins its two ends makes it one cluster, which runs out of the default budget.
+
+Memory is mostly in proportion to the graph, at under 300 bytes for each node and each end of an edge in most of the tests. Two things add to that as the search goes on. It takes a few bytes for each pair of nodes that one cluster sets aside. And a protected node counts once for each loop that shares it, so 40 loops through the same 10,000 protected nodes take 50 MB.
 
 ## What's proved
 These hold for every answer of `split` and `set_aside`, by number or by name:
-- Every node has one place, every remaining edge joins opposite sides, and no protected node is set aside, even if the budget ran out.
+- Every node has one place, every remaining edge joins opposite sides, links included, and no protected node is set aside, even if the budget ran out.
 - Every loop follows your edges, repeats no node, and has an odd number of edges.
 - You only get a loop if no split exists, and only get `:impossible` if no plan does.
 - No plan sets aside fewer nodes than `at_least`, and a plan that's called smallest sets aside exactly that many.
 - A plan is called smallest just when the steps that the search counted are within the budget. Otherwise they're over it by at most one step for each node and two for each edge.
 - A call fails just when it's given a number or a name that isn't a node.
 
-Every call ends, and `split` never panics. Nor does `set_aside`, except at two limits that are checked at run time: a connected part of more than 2^31 nodes, and a search of 2^63 steps.
+Every call ends, and `split` never panics. Nor does `set_aside`, except at two limits that are checked at run time: a cluster of more than 2^31 nodes, and a search of 2^63 steps.
 
 The proofs suppose that memory doesn't run out. They rely on the claims of Stet's own libraries, and on a little of their code that isn't proved. The named calls are proved for names that are `Int` or `Text`, and other types run the same code.
 
 **Only tested:**
 - That the steps match the real work. A search for a path is proved to count each node that it goes on from, and that node's edges. For the whole search, test/work.sh measures the work per step on nine kinds of graph.
+- That links don't add to the steps. The clusters are compared with a slow search for links, and a graph's steps with those of its clusters alone.
+- That the work outside the budget is in proportion to the graph. test/first_plan.sh measures it on up to 100,000 clusters.
 - How much memory a call takes. It's proved that the paths kept for later tries stay within a few times the graph's size, apart from those of the last three tries. test/memory.sh measures the whole call on the same nine graphs.
 - That a larger budget never gives a worse plan. It's proved that no round of the search makes a part's plan worse. Runs with different budgets are compared by tests, on up to 1,000 nodes.
 - That the search finishes in a useful number of steps, that a graph with no odd loop needs none, and that `at_least` is any better than 0 when the budget runs out.

@@ -9,6 +9,7 @@ fn main() {
   time("ring", 1_000_001, List.filled_by(1_000_001, node => (Int(node), (node + 1) % 1_000_001)))
   time("separate triangles", 900_000, triangles(300_000, is_chained: false))
   time("chained triangles", 3_000, triangles(1_000, is_chained: true))
+  time("chained cliques", 400_000, chained_cliques(100_000))
   for (width, faults) in [(30, 30), (30, 80), (100, 100), (100, 300), (1_000, 30)] {
     time("grid with {faults} diagonals", width * width, grid(edit rng, width, faults))
   }
@@ -39,6 +40,16 @@ fn triangles(count: Size, is_chained: Bool) -> Edges {
   for first in 0..3 * count by 3 {
     edges.extend([(first, first + 1), (first + 1, first + 2), (first + 2, first)])
     if is_chained and first > 0 { edges.push((first - 1, first)) }
+  }
+
+  edges
+}
+
+fn chained_cliques(count: Size) -> Edges {
+  var edges: Edges = []
+  for node in 1..4 * count {
+    if node % 4 == 0 { edges.push((node - 1, node)) }
+    for other in node - node % 4..node { edges.push((other, node)) }
   }
 
   edges
