@@ -46,8 +46,6 @@ pub fn Clusters.new(graph: Graph) -> Clusters {
     if walk.positions[root] != unreached { continue }
     walk.enter(proof_only(graph), root)
     while not walk.open.is_empty() {
-      invariant walk.is_sound(graph)
-      invariant every node in 0..=root { walk.positions[node] != unreached }
       decreases (walk.positions.count_of(unreached), walk.current + walk.open.size)
 
       if walk.next_unreached(graph) is some(node) {
@@ -84,8 +82,6 @@ fn Walk.next_unreached(edit self, graph: Graph) -> Node? {
 
   (node, parent) = (@open[@current].node, @open[@current].parent)
   while graph.neighbors[node].get(@open[@current].edges_done) is some(neighbor) {
-    invariant @is_sound(graph) and @open.size == old @open.size
-    invariant @open[@current].node == node and @open[@current].parent == parent
     decreases graph.neighbors[node].size - @open[@current].edges_done
 
     position = @positions[neighbor]
@@ -120,13 +116,10 @@ fn Walk.go_back(edit self, graph: ProofOnly<Graph>) {
 
 fn Walk.close_last_run(edit self, graph: ProofOnly<Graph>) {
   proved require @has_positions(graph), @current < @open.size
-  claim @has_closed_up_to(old self, old @open.size)
+  claim @has_closed_last_run_of(old self)
   claim @positions.count_of(unreached) == (old @positions).count_of(unreached)
 
   for at in @current..@open.size {
-    invariant @has_closed_up_to(old self, at)
-    invariant @positions.count_of(unreached) == (old @positions).count_of(unreached)
-
     node = @open[at].node
     @positions[node] = closed
     @found.numbers[node] = @found.links.size

@@ -17,7 +17,12 @@ pub fn minimize(take graph: Graph, edit budget: Budget) -> Best {
 
   clusters = Clusters(graph)
   graph.keep_edges_within(clusters.numbers)
-  proof fewer_edges_ask_less(old graph, graph, clusters.numbers)
+
+  // Dropping edges rules out no split, so a lower bound without the links holds with them too.
+  prove every rival: List<Place> {
+    if (old graph).allows(rival) { graph.allows(rival) }
+  }
+
   best = components.minimize(graph, edit budget)
   places = separate_links(clusters, best.places, proof_only(old graph))
   proof links_are_put_back(old graph, graph, clusters, best.places, places)
@@ -32,7 +37,6 @@ fn separate_links(clusters: Clusters, places: [Place], graph: ProofOnly<Graph>) 
 
   var is_swapped = List.filled(clusters.links.size, false)
   for number in reverse 0..clusters.links.size {
-    invariant is_swapped.size == clusters.links.size
     invariant every later in number..clusters.links.size {
       is_settled(clusters, places, is_swapped, later)
     }

@@ -80,11 +80,11 @@ spec fn Visit.is_done(self, graph: Graph) -> Bool {
   @node < graph.size() and @edges_done >= graph.neighbors[@node].size
 }
 
-// The nodes from the current one up to this position have gone into a new cluster.
-spec fn Walk.has_closed_up_to(self, earlier: Walk, end: Int) -> Bool {
+// The nodes from the current one onward have gone into a new cluster.
+spec fn Walk.has_closed_last_run_of(self, earlier: Walk) -> Bool {
   @positions.size == earlier.positions.size == @found.numbers.size == earlier.found.numbers.size
     and every node, position in earlier.positions {
-      if earlier.current <= position < end {
+      if earlier.current <= position < earlier.open.size {
         @positions[node] == closed and @found.numbers[node] == earlier.found.links.size
       } else {
         @positions[node] == position and @found.numbers[node] == earlier.found.numbers[node]

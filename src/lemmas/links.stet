@@ -1,20 +1,6 @@
 // Why a graph needs just as many nodes set aside with its links as without them.
 part of links
 
-proof fn fewer_edges_ask_less(whole: Graph, unlinked: Graph, numbers: [Size]) {
-  require unlinked.has_edges_within(whole, numbers), whole.can_keep(whole.is_protected)
-  claim unlinked.can_keep(unlinked.is_protected)
-  claim every rival: List<Place> {
-    if whole.allows(rival) { unlinked.allows(rival) }
-  }
-
-  prove every places: List<Place> {
-    if whole.is_split_keeping(whole.is_protected, places) {
-      unlinked.is_split_keeping(unlinked.is_protected, places)
-    }
-  }
-}
-
 proof fn links_are_put_back(
   whole: Graph,
   unlinked: Graph,
