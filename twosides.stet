@@ -8,8 +8,11 @@ pub module
 import ./src/adjacency { Graph, odd_loop_is_broken }
 import ./src/budget as budgets { Budget }
 import ./src/coloring
+import ./src/conflicts
+import ./src/demands as all_demands { Demands }
 import ./src/greedy
 import ./src/links
+import ./src/spacers
 
 part src/lemmas/twosides
 
@@ -41,6 +44,15 @@ pub data Plan {
 // nodes is odd, any plan is `:impossible`, and that case holds the loop.
 pub type Outcome = smallest(Plan) | out_of_budget(Plan) | impossible(List<Node>)
 
+// One of `:edge` and `:together`.
+pub type Tie = conflicts.Tie
+
+// An `:odd_loop`, which lists its `nodes`, and the `ties` that join each to the next.
+pub type Conflict = conflicts.Conflict<Int>
+pub type Loop = conflicts.Loop<Int>
+
+pub type SplitWith = sides(List<Side>) | conflict(Conflict)
+
 // A number that was given as a node, and isn't in `0..node_count`.
 pub data UnknownNode { node: Int }
 
@@ -66,8 +78,7 @@ export fn split(node_count: Size, edges: [(Int, Int)]) -> Split fails UnknownNod
   }
 
   match coloring.color(checked_graph(node_count, edges), List.filled(node_count, true)) {
-    :places(places) =>
-      :sides(places.map(place => if place == :left { Side.left } else { Side.right }))
+    :places(places) => :sides(sides_of(places))
     :odd_loop(nodes) => :odd_loop(nodes)
   }
 }
@@ -136,6 +147,26 @@ export fn set_aside(
   if work.is_exceeded() { :out_of_budget(plan) } else { :smallest(plan) }
 }
 
+// Like `split`, and also keeps each pair in `together` on one side.
+export fn split_with(
+  node_count: Size,
+  edges: [(Int, Int)],
+  together: [(Int, Int)] = [],
+) -> SplitWith fails UnknownNode {
+  check_pairs(node_count, edges)
+  check_pairs(node_count, together)
+  demands = Demands { size: node_count, edges, together, protected: [] }
+  graph = spacers.graph_of(demands)
+  match coloring.color(graph, List.filled(graph.size(), true)) {
+    :places(places) => :sides(sides_of(places[..node_count]))
+    :odd_loop(nodes) => :conflict(:odd_loop(spacers.leave_out(demands, nodes)))
+  }
+}
+
+fn sides_of(places: [Place]) -> List<Side> {
+  places.map(place => if place == :left { Side.left } else { Side.right })
+}
+
 fn nodes_aside(places: [Place]) -> List<Node> {
   claim lists_aside(places, result) and result.size == places.count_of(:aside)
 
@@ -157,13 +188,16 @@ fn checked_graph(node_count: Size, edges: [(Int, Int)], protected: [Int] = []) -
       and result.one_pass() == node_count + 2 * edges.size
   }
 
-  for (a, b) in edges {
+  check_pairs(node_count, edges)
+  for node in protected { check_node(node_count, node) }
+  Graph(node_count, edges, protected)
+}
+
+fn check_pairs(node_count: Size, pairs: [(Int, Int)]) fails UnknownNode {
+  for (a, b) in pairs {
     check_node(node_count, a)
     check_node(node_count, b)
   }
-
-  for node in protected { check_node(node_count, node) }
-  Graph(node_count, edges, protected)
 }
 
 fn check_node(node_count: Size, node: Int) fails UnknownNode {

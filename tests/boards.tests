@@ -1,0 +1,62 @@
+// A graph with all of its demands, and slow, obvious checks of its answers. They're written from
+// the ticket's words, and call nothing in the package.
+import random
+import twosides { Conflict, Place, Tie }
+import ./shapes { Edges }
+
+pub data Board { size: Size, edges: Edges = [], together: Edges = [] }
+
+// Anything may be repeated, and a few nodes are paired with themselves.
+pub fn random_board(edit rng: random.Rng, size: Size) -> Board {
+  (edge_count, pair_count) = (rng.below(2 * size), rng.below(size + 1))
+  edges = shapes.random_edges(edit rng, size, edge_count)
+  together = shapes.random_edges(edit rng, size, pair_count)
+  Board { size, edges, together }
+}
+
+// Whether these places for the first few nodes break no demand.
+pub fn Board.allows(self, places: [Place]) -> Bool {
+  @edges.all(((a, b)) => not are_kept(places, a, b) or places[a] != places[b])
+    and @together.all(((a, b)) => not are_kept(places, a, b) or places[a] == places[b])
+}
+
+fn are_kept(places: [Place], a: Int, b: Int) -> Bool {
+  max(a, b) < places.size and places[a] != :aside and places[b] != :aside
+}
+
+// Tries every way to place the nodes that come after `places`. It's none if no way works.
+pub fn Board.fewest_aside(self, places: [Place] = []) -> Int? {
+  if not @allows(places) { return none }
+  if places.size == @size { return places.count(place => place == :aside) }
+  Place.all.filter_map(place => @fewest_aside(places + [place])).min()
+}
+
+pub fn nodes_of(conflict: Conflict) -> List<Int> {
+  match conflict {
+    :odd_loop(ring) => ring.nodes
+  }
+}
+
+pub fn Board.expect_real(self, conflict: Conflict) {
+  nodes = nodes_of(conflict)
+  expect Set.of(nodes).size == nodes.size and nodes.all(node => 0 <= node < @size)
+  match conflict {
+    :odd_loop(ring) => expect @edges_along(nodes + [nodes[0]], ring.ties) % 2 == 1
+  }
+}
+
+// Checks each step, and counts those that are edges.
+fn Board.edges_along(self, nodes: [Int], ties: [Tie]) -> Int {
+  expect nodes.size == ties.size + 1
+  (edges, together) = (Set.of(@edges), Set.of(@together))
+  for at, tie in ties {
+    (a, b) = (nodes[at], nodes[at + 1])
+    expect [(a, b), (b, a)].any(step => if tie == :edge {
+      edges.has(step)
+    } else {
+      together.has(step)
+    })
+  }
+
+  ties.count(tie => tie == :edge)
+}
