@@ -6,6 +6,7 @@
 pub module
 
 import ./src/adjacency { Graph, odd_loop_is_broken }
+import ./src/anchors { Anchored }
 import ./src/budget as budgets { Budget }
 import ./src/coloring
 import ./src/conflicts
@@ -17,7 +18,9 @@ import ./src/spacers
 part src/lemmas/twosides
 
 pub type Node = adjacency.Node
-pub type Side = left | right
+
+// One of `:left` and `:right`.
+pub type Side = conflicts.Side
 
 // One of `:left`, `:right` and `:aside`.
 pub type Place = adjacency.Place
@@ -47,9 +50,11 @@ pub type Outcome = smallest(Plan) | out_of_budget(Plan) | impossible(List<Node>)
 // One of `:edge` and `:together`.
 pub type Tie = conflicts.Tie
 
-// An `:odd_loop`, which lists its `nodes`, and the `ties` that join each to the next.
+// An `:odd_loop`, or a `:chain` from its `first_pin` to its `last_pin`. Both list their `nodes`,
+// and the `ties` that join each to the next.
 pub type Conflict = conflicts.Conflict<Int>
 pub type Loop = conflicts.Loop<Int>
+pub type Chain = conflicts.Chain<Int>
 
 pub type SplitWith = sides(List<Side>) | conflict(Conflict)
 
@@ -147,19 +152,21 @@ export fn set_aside(
   if work.is_exceeded() { :out_of_budget(plan) } else { :smallest(plan) }
 }
 
-// Like `split`, and also keeps each pair in `together` on one side.
+// Like `split`, and also keeps each pair in `together` on one side, and each node in `pins` on the
+// side that's given for it.
 export fn split_with(
   node_count: Size,
   edges: [(Int, Int)],
   together: [(Int, Int)] = [],
+  pins: [(Int, Side)] = [],
 ) -> SplitWith fails UnknownNode {
-  check_pairs(node_count, edges)
-  check_pairs(node_count, together)
-  demands = Demands { size: node_count, edges, together, protected: [] }
-  graph = spacers.graph_of(demands)
+  demands = Demands { size: node_count, edges, together, pins, protected: [] }
+  check_demands(demands)
+  anchored = Anchored(demands)
+  graph = spacers.graph_of(anchored.demands)
   match coloring.color(graph, List.filled(graph.size(), true)) {
-    :places(places) => :sides(sides_of(places[..node_count]))
-    :odd_loop(nodes) => :conflict(:odd_loop(spacers.leave_out(demands, nodes)))
+    :places(places) => :sides(sides_of(anchored.pinned_places(places)))
+    :odd_loop(nodes) => :conflict(anchored.conflict(spacers.leave_out(anchored.demands, nodes)))
   }
 }
 
@@ -191,6 +198,13 @@ fn checked_graph(node_count: Size, edges: [(Int, Int)], protected: [Int] = []) -
   check_pairs(node_count, edges)
   for node in protected { check_node(node_count, node) }
   Graph(node_count, edges, protected)
+}
+
+fn check_demands(demands: Demands) fails UnknownNode {
+  check_pairs(demands.size, demands.edges)
+  check_pairs(demands.size, demands.together)
+  for (node, _) in demands.pins { check_node(demands.size, node) }
+  for node in demands.protected { check_node(demands.size, node) }
 }
 
 fn check_pairs(node_count: Size, pairs: [(Int, Int)]) fails UnknownNode {

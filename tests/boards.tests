@@ -1,23 +1,28 @@
 // A graph with all of its demands, and slow, obvious checks of its answers. They're written from
 // the ticket's words, and call nothing in the package.
 import random
-import twosides { Conflict, Place, Tie }
+import twosides { Conflict, Place, Side, Tie }
 import ./shapes { Edges }
 
-pub data Board { size: Size, edges: Edges = [], together: Edges = [] }
+pub data Board { size: Size, edges: Edges = [], together: Edges = [], pins: List<(Int, Side)> = [] }
 
 // Anything may be repeated, and a few nodes are paired with themselves.
 pub fn random_board(edit rng: random.Rng, size: Size) -> Board {
   (edge_count, pair_count) = (rng.below(2 * size), rng.below(size + 1))
   edges = shapes.random_edges(edit rng, size, edge_count)
   together = shapes.random_edges(edit rng, size, pair_count)
-  Board { size, edges, together }
+  var pins = List<(Int, Side)>()
+  for _ in 0..rng.below(size + 2) { pins.push((rng.below(size), Side.all[rng.below(2)])) }
+  Board { size, edges, together, pins }
 }
 
 // Whether these places for the first few nodes break no demand.
 pub fn Board.allows(self, places: [Place]) -> Bool {
   @edges.all(((a, b)) => not are_kept(places, a, b) or places[a] != places[b])
     and @together.all(((a, b)) => not are_kept(places, a, b) or places[a] == places[b])
+    and @pins.all(
+      ((node, side)) => not are_kept(places, node, node) or places[node].name == side.name
+    )
 }
 
 fn are_kept(places: [Place], a: Int, b: Int) -> Bool {
@@ -34,6 +39,7 @@ pub fn Board.fewest_aside(self, places: [Place] = []) -> Int? {
 pub fn nodes_of(conflict: Conflict) -> List<Int> {
   match conflict {
     :odd_loop(ring) => ring.nodes
+    :chain(chain) => chain.nodes
   }
 }
 
@@ -42,6 +48,12 @@ pub fn Board.expect_real(self, conflict: Conflict) {
   expect Set.of(nodes).size == nodes.size and nodes.all(node => 0 <= node < @size)
   match conflict {
     :odd_loop(ring) => expect @edges_along(nodes + [nodes[0]], ring.ties) % 2 == 1
+    :chain(chain) => {
+      expect @pins.has(chain.first_pin) and nodes.first() == chain.first_pin.0
+      expect @pins.has(chain.last_pin) and nodes.last() == chain.last_pin.0
+      is_odd = @edges_along(nodes, chain.ties) % 2 == 1
+      expect is_odd == (chain.first_pin.1 == chain.last_pin.1)
+    }
   }
 }
 
