@@ -57,6 +57,7 @@ pub type Loop = conflicts.Loop<Int>
 pub type Chain = conflicts.Chain<Int>
 
 pub type SplitWith = sides(List<Side>) | conflict(Conflict)
+pub type OutcomeWith = smallest(Plan) | out_of_budget(Plan) | impossible(Conflict)
 
 // A number that was given as a node, and isn't in `0..node_count`.
 pub data UnknownNode { node: Int }
@@ -168,6 +169,32 @@ export fn split_with(
     :places(places) => :sides(sides_of(anchored.pinned_places(places)))
     :odd_loop(nodes) => :conflict(anchored.conflict(spacers.leave_out(anchored.demands, nodes)))
   }
+}
+
+// Like `set_aside`, with the pairs and pins of `split_with`. Those only bind the nodes that are
+// kept, and protect none.
+export fn set_aside_with(
+  node_count: Size,
+  edges: [(Int, Int)],
+  together: [(Int, Int)] = [],
+  pins: [(Int, Side)] = [],
+  protected: [Int] = [],
+  budget: Steps = default_budget,
+) -> OutcomeWith fails UnknownNode {
+  demands = Demands { size: node_count, edges, together, pins, protected }
+  check_demands(demands)
+  anchored = Anchored(demands)
+  graph = spacers.graph_of(anchored.demands)
+  if coloring.color(graph, graph.is_protected) is :odd_loop(nodes) {
+    return :impossible(anchored.conflict(spacers.leave_out(anchored.demands, nodes)))
+  }
+
+  var work = Budget(budget)
+  best = links.minimize(graph, edit work)
+  places = anchored.pinned_places(best.places)
+  aside = nodes_aside(places)
+  plan = Plan { places, aside, at_least: best.at_least, steps: work.spent }
+  if work.is_exceeded() { :out_of_budget(plan) } else { :smallest(plan) }
 }
 
 fn sides_of(places: [Place]) -> List<Side> {

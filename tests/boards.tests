@@ -4,7 +4,13 @@ import random
 import twosides { Conflict, Place, Side, Tie }
 import ./shapes { Edges }
 
-pub data Board { size: Size, edges: Edges = [], together: Edges = [], pins: List<(Int, Side)> = [] }
+pub data Board {
+  size: Size,
+  edges: Edges = [],
+  together: Edges = [],
+  pins: List<(Int, Side)> = [],
+  protected: List<Int> = [],
+}
 
 // Anything may be repeated, and a few nodes are paired with themselves.
 pub fn random_board(edit rng: random.Rng, size: Size) -> Board {
@@ -19,6 +25,7 @@ pub fn random_board(edit rng: random.Rng, size: Size) -> Board {
 // Whether these places for the first few nodes break no demand.
 pub fn Board.allows(self, places: [Place]) -> Bool {
   @edges.all(((a, b)) => not are_kept(places, a, b) or places[a] != places[b])
+    and @protected.all(node => places.get(node) != :aside)
     and @together.all(((a, b)) => not are_kept(places, a, b) or places[a] == places[b])
     and @pins.all(
       ((node, side)) => not are_kept(places, node, node) or places[node].name == side.name
@@ -71,4 +78,9 @@ fn Board.edges_along(self, nodes: [Int], ties: [Tie]) -> Int {
   }
 
   ties.count(tie => tie == :edge)
+}
+
+// The steps in one pass over the board, as NOTES.md gives them.
+pub fn Board.one_pass(self) -> Int {
+  @size + 2 * @edges.size + 5 * @together.size + 6 * @pins.size
 }
