@@ -147,7 +147,7 @@ export fn set_aside(
   }
 
   var work = Budget(budget)
-  best = links.minimize(graph, edit work)
+  best = links.minimize(graph, node_count, edit work)
   aside = nodes_aside(best.places)
   plan = Plan { places: best.places, aside, at_least: best.at_least, steps: work.spent }
   if work.is_exceeded() { :out_of_budget(plan) } else { :smallest(plan) }
@@ -190,7 +190,7 @@ export fn set_aside_with(
   }
 
   var work = Budget(budget)
-  best = links.minimize(graph, edit work)
+  best = links.minimize(graph, node_count, edit work)
   places = anchored.pinned_places(best.places)
   aside = nodes_aside(places)
   plan = Plan { places, aside, at_least: best.at_least, steps: work.spent }

@@ -25,7 +25,13 @@ pub fn Anchored.new(pinned: Demands) -> Anchored {
     }
   }
 
+  demands.together = without_repeats(demands.together)
   Anchored { demands, anchors }
+}
+
+// Two spacers for one pair would make a loop, and then the pair could never be a link.
+fn without_repeats(pairs: [(Int, Int)]) -> List<(Int, Int)> {
+  Set.of(pairs.map(((a, b)) => (min(a, b), max(a, b)))).keys()
 }
 
 // Also returns how many nodes there are with the anchors.

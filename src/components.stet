@@ -8,14 +8,15 @@ import ./search { Best }
 
 part lemmas/components
 
-pub fn minimize(graph: Graph, edit budget: Budget) -> Best {
+// The first `own_count` nodes are the caller's own, and any others stand for pins and pairs.
+pub fn minimize(graph: Graph, own_count: Size, edit budget: Budget) -> Best {
   proved require graph.can_keep(graph.is_protected)
   claim budget.follows(old budget, graph.one_pass())
   claim if graph.size() == 0 { budget == old budget }
   claim graph.allows(result.places) and graph.needs(result.at_least)
   claim budget.is_exceeded() or result.places.count_of(:aside) <= result.at_least
 
-  parts = smallest_first(proof_only(graph), connected_parts(graph))
+  parts = smallest_first(proof_only(graph), connected_parts(graph), own_count)
   var total = Best { places: List.filled(graph.size(), Place.aside), at_least: 0 }
   var positions = List<Size>.filled(graph.size(), 0)
   spec var is_done = total.places.map(_ => false)
@@ -65,11 +66,15 @@ fn copy_back(part_places: [Place], nodes: [Node], edit places: List<Place>) {
 }
 
 // This order stops one hard part from using up the budget of many easy ones.
-fn smallest_first(graph: ProofOnly<Graph>, take parts: List<List<Node>>) -> List<List<Node>> {
+fn smallest_first(
+  graph: ProofOnly<Graph>,
+  take parts: List<List<Node>>,
+  own_count: Size,
+) -> List<List<Node>> {
   proved require is_partition(graph, parts)
   claim is_partition(graph, result)
 
-  parts.sort_by(nodes => nodes.size)
+  parts.sort_by(nodes => nodes.count(node => node < own_count))
   parts
 }
 

@@ -2,6 +2,7 @@
 // the ticket's words, and call nothing in the package.
 import random
 import twosides { Conflict, Place, Side, Tie }
+import ./model
 import ./shapes { Edges }
 
 pub data Board {
@@ -83,4 +84,28 @@ fn Board.edges_along(self, nodes: [Int], ties: [Tie]) -> Int {
 // The steps in one pass over the board, as NOTES.md gives them.
 pub fn Board.one_pass(self) -> Int {
   @size + 2 * @edges.size + 5 * @together.size + 6 * @pins.size
+}
+
+// Each cluster's edges, pairs and pins, on a board of their own.
+pub fn Board.clusters(self) -> List<Board> {
+  edges = @edges.filter(((a, b)) => not @is_link(a, b))
+  together = @together.filter(((a, b)) => not @is_link(a, b))
+  model.first_of_each_part(@size, edges + together).map(first => {
+    nodes = model.reached_from(first, edges + together)
+    Board {
+      ..self,
+      edges: edges.filter(edge => nodes.has(edge.0)),
+      together: together.filter(pair => nodes.has(pair.0)),
+      pins: @pins.filter(pin => nodes.has(pin.0)),
+    }
+  })
+}
+
+fn Board.is_link(self, a: Int, b: Int) -> Bool {
+  ways = [(a, b), (b, a)]
+  if ways.any(way => @edges.has(way)) and ways.any(way => @together.has(way)) { return false }
+
+  others = (@edges + @together).filter(tie => not ways.has(tie))
+  (near, far) = (model.reached_from(a, others), model.reached_from(b, others))
+  not near.has(b) and not (@pins.any(pin => near.has(pin.0)) and @pins.any(pin => far.has(pin.0)))
 }

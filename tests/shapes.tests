@@ -113,13 +113,15 @@ pub fn groups(count: Size) -> Edges {
 }
 
 // The same, with a link from the last node of each to the first of the next.
-pub fn chain_of_groups(count: Size) -> Edges {
-  var edges = groups(count)
+pub fn chain_of_groups(count: Size) -> Edges { groups(count) + links_of_groups(count) }
+
+pub fn links_of_groups(count: Size) -> Edges {
+  var edges: Edges = []
   for group in 1..count { edges.push((4 * group - 1, 4 * group)) }
   edges
 }
 
-// The same, with a link from the first node of each to one more node, which is the last.
+// The groups, with a link from the first node of each to one more node, which is the last.
 pub fn star_of_groups(count: Size) -> Edges {
   var edges = groups(count)
   for group in 0..count { edges.push((4 * count, 4 * group)) }
