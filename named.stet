@@ -1,11 +1,12 @@
-// The package's two calls, for nodes that have names. A name can be anything that's a Map's key.
+// The package's calls, for nodes that have names. A name can be anything that's a Map's key.
 //
-// `nodes` lists every node, even one that has no edge. An edge or a protected node that isn't in it
-// is refused, since a misspelling would otherwise leave the real node unseparated or unprotected.
+// `nodes` lists every node, even one that has no edge. Any other name is refused, since a
+// misspelling would otherwise leave the real node without its edge, pair, pin or protection.
 
 pub module
 
 import ./src/budget as budgets { Budget }
+import ./src/conflicts
 import ./src/greedy
 import ./twosides { Node, Place, Side, Steps, default_budget }
 
@@ -24,6 +25,17 @@ pub data Plan<N: Owned> {
 
 pub type Split<N: Owned> = sides(Sides<N>) | odd_loop(List<N>)
 pub type Outcome<N: Owned> = smallest(Plan<N>) | out_of_budget(Plan<N>) | impossible(List<N>)
+
+pub type Conflict<N: Owned> = conflicts.Conflict<N>
+pub type Loop<N: Owned> = conflicts.Loop<N>
+pub type Chain<N: Owned> = conflicts.Chain<N>
+
+pub type SplitWith<N: Owned> = sides(Sides<N>) | conflict(Conflict<N>)
+
+pub type OutcomeWith<N: Owned> =
+  | smallest(Plan<N>)
+  | out_of_budget(Plan<N>)
+  | impossible(Conflict<N>)
 
 pub data UnknownName<N: Owned> { name: N }
 
@@ -47,10 +59,7 @@ pub fn split<N: Key + Copy + Owned>(nodes: [N], edges: [(N, N)]) -> Split<N> fai
   }
 
   match answer {
-    :sides(sides) => {
-      (left, right) = (numbering.those_at(sides, :left), numbering.those_at(sides, :right))
-      :sides(Sides { left, right })
-    }
+    :sides(sides) => :sides(numbering.sides(sides))
     :odd_loop(numbers) => {
       proof no_sides_by_name(numbering.names, nodes, edges, numbered)
       :odd_loop(numbering.named_loop(numbers, proof_only(edges), proof_only(numbered)))
@@ -102,6 +111,50 @@ pub fn set_aside<N: Key + Copy + Owned>(
   }
 }
 
+pub fn split_with<N: Key + Copy + Owned>(
+  nodes: [N],
+  edges: [(N, N)],
+  together: [(N, N)] = [],
+  pins: [(N, Side)] = [],
+) -> SplitWith<N> fails UnknownName<N> {
+  numbering = Numbering(nodes)
+  (numbered, paired, pinned) =
+    (numbering.edges(edges), numbering.edges(together), numbering.pins(pins))
+  answer = twosides.split_with(numbering.names.size, numbered, paired, pinned) catch e {
+    panic("a name got a bad number: {e}")
+  }
+
+  match answer {
+    :sides(sides) => :sides(numbering.sides(sides))
+    :conflict(conflict) => :conflict(numbering.conflict(conflict))
+  }
+}
+
+pub fn set_aside_with<N: Key + Copy + Owned>(
+  nodes: [N],
+  edges: [(N, N)],
+  together: [(N, N)] = [],
+  pins: [(N, Side)] = [],
+  protected: [N] = [],
+  budget: Steps = default_budget,
+) -> OutcomeWith<N> fails UnknownName<N> {
+  numbering = Numbering(nodes)
+  (numbered, paired, pinned) =
+    (numbering.edges(edges), numbering.edges(together), numbering.pins(pins))
+  kept = protected.map(name => numbering.number(name))
+  answer = twosides.set_aside_with(
+    numbering.names.size, numbered, paired, pinned, kept, budget,
+  ) catch e {
+    panic("a name got a bad number: {e}")
+  }
+
+  match answer {
+    :smallest(plan) => :smallest(numbering.plan(plan))
+    :out_of_budget(plan) => :out_of_budget(numbering.plan(plan))
+    :impossible(conflict) => :impossible(numbering.conflict(conflict))
+  }
+}
+
 type Numbering<N: Key + Copy + Owned> { names: List<N>, numbers: Map<N, Int> }
   claim every number, name in @names { @numbers.get(name) == number }
   claim every name, number in @numbers { 0 <= number < @names.size and @names[number] == name }
@@ -128,6 +181,23 @@ fn Numbering.edges(self, edges: [(N, N)]) -> List<(Int, Int)> fails UnknownName<
   claim if succeeds { are_numbered(@names, edges, result) }
 
   edges.map(((a, b)) => (@number(a), @number(b)))
+}
+
+fn Numbering.pins(self, pins: [(N, Side)]) -> List<(Int, Side)> fails UnknownName<N> {
+  pins.map(((name, side)) => (@number(name), side))
+}
+
+fn Numbering.conflict(self, numbered: twosides.Conflict) -> Conflict<N> {
+  match numbered {
+    :odd_loop(ring) =>
+      :odd_loop(Loop { nodes: ring.nodes.map(node => @names[node]), ties: ring.ties })
+    :chain(chain) => :chain(Chain {
+      nodes: chain.nodes.map(node => @names[node]),
+      ties: chain.ties,
+      first_pin: (@names[chain.first_pin.0], chain.first_pin.1),
+      last_pin: (@names[chain.last_pin.0], chain.last_pin.1),
+    })
+  }
 }
 
 fn Numbering.named_loop(
@@ -163,6 +233,12 @@ fn Numbering.those_at<N: Key + Copy + Owned, P: Equal>(self, places: [P], wanted
   }
 
   names
+}
+
+fn Numbering.sides(self, sides: [Side]) -> Sides<N> {
+  proved require sides.size == @names.size
+
+  Sides { left: @those_at(sides, :left), right: @those_at(sides, :right) }
 }
 
 fn Numbering.plan(self, plan: twosides.Plan) -> Plan<N> {

@@ -1,6 +1,9 @@
 import random
 import twosides
-import twosides/named { Plan, Sides, UnknownName, set_aside, split }
+import twosides/named {
+  Chain, Conflict, Loop, Plan, Sides, UnknownName, set_aside, set_aside_with, split, split_with,
+}
+import ./boards
 import ./model
 import ./shapes
 
@@ -25,6 +28,10 @@ test "protection and the budget are passed on" {
 test "a misspelled name is refused" {
   expect split(jobs, [("weld", "pain")]) fails UnknownName { name: "pain" }
   expect set_aside(jobs, clashes, ["wled"]) fails UnknownName { name: "wled" }
+  expect split_with(jobs, [], together: [("snad", "weld")]) fails UnknownName { name: "snad" }
+  expect split_with(jobs, [], pins: [("swep", :left)]) fails UnknownName { name: "swep" }
+  expect set_aside_with(jobs, [], together: [("weld", "snad")]) fails UnknownName { name: "snad" }
+  expect set_aside_with(jobs, [], pins: [("swep", :right)]) fails UnknownName { name: "swep" }
   expect "{UnknownName<Text> { name: "wled" }}" == "the graph has no node called wled"
 }
 
@@ -100,6 +107,49 @@ test "names get the same answers as numbers, at any budget" (seed: u32) {
       :smallest(plan) => :smallest(renamed(plan))
       :out_of_budget(plan) => :out_of_budget(renamed(plan))
       :impossible(ring) => :impossible(ring.map(node => name_of(node)))
+    }
+  }
+}
+
+fn renamed_conflict(conflict: twosides.Conflict) -> Conflict<Text> {
+  nodes = boards.nodes_of(conflict).map(node => name_of(node))
+  match conflict {
+    :odd_loop(ring) => :odd_loop(Loop { nodes, ties: ring.ties })
+    :chain(chain) => :chain(Chain {
+      nodes,
+      ties: chain.ties,
+      first_pin: (nodes[0], chain.first_pin.1),
+      last_pin: (nodes[nodes.size - 1], chain.last_pin.1),
+    })
+  }
+}
+
+test "names get the same answers as numbers, with pins and pairs" (seed: u32) {
+  var rng = random.new(seed)
+  (board, protected_count) = (boards.random_board(edit rng, 8), rng.below(10))
+  protected = shapes.random_nodes(edit rng, 8, protected_count)
+  nodes = List.filled_by(8, node => Int(node))
+  names = (nodes + shapes.random_nodes(edit rng, 8, 3)).map(node => name_of(node))
+  edges = board.edges.map(((a, b)) => (name_of(a), name_of(b)))
+  together = board.together.map(((a, b)) => (name_of(a), name_of(b)))
+  pins = board.pins.map(((node, side)) => (name_of(node), side))
+
+  by_number = twosides.split_with(8, board.edges, board.together, board.pins)
+  expect split_with(names, edges, together, pins) == match by_number {
+    :sides(sides) => :sides(Sides {
+      left: nodes.filter(node => sides[node] == :left).map(node => name_of(node)),
+      right: nodes.filter(node => sides[node] == :right).map(node => name_of(node)),
+    })
+    :conflict(conflict) => :conflict(renamed_conflict(conflict))
+  }
+
+  kept = protected.map(node => name_of(node))
+  for budget in [0, 100, 1_000, twosides.default_budget] {
+    outcome = twosides.set_aside_with(8, board.edges, board.together, board.pins, protected, budget)
+    expect set_aside_with(names, edges, together, pins, kept, budget) == match outcome {
+      :smallest(plan) => :smallest(renamed(plan))
+      :out_of_budget(plan) => :out_of_budget(renamed(plan))
+      :impossible(conflict) => :impossible(renamed_conflict(conflict))
     }
   }
 }
