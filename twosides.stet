@@ -10,7 +10,7 @@ import ./src/anchors { Anchored }
 import ./src/budget as budgets { Budget }
 import ./src/coloring
 import ./src/conflicts
-import ./src/demands as all_demands { Demands }
+import ./src/demands as all_demands { Demands, conflict_is_broken }
 import ./src/greedy
 import ./src/links
 import ./src/spacers
@@ -161,13 +161,43 @@ export fn split_with(
   together: [(Int, Int)] = [],
   pins: [(Int, Side)] = [],
 ) -> SplitWith fails UnknownNode {
+  claim never panics
+  claim terminates
+  claim succeeds == are_all_within(node_count, edges, together, pins)
+  claim if succeeds and result is :sides(sides) {
+    is_split_with(node_count, edges, together, pins, sides)
+  }
+
+  claim if succeeds and result is :conflict(conflict) {
+    conflict.is_real(edges, together, pins)
+      and every sides: List<Side> { not is_split_with(node_count, edges, together, pins, sides) }
+  } by {
+    if result is :conflict(conflict) {
+      prove every sides: List<Side> {
+        not is_split_with(node_count, edges, together, pins, sides)
+      } by {
+        conflict_prevents_split(
+          Demands { size: node_count, edges, together, pins, protected: [] },
+          conflict,
+          sides,
+        )
+      }
+    }
+  }
+
   demands = Demands { size: node_count, edges, together, pins, protected: [] }
   check_demands(demands)
   anchored = Anchored(demands)
   graph = spacers.graph_of(anchored.demands)
   match coloring.color(graph, List.filled(graph.size(), true)) {
-    :places(places) => :sides(sides_of(anchored.pinned_places(places)))
-    :odd_loop(nodes) => :conflict(anchored.conflict(spacers.leave_out(anchored.demands, nodes)))
+    :places(places) => {
+      proof spacers.split_keeps_demands(graph, anchored.demands, places)
+      :sides(sides_of(anchored.pinned_places(places, proof_only(demands))))
+    }
+    :odd_loop(nodes) => {
+      ring = spacers.leave_out(anchored.demands, nodes, proof_only(graph))
+      :conflict(anchored.conflict(ring, proof_only(demands)))
+    }
   }
 }
 
@@ -181,17 +211,61 @@ export fn set_aside_with(
   protected: [Int] = [],
   budget: Steps = default_budget,
 ) -> OutcomeWith fails UnknownNode {
+  spec is_in_range = are_all_within(node_count, edges, together, pins)
+    and every node in protected { 0 <= node < node_count }
+
+  claim never panics except [greedy.oppose, Budget.record]
+  claim terminates
+  claim succeeds == is_in_range
+  claim if succeeds and result is :smallest(plan) | :out_of_budget(plan) {
+    is_answer_with(node_count, edges, together, pins, protected, plan.places)
+      and plan.aside.size == plan.places.count_of(:aside)
+      and lists_aside(plan.places, plan.aside)
+      and needs_with(node_count, edges, together, pins, protected, plan.at_least)
+  }
+
+  claim if succeeds and result is :smallest(plan) {
+    plan.steps <= budget and plan.at_least == plan.aside.size
+  }
+
+  claim if succeeds and result is :out_of_budget(plan) {
+    budget < plan.steps <= budget + node_count + 2 * edges.size + 5 * together.size + 6 * pins.size
+  }
+
+  claim if succeeds and result is :impossible(conflict) {
+    conflict.is_real(edges, together, pins)
+      and (every node in conflict.nodes() { protected.has(node) })
+      and every places: List<Place> {
+        not is_answer_with(node_count, edges, together, pins, protected, places)
+      }
+  }
+
   demands = Demands { size: node_count, edges, together, pins, protected }
   check_demands(demands)
+  prove every places: List<Place> {
+    demands.allow(places) == is_answer_with(node_count, edges, together, pins, protected, places)
+  }
+
   anchored = Anchored(demands)
   graph = spacers.graph_of(anchored.demands)
   if coloring.color(graph, graph.is_protected) is :odd_loop(nodes) {
-    return :impossible(anchored.conflict(spacers.leave_out(anchored.demands, nodes)))
+    ring = spacers.leave_out(anchored.demands, nodes, proof_only(graph))
+    conflict = anchored.conflict(ring, proof_only(demands))
+    prove every node in conflict.nodes() { protected.has(node) }
+    prove every places: List<Place> { not demands.allow(places) } by {
+      if demands.allow(places) { conflict_is_broken(demands, conflict, places) }
+    }
+
+    return :impossible(conflict)
   }
 
   var work = Budget(budget)
+  spec searched = graph
   best = links.minimize(graph, node_count, edit work)
-  places = anchored.pinned_places(best.places)
+  proof spacers.split_keeps_demands(searched, anchored.demands, best.places)
+  proof spacers.bound_holds(searched, anchored.demands, best.at_least)
+  proof anchors.bound_holds(anchored, demands, best.at_least)
+  places = anchored.pinned_places(best.places, proof_only(demands))
   aside = nodes_aside(places)
   plan = Plan { places, aside, at_least: best.at_least, steps: work.spent }
   if work.is_exceeded() { :out_of_budget(plan) } else { :smallest(plan) }
@@ -228,6 +302,8 @@ fn checked_graph(node_count: Size, edges: [(Int, Int)], protected: [Int] = []) -
 }
 
 fn check_demands(demands: Demands) fails UnknownNode {
+  claim succeeds == demands.are_in_range()
+
   check_pairs(demands.size, demands.edges)
   check_pairs(demands.size, demands.together)
   for (node, _) in demands.pins { check_node(demands.size, node) }
@@ -297,4 +373,62 @@ pub spec fn is_odd_loop(edges: [(Int, Int)], nodes: [Node]) -> Bool {
 
 pub spec fn has_edge(edges: [(Int, Int)], a: Node, b: Node) -> Bool {
   edges.has((a, b)) or edges.has((b, a))
+}
+
+pub spec fn are_all_within(
+  node_count: Int,
+  edges: [(Int, Int)],
+  together: [(Int, Int)],
+  pins: [(Int, Side)],
+) -> Bool {
+  are_within(node_count, edges)
+    and are_within(node_count, together)
+    and every pin in pins { 0 <= pin.0 < node_count }
+}
+
+// A split that has each pair on one side, and each pinned node on its own.
+pub spec fn is_split_with(
+  node_count: Int,
+  edges: [(Int, Int)],
+  together: [(Int, Int)],
+  pins: [(Int, Side)],
+  sides: [Side],
+) -> Bool {
+  is_split(node_count, edges, sides)
+    and (every pair in together { sides.get(pair.0) == sides.get(pair.1) })
+    and every pin in pins { sides.get(pin.0) == pin.1 }
+}
+
+// An answer that has no pair on opposite sides, and no pinned node on the other side.
+pub spec fn is_answer_with(
+  node_count: Int,
+  edges: [(Int, Int)],
+  together: [(Int, Int)],
+  pins: [(Int, Side)],
+  protected: [Int],
+  places: [Place],
+) -> Bool {
+  is_answer(node_count, edges, protected, places)
+    and (every pair in together {
+      (a, b) = (places.get(pair.0), places.get(pair.1))
+      a == b or a == :aside or b == :aside
+    })
+    and every pin in pins {
+      places.get(pin.0) != if pin.1 == :left { Place.right } else { Place.left }
+    }
+}
+
+pub spec fn needs_with(
+  node_count: Int,
+  edges: [(Int, Int)],
+  together: [(Int, Int)],
+  pins: [(Int, Side)],
+  protected: [Int],
+  count: Int,
+) -> Bool {
+  every places: List<Place> {
+    if is_answer_with(node_count, edges, together, pins, protected, places) {
+      places.count_of(:aside) >= count
+    }
+  }
 }

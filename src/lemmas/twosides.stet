@@ -15,6 +15,16 @@ proof fn odd_loop_prevents_split(
   }
 }
 
+proof fn conflict_prevents_split(demands: Demands, conflict: Conflict, sides: [Side]) {
+  require demands.are_in_range(), demands.protected.is_empty()
+  require conflict.is_real(demands.edges, demands.together, demands.pins)
+  claim not is_split_with(demands.size, demands.edges, demands.together, demands.pins, sides)
+
+  if is_split_with(demands.size, demands.edges, demands.together, demands.pins, sides) {
+    conflict_is_broken(demands, conflict, sides.map(side => all_demands.place_on(side)))
+  }
+}
+
 spec fn is_graph_of(graph: Graph, edges: [(Int, Int)], protected: [Int]) -> Bool {
   (every a: Int, b: Int {
     graph.joins(a, b) == (edges.has((a, b)) or edges.has((b, a)))
