@@ -6,7 +6,7 @@
 pub module
 
 import ./src/budget as budgets { Budget }
-import ./src/conflicts
+import ./src/conflicts { has_pair }
 import ./src/greedy
 import ./twosides { Node, Place, Side, Steps, default_budget }
 
@@ -117,6 +117,18 @@ pub fn split_with<N: Key + Copy + Owned>(
   together: [(N, N)] = [],
   pins: [(N, Side)] = [],
 ) -> SplitWith<N> fails UnknownName<N> {
+  claim never panics
+  claim terminates
+  claim succeeds == are_all_listed(nodes, edges, together, pins)
+  claim if succeeds and result is :sides(sides) {
+    is_split_with(nodes, edges, together, pins, sides)
+  }
+
+  claim if succeeds and result is :conflict(conflict) {
+    conflict.is_real(edges, together, pins)
+      and every sides: Sides<N> { not is_split_with(nodes, edges, together, pins, sides) }
+  }
+
   numbering = Numbering(nodes)
   (numbered, paired, pinned) =
     (numbering.edges(edges), numbering.edges(together), numbering.pins(pins))
@@ -126,7 +138,15 @@ pub fn split_with<N: Key + Copy + Owned>(
 
   match answer {
     :sides(sides) => :sides(numbering.sides(sides))
-    :conflict(conflict) => :conflict(numbering.conflict(conflict))
+    :conflict(conflict) => {
+      proof no_pinned_sides_by_name(
+        numbering.names, nodes, edges, together, pins, numbered, paired, pinned,
+      )
+      proof conflict_has_names(
+        numbering.names, edges, together, pins, numbered, paired, pinned, conflict,
+      )
+      :conflict(numbering.conflict(conflict))
+    }
   }
 }
 
@@ -138,6 +158,32 @@ pub fn set_aside_with<N: Key + Copy + Owned>(
   protected: [N] = [],
   budget: Steps = default_budget,
 ) -> OutcomeWith<N> fails UnknownName<N> {
+  claim never panics except [greedy.oppose, Budget.record]
+  claim terminates
+  claim succeeds
+    == (are_all_listed(nodes, edges, together, pins)
+      and every name in protected { nodes.has(name) })
+  claim if succeeds and result is :smallest(plan) | :out_of_budget(plan) {
+    is_answer_with(nodes, edges, together, pins, protected, plan)
+      and needs_with(nodes, edges, together, pins, protected, plan.at_least)
+  }
+
+  claim if succeeds and result is :smallest(plan) {
+    plan.steps <= budget and plan.at_least == plan.aside.size
+  }
+
+  claim if succeeds and result is :out_of_budget(plan) {
+    budget < plan.steps <= budget + nodes.size + 2 * edges.size + 5 * together.size + 6 * pins.size
+  }
+
+  claim if succeeds and result is :impossible(conflict) {
+    conflict.is_real(edges, together, pins)
+      and (every name in conflict.nodes() { protected.has(name) })
+      and every plan: Plan<N> {
+        not is_answer_with(nodes, edges, together, pins, protected, plan)
+      }
+  }
+
   numbering = Numbering(nodes)
   (numbered, paired, pinned) =
     (numbering.edges(edges), numbering.edges(together), numbering.pins(pins))
@@ -148,10 +194,18 @@ pub fn set_aside_with<N: Key + Copy + Owned>(
     panic("a name got a bad number: {e}")
   }
 
+  proof pinned_answers_have_numbers(
+    numbering.names, nodes, edges, together, pins, protected, numbered, paired, pinned, kept,
+  )
   match answer {
     :smallest(plan) => :smallest(numbering.plan(plan))
     :out_of_budget(plan) => :out_of_budget(numbering.plan(plan))
-    :impossible(conflict) => :impossible(numbering.conflict(conflict))
+    :impossible(conflict) => {
+      proof conflict_has_names(
+        numbering.names, edges, together, pins, numbered, paired, pinned, conflict,
+      )
+      :impossible(numbering.conflict(conflict))
+    }
   }
 }
 
@@ -184,10 +238,16 @@ fn Numbering.edges(self, edges: [(N, N)]) -> List<(Int, Int)> fails UnknownName<
 }
 
 fn Numbering.pins(self, pins: [(N, Side)]) -> List<(Int, Side)> fails UnknownName<N> {
+  claim succeeds == every pin in pins { @names.has(pin.0) }
+  claim if succeeds { are_pins_numbered(@names, pins, result) }
+
   pins.map(((name, side)) => (@number(name), side))
 }
 
 fn Numbering.conflict(self, numbered: twosides.Conflict) -> Conflict<N> {
+  proved require is_below(numbered, @names.size)
+  claim is_named(@names, numbered, result)
+
   match numbered {
     :odd_loop(ring) =>
       :odd_loop(Loop { nodes: ring.nodes.map(node => @names[node]), ties: ring.ties })
@@ -330,5 +390,65 @@ pub spec fn is_odd_loop<N: Exact>(edges: [(N, N)], names: [N]) -> Bool {
 pub spec fn has_edge<N: Exact>(edges: [(N, N)], a: N, b: N) -> Bool {
   any edge in edges {
     (edge.0 == a and edge.1 == b) or (edge.0 == b and edge.1 == a)
+  }
+}
+
+pub spec fn are_all_listed<N: Exact>(
+  nodes: [N],
+  edges: [(N, N)],
+  together: [(N, N)],
+  pins: [(N, Side)],
+) -> Bool {
+  are_listed(nodes, edges)
+    and are_listed(nodes, together)
+    and every pin in pins { nodes.has(pin.0) }
+}
+
+// No pair is on opposite sides, and no pinned node is on the other side.
+pub spec fn are_kept<N: Exact>(
+  together: [(N, N)],
+  pins: [(N, Side)],
+  left: [N],
+  right: [N],
+) -> Bool {
+  (every pair in together {
+    not (left.has(pair.0) and right.has(pair.1)) and not (right.has(pair.0) and left.has(pair.1))
+  })
+    and every pin in pins {
+      if pin.1 == :left { not right.has(pin.0) } else { not left.has(pin.0) }
+    }
+}
+
+pub spec fn is_split_with<N: Key + Copy + Owned>(
+  nodes: [N],
+  edges: [(N, N)],
+  together: [(N, N)],
+  pins: [(N, Side)],
+  sides: Sides<N>,
+) -> Bool {
+  is_split(nodes, edges, sides) and are_kept(together, pins, sides.left, sides.right)
+}
+
+pub spec fn is_answer_with<N: Key + Copy + Owned>(
+  nodes: [N],
+  edges: [(N, N)],
+  together: [(N, N)],
+  pins: [(N, Side)],
+  protected: [N],
+  plan: Plan<N>,
+) -> Bool {
+  is_answer(nodes, edges, protected, plan) and are_kept(together, pins, plan.left, plan.right)
+}
+
+pub spec fn needs_with<N: Key + Copy + Owned>(
+  nodes: [N],
+  edges: [(N, N)],
+  together: [(N, N)],
+  pins: [(N, Side)],
+  protected: [N],
+  count: Int,
+) -> Bool {
+  every plan: Plan<N> {
+    if is_answer_with(nodes, edges, together, pins, protected, plan) { plan.aside.size >= count }
   }
 }

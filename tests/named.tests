@@ -153,3 +153,20 @@ test "names get the same answers as numbers, with pins and pairs" (seed: u32) {
     }
   }
 }
+
+test "shuffled names get the model's answer, with pins and pairs" (seed: u32) {
+  var rng = random.new(seed), names = List.filled_by(7, node => Int(node))
+  rng.shuffle(edit names)
+  var board = boards.random_board(edit rng, 7)
+  match split_with(names, board.edges, board.together, board.pins) {
+    :sides(_) => expect board.fewest_aside() == 0
+    :conflict(conflict) => board.expect_real(conflict)
+  }
+
+  board.protected = shapes.random_nodes(edit rng, 7, 4)
+  match set_aside_with(names, board.edges, board.together, board.pins, board.protected) {
+    :smallest(plan) => expect board.fewest_aside() == plan.aside.size
+    :impossible(conflict) => board.expect_real(conflict)
+    :out_of_budget(_) => panic("seven nodes used up the default budget")
+  }
+}
