@@ -251,7 +251,6 @@ export fn set_aside_with(
   if coloring.color(graph, graph.is_protected) is :odd_loop(nodes) {
     ring = spacers.leave_out(anchored.demands, nodes, proof_only(graph))
     conflict = anchored.conflict(ring, proof_only(demands))
-    prove every node in conflict.nodes() { protected.has(node) }
     prove every places: List<Place> { not demands.allow(places) } by {
       if demands.allow(places) { conflict_is_broken(demands, conflict, places) }
     }

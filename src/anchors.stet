@@ -23,7 +23,6 @@ pub fn Anchored.new(pinned: Demands) -> Anchored {
   (anchors, size) = find_anchors(pinned)
   var demands = Demands { ..pinned, size, pins: [] }
   for anchor in pinned.size..size {
-    invariant every node in demands.protected { 0 <= node < size }
     invariant every node: Int {
       demands.protected.has(node) == (pinned.protected.has(node) or pinned.size <= node < anchor)
     }
@@ -121,7 +120,6 @@ pub fn Anchored.pinned_places(self, places: [Place], pinned: ProofOnly<Demands>)
   }
 
   prove places[@anchors.size..].count_of(:aside) == 0
-  prove places[..@anchors.size].count_of(:aside) == own_places.count_of(:aside)
   own_places
 }
 

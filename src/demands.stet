@@ -68,8 +68,5 @@ proof fn sides_follow_ties(demands: Demands, nodes: [Int], ties: [Tie], rival: [
   require 0 <= at < nodes.size, every node in nodes { not is_aside(rival, node) }
   claim (rival.get(nodes[at]) == rival.get(nodes[0])) == (ties[..at].count_of(:edge) % 2 == 0)
 
-  if at > 0 {
-    sides_follow_ties(demands, nodes, ties, rival, at - 1)
-    prove has_tie(demands.edges, demands.together, ties[at - 1], nodes[at - 1], nodes[at])
-  }
+  if at > 0 { sides_follow_ties(demands, nodes, ties, rival, at - 1) }
 }

@@ -48,17 +48,12 @@ pub fn leave_out(demands: Demands, take spaced: List<Node>, graph: ProofOnly<Gra
     node < demands.size and any other in old spaced { other == node }
   }
 
-  if spaced[0] >= demands.size {
-    prove graph.joins(spaced[0], around(spaced, 1))
-    spaced.rotate_left(1)
-    proof loop_can_turn(graph, old spaced, spaced)
-  }
+  if spaced[0] >= demands.size { spaced.rotate_left(1) }
 
   prove graph.has_odd_loop(spaced) and spaced[0] < demands.size
 
   var nodes = List<Int>(), ties = List<Tie>(), at: Size = 0
   while at < spaced.size {
-    invariant at <= spaced.size and around(spaced, at) < demands.size
     invariant nodes.size == ties.size and ties.count_of(:edge) % 2 == at % 2
     invariant every node in nodes {
       node < demands.size and any i in 0..at { spaced[i] == node }

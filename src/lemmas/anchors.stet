@@ -17,16 +17,10 @@ proof fn pins_are_kept(anchored: Anchored, pinned: Demands, before: [Place], aft
 
   prove every edge in pinned.edges { has_pair(anchored.demands.edges, edge.0, edge.1) }
   prove every pair in pinned.together { has_pair(anchored.demands.together, pair.0, pair.1) }
-  prove every node in pinned.protected { anchored.demands.protected.has(node) }
   prove every pin in pinned.pins { after[pin.0] == :aside or after[pin.0] == place_on(pin.1) } by {
     anchor = anchor_of(anchored.anchors, pin.0)
     prove anchored.demands.protected.has(anchor)
     prove is_pin(anchored.anchors, pinned.pins, pin.1, anchor, pin.0)
-    prove if pin.1 == :left {
-      has_pair(anchored.demands.together, anchor, pin.0)
-    } else {
-      has_pair(anchored.demands.edges, anchor, pin.0)
-    }
   }
 }
 
@@ -40,8 +34,6 @@ pub proof fn bound_holds(anchored: Anchored, pinned: Demands, count: Int) {
   } by {
     extra = range_list(pinned.size, anchored.demands.size).map(_ => Place.left)
     anchors_can_go_left(anchored, pinned, rival, rival + extra)
-    prove extra.count_of(:aside) == 0
-    prove (rival + extra).count_of(:aside) >= count
   }
 }
 
@@ -83,10 +75,7 @@ proof fn loop_stays_in_part(anchored: Anchored, pinned: Demands, ring: Loop<Int>
   require anchored.stands_for(pinned), anchored.has_loop(ring), 0 <= at < ring.nodes.size
   claim anchor_of(anchored.anchors, ring.nodes[at]) == anchor_of(anchored.anchors, ring.nodes[0])
 
-  if at > 0 {
-    loop_stays_in_part(anchored, pinned, ring, at - 1)
-    tie_is_real(anchored, pinned, ring.ties[at - 1], ring.nodes[at - 1], ring.nodes[at])
-  }
+  if at > 0 { loop_stays_in_part(anchored, pinned, ring, at - 1) }
 }
 
 proof fn loop_is_real(anchored: Anchored, pinned: Demands, ring: Loop<Int>) {
@@ -108,15 +97,6 @@ proof fn loop_can_turn(anchored: Anchored, ring: Loop<Int>, turned: Loop<Int>, a
   require turned.nodes == ring.nodes[at..] + ring.nodes[..at]
   require turned.ties == ring.ties[at..] + ring.ties[..at]
   claim anchored.has_loop(turned) and every node in turned.nodes { ring.nodes.has(node) }
-
-  size = ring.nodes.size
-  prove every i in 0..size {
-    from = if i + at < size { i + at } else { i + at - size }
-    turned.nodes[i] == ring.nodes[from] and turned.ties[i] == ring.ties[from]
-  }
-
-  prove ring.ties == ring.ties[..at] + ring.ties[at..]
-  prove turned.ties.count_of(:edge) == ring.ties.count_of(:edge)
 }
 
 proof fn chain_is_real(anchored: Anchored, pinned: Demands, ring: Loop<Int>, chain: Chain<Int>) {
@@ -137,8 +117,6 @@ proof fn chain_is_real(anchored: Anchored, pinned: Demands, ring: Loop<Int>, cha
   } by {
     tie_is_real(anchored, pinned, ring.ties[i], ring.nodes[i], ring.nodes[i + 1])
   }
-
-  prove ring.ties == [ring.ties[0]] + chain.ties + [ring.ties[last]]
 }
 
 // The chain is the loop without its first node.

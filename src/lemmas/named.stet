@@ -112,7 +112,6 @@ proof fn pinned_answers_have_numbers<N: Key + Copy + Owned>(
     places = names.map(name => place_of(plan, name))
     prove twosides.is_answer_with(names.size, numbered, paired, pinned, kept, places)
     pigeonhole(names.filter(name => plan.aside.has(name)), name => name, plan.aside)
-    prove places.count_of(:aside) <= plan.aside.size
   }
 }
 

@@ -5,11 +5,6 @@ pub proof fn split_keeps_demands(graph: Graph, demands: Demands, places: [Place]
   require is_graph_of(graph, demands), graph.allows(places)
   claim demands.are_kept_by(places)
   claim every node in demands.size..places.size { places[node] != :aside }
-
-  prove every edge in demands.edges { graph.joins(edge.0, edge.1) }
-  prove every at, pair in demands.together {
-    graph.joins(demands.size + at, pair.0) and graph.joins(demands.size + at, pair.1)
-  }
 }
 
 pub proof fn bound_holds(graph: Graph, demands: Demands, count: Int) {
@@ -21,8 +16,6 @@ pub proof fn bound_holds(graph: Graph, demands: Demands, count: Int) {
   } by {
     extra = demands.together.map(pair => spacer_place(rival, pair.0, pair.1))
     rival_has_room(graph, demands, rival, rival + extra)
-    prove extra.count_of(:aside) == 0
-    prove (rival + extra).count_of(:aside) >= count
   }
 }
 
@@ -42,11 +35,6 @@ proof fn rival_has_room(graph: Graph, demands: Demands, rival: [Place], places: 
 
 spec fn spacer_place(rival: [Place], a: Int, b: Int) -> Place {
   if rival.get(a) == :left or rival.get(b) == :left { :right } else { :left }
-}
-
-proof fn loop_can_turn(graph: Graph, nodes: [Node], turned: [Node]) {
-  require graph.has_odd_loop(nodes), turned == nodes[1..] + nodes[..1]
-  claim graph.has_odd_loop(turned) and every node in turned { nodes.has(node) }
 }
 
 // The node that a loop reaches after this many edges, up to once around.
@@ -69,6 +57,5 @@ proof fn next_tie_is_real(graph: Graph, demands: Demands, spaced: [Node], at: In
 
   if around(spaced, at + 1) >= demands.size {
     prove graph.joins(spaced[at + 1], around(spaced, at + 2))
-    prove spaced[at] != around(spaced, at + 2)
   }
 }
