@@ -1,7 +1,9 @@
 // Searches whose real work and memory the scripts in test/ measure. Each leans on a different part
 // of the search.
 import random
-import twosides { set_aside }
+import twosides { Side, set_aside }
+import ./boards { Board }
+import ./set_aside_with { outcome_of }
 import ./shapes
 
 type Shape =
@@ -61,4 +63,39 @@ fn make_first_plan(linkage: Linkage, count: Size) -> Int {
   (size, edges) = linked_graph(linkage, count)
   expect set_aside(size, edges, budget: 0) is not :impossible(_)
   size + 2 * edges.size
+}
+
+// Boards with pins and pairs: many small parts, a chain of many clusters, and one large cluster.
+type Pinning = separate_groups | paired_groups | pinned_path
+
+fn pinned_board(pinning: Pinning, count: Size) -> Board {
+  size = 4 * count
+  all_left = List.filled_by(size, node => (Int(node), Side.left))
+  match pinning {
+    :separate_groups => Board { size, edges: shapes.groups(count), pins: all_left }
+    :paired_groups => Board {
+      size,
+      edges: shapes.groups(count),
+      together: shapes.links_of_groups(count),
+      pins: [(0, :right)],
+    }
+    :pinned_path => Board { size, edges: shapes.ring(size)[1..], pins: all_left }
+  }
+}
+
+// Returns the steps in one pass over the board, and then those that the search took.
+fn search_pinned(pinning: Pinning, count: Size, budget: Size) -> (Int, Int) {
+  board = pinned_board(pinning, count)
+  :smallest(plan) | :out_of_budget(plan) =
+    outcome_of(board, budget) else panic("nothing is protected")
+  (board.one_pass(), plan.steps)
+}
+
+// Splits the board, and then one with pairs in place of its edges. A split counts no steps.
+fn split_pinned(pinning: Pinning, count: Size) -> (Int, Int) {
+  board = pinned_board(pinning, count)
+  paired = Board { ..board, edges: [], together: board.edges + board.together }
+  expect twosides.split_with(board.size, board.edges, board.together, board.pins) is :conflict(_)
+  expect twosides.split_with(paired.size, [], paired.together, paired.pins) is :sides(_)
+  (board.one_pass() + paired.one_pass(), 0)
 }
