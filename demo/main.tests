@@ -20,5 +20,11 @@ test "the demo shows a loop, two plans and an impossible request" {
     Urgent: weld, paint, polish
       These urgent jobs clash in a ring: weld, paint, polish
 
+    Cut by day, polish by night, and drill and pack on one shift
+      Even without welding, these can't all be done: cut, drill, pack, polish
+      Put off drill, weld. Any plan puts off 2 or more.
+      Day:   cut, paint, pack
+      Night: polish
+
     """
 }
