@@ -1,5 +1,5 @@
 # twosides
-Parts for the two sides of a board, or jobs for two shifts, often come with pairs that have to be separated. Give this package those pairs as edges. It returns either the two sides, or a loop of odd length that makes them impossible. It can also find the fewest nodes to set aside so that the rest can be split, without touching the ones that you protect.
+Parts for the two sides of a board, or jobs for two shifts, often come with pairs that have to be separated. Give this package those pairs as edges. It returns either the two sides, or a loop of odd length that makes them impossible. It can also find the fewest nodes to set aside so that the rest can be split, without touching the ones that you protect. And you can pin nodes to a side, and keep pairs together.
 
 Add it to a program with `stet add PATH/TO/THIS/FOLDER you/twosides`, and then:
 
@@ -23,7 +23,7 @@ fn main() {
 }
 ```
 
-If your nodes have names, `import you/twosides/named`. It has the same two calls, which take a list of names in place of a count, and return lists called `left`, `right` and `aside`. demo/main.stet uses it to plan two shifts.
+If your nodes have names, `import you/twosides/named`. It has the same calls, which take a list of names in place of a count, and return lists called `left`, `right` and `aside`. demo/main.stet uses it to plan two shifts.
 
 ## The calls
 `split(node_count, edges)` takes linear time. In a loop, each node has an edge to the next, and the last has one to the first.
@@ -37,6 +37,46 @@ If your nodes have names, `import you/twosides/named`. It has the same two calls
 | `:impossible(nodes)` | These protected nodes make an odd loop, so there is no plan. |
 
 A plan has `places`, which is `:left`, `:right` or `:aside` for each node, the list `aside`, and the `steps` that the search took. Both calls fail with `UnknownNode` if they're given a number outside `0..node_count`, and the named ones fail with `UnknownName`. Edges have no direction, and may be repeated.
+
+## Pins and together pairs
+`split_with` and `set_aside_with` take two more lists. The nodes of a pair in `together` go on the same side, and a node in `pins` goes on the side that's given for it.
+
+```stet
+import you/twosides
+
+fn main() {
+  // Node 0 is a connector that goes on the left, and 2 is a capacitor that stays with its chip, 1.
+  edges = [(0, 1), (2, 3)]
+  together = [(1, 2)]
+  var pins: List<(Int, twosides.Side)> = [(0, :left)]
+
+  if twosides.split_with(4, edges, together, pins) is :sides(sides) {
+    Console.print("the capacitor is on the {sides[2]}")  // the capacitor is on the right
+  }
+
+  pins.push((3, :right))
+  if twosides.split_with(4, edges, together, pins) is :conflict(:chain(chain)) {
+    Console.print("{chain.nodes} by {chain.ties}")  // [0, 1, 2, 3] by [edge, together, edge]
+  }
+
+  match twosides.set_aside_with(4, edges, together, pins, protected: [0, 1, 3]) {
+    :smallest(plan) => Console.print("set aside {plan.aside}")  // set aside [2]
+    :out_of_budget(plan) => Console.print("{plan.aside} works, but {plan.at_least} might do")
+    :impossible(_) => Console.print("the protected nodes conflict by themselves")
+  }
+}
+```
+
+Pins and pairs only bind the nodes that are kept. A pin doesn't protect its node, and setting one of a pair aside frees the other. Both may be repeated, pairs have no direction, and an unknown node fails as it does in an edge.
+
+`split_with(node_count, edges, together = [], pins = [])` takes linear time, and returns `:sides(sides)` or `:conflict(conflict)`. `set_aside_with(node_count, edges, together = [], pins = [], protected = [], budget = default_budget)` has the outcomes above, except that `:impossible` holds a conflict among the protected nodes.
+
+| Conflict | What it is |
+|-|-|
+| `:odd_loop(ring)` | A loop of edges and pairs, with an odd number of edges. |
+| `:chain(chain)` | A chain of edges and pairs from `chain.first_pin` to `chain.last_pin`. Those are for the same side and it has an odd number of edges, or for opposite sides and it has an even number. A node that's pinned to both sides is a chain of one node. |
+
+Both have the lists `nodes` and `ties`. `ties[i]` is `:edge` or `:together`, and says what joins `nodes[i]` to the next node. A loop's last tie leads back to its first node.
 
 ## The budget
 `set_aside` makes a greedy first plan, and then uses iterative compression: it adds that plan's missing nodes one by one, and shrinks the answer with minimum cuts. At worst, each further node in the answer triples the work. So the search has a budget of steps, where a step is about one look at a node or an edge. The default is 100 million. The same call always gives the same answer.
@@ -57,28 +97,40 @@ An edge that's on no loop is a *link*, however often it's listed, and the connec
 
 Within one cluster, loops that share no node, or only protected ones, usually don't multiply each other's work. Tangles within one cluster do, even if they're far apart, and can still use up the budget. A chain of nine cliques, of four nodes each, takes 837 steps. One more edge that joins its two ends makes it one cluster, which runs out of the default budget.
 
+A together pair connects nodes as an edge does, and can be a link. One pin in a connected part adds no steps, and pins in separate parts don't multiply each other's work. But **several pins in one part join all that lies between them into one cluster,** since an edge or a pair isn't a link if both of the pieces that it joins hold a pin. The chain of nine cliques still takes 837 steps with a pin at one end, and runs out of the default budget with a pin at each. Pins in one cluster also make each of its searches for a path longer, so a thousand can use up the budget even where nothing is tangled.
+
+| Graph | Nodes | Edges | Pairs | Pins | Set aside | Time |
+|-|-:|-:|-:|-:|-|-:|
+| Separate cliques, all pinned left | 200,000 | 300,000 | 0 | 200,000 | 150,000, the smallest | 0.6 s |
+| Cliques that are chained by pairs | 200,000 | 300,000 | 49,999 | 1 | 100,000, the smallest | 0.3 s |
+| A path, all pinned left | 400 | 399 | 0 | 400 | 200, the smallest | 0.2 s |
+| A path, all pinned left | 1,000 | 999 | 0 | 1,000 | 500, out of budget, at least 221 | 0.6 s |
+| Random | 2,000 | 3,000 | 200 | 200 | 322, out of budget, at least 47 | 1.2 s |
+
 Memory is mostly in proportion to the graph, at under 300 bytes for each node and each end of an edge in most of the tests. Two things add to that as the search goes on. It takes a few bytes for each pair of nodes that one cluster sets aside. And a protected node counts once for each loop that shares it, so 40 loops through the same 10,000 protected nodes take 50 MB.
 
 ## What's proved
-These hold for every answer of `split` and `set_aside`, by number or by name:
+These hold for every answer of all four calls, by number or by name:
 - Every node has one place, every remaining edge joins opposite sides, links included, and no protected node is set aside, even if the budget ran out.
-- Every loop follows your edges, repeats no node, and has an odd number of edges.
-- You only get a loop if no split exists, and only get `:impossible` if no plan does.
-- No plan sets aside fewer nodes than `at_least`, and a plan that's called smallest sets aside exactly that many.
-- A plan is called smallest just when the steps that the search counted are within the budget. Otherwise they're over it by at most one step for each node and two for each edge.
+- No pinned node is on the other side, and no together pair is on opposite sides, even if the budget ran out.
+- Every loop or chain follows your edges and pairs, says truly which each step is, and repeats no node. A loop has an odd number of edges. A chain runs between two of your pins, and has an odd number of edges just if they're for the same side. Those of `:impossible` hold only protected nodes.
+- You only get a loop or a chain if no split exists, and only get `:impossible` if no plan does.
+- No plan that keeps all your demands sets aside fewer nodes than `at_least`, and a plan that's called smallest sets aside exactly that many.
+- A plan is called smallest just when the steps that the search counted are within the budget. Otherwise they're over it by at most one step for each node, two for each edge, five for each pair and six for each pin.
 - A call fails just when it's given a number or a name that isn't a node.
 
-Every call ends, and `split` never panics. Nor does `set_aside`, except at two limits that are checked at run time: a cluster of more than 2^31 nodes, and a search of 2^63 steps.
+Every call ends, and splitting never panics. Nor does setting aside, except at two limits that are checked at run time: a cluster of more than 2^31 nodes, where a pair counts as one more and a pin as up to two, and a search of 2^63 steps.
 
 The proofs suppose that memory doesn't run out. They rely on the claims of Stet's own libraries, and on a little of their code that isn't proved. The named calls are proved for names that are `Int` or `Text`, and other types run the same code.
 
 **Only tested:**
 - That the steps match the real work. A search for a path is proved to count each node that it goes on from, and that node's edges. For the whole search, test/work.sh measures the work per step on nine kinds of graph.
-- That links don't add to the steps. The clusters are compared with a slow search for links, and a graph's steps with those of its clusters alone.
+- That links don't add to the steps, and that pins in separate parts don't multiply them. The clusters are compared with a slow search for links, and a graph's steps with those of its clusters alone.
 - That the work outside the budget is in proportion to the graph. test/first_plan.sh measures it on up to 100,000 clusters.
 - How much memory a call takes. It's proved that the paths kept for later tries stay within a few times the graph's size, apart from those of the last three tries. test/memory.sh measures the whole call on the same nine graphs.
+- That those limits on work and memory hold with pins and pairs, and that `split_with` takes linear time. test/pins.sh measures three kinds of board.
 - That a larger budget never gives a worse plan. It's proved that no round of the search makes a part's plan worse. Runs with different budgets are compared by tests, on up to 1,000 nodes.
-- That the search finishes in a useful number of steps, that a graph with no odd loop needs none, and that `at_least` is any better than 0 when the budget runs out.
-- Which side a node gets, the order of the named lists, and which number or name a failure reports.
+- That the search finishes in a useful number of steps, that it needs none if nothing has to be set aside, and that `at_least` is any better than 0 when the budget runs out.
+- Which side a node gets if no pin decides that, the order of the named lists, and which number or name a failure reports.
 
 The tests also compare answers with an exhaustive search of small graphs, and the named calls with the numbered ones.

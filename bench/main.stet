@@ -1,6 +1,6 @@
 // Times the package on graphs of several kinds, with the default budget.
 import random
-import twosides
+import twosides { Side }
 
 type Edges = List<(Int, Int)>
 
@@ -21,6 +21,44 @@ fn main() {
   for (size, count) in [(50, 400), (100, 200), (100, 300), (200, 300), (100_000, 300_000)] {
     time("random", size, random_edges(edit rng, size, count))
   }
+
+  time_pins(edit rng)
+}
+
+fn time_pins(edit rng: random.Rng) {
+  chain = chained_cliques(50_000)
+  cliques = chain.filter(((a, b)) => a / 4 == b / 4)
+  links = chain.filter(((a, b)) => a / 4 != b / 4)
+  time_with("pinned cliques", 200_000, cliques, [], all_left(200_000))
+  time_with("paired cliques", 200_000, cliques, links, [(0, :right)])
+  for size in [400, 1_000] {
+    path = List.filled_by(size - 1, node => (Int(node), node + 1))
+    time_with("pinned path", size, path, [], all_left(size))
+  }
+
+  (edges, together) = (random_edges(edit rng, 2_000, 3_000), random_edges(edit rng, 2_000, 200))
+  pins = List.filled_by(200, node => (Int(node), Side.all[node % 2]))
+  time_with("random", 2_000, edges, together, pins)
+}
+
+fn all_left(size: Size) -> List<(Int, Side)> {
+  List.filled_by(size, node => (Int(node), Side.left))
+}
+
+fn time_with(
+  name: Str,
+  node_count: Size,
+  edges: [(Int, Int)],
+  together: [(Int, Int)],
+  pins: [(Int, Side)],
+) {
+  start = Clock.monotonic()
+  outcome = twosides.set_aside_with(node_count, edges, together, pins)
+  elapsed = Clock.monotonic() - start
+  :smallest(plan) | :out_of_budget(plan) = outcome else panic("nothing was protected")
+  sizes = "{node_count} nodes, {edges.size} edges, {together.size} pairs, {pins.size} pins"
+  summary = "{plan.at_least} to {plan.aside.size} aside, {plan.steps.with_commas()} steps"
+  Console.print("{name} ({sizes}): {summary}, {elapsed.ms()} ms")
 }
 
 fn time(name: Str, node_count: Size, edges: [(Int, Int)]) {
