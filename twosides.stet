@@ -385,7 +385,7 @@ pub spec fn are_all_within(
     and every pin in pins { 0 <= pin.0 < node_count }
 }
 
-// A split that has each pair on one side, and each pinned node on its own.
+// A split that has each pair on one side, and each pinned node on the side of its pin.
 pub spec fn is_split_with(
   node_count: Int,
   edges: [(Int, Int)],

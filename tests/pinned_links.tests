@@ -94,3 +94,10 @@ test "a board takes the steps that its clusters take alone" (seed: u32) {
   whole = smallest_plan(board, budget: steps)
   expect whole.steps == steps and whole.aside.size == alone.sum(plan => plan.aside.size)
 }
+
+test "one pin adds no steps" (seed: u32) {
+  var rng = random.new(seed)
+  board = Board { ..joined_boards(edit rng), pins: [] }
+  pinned = Board { ..board, pins: [(rng.below(board.size), each(Side.all))] }
+  expect smallest_plan(pinned).steps == smallest_plan(board).steps
+}
