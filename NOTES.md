@@ -1,7 +1,7 @@
 # Notes
 
 ## Open questions about the spec
-None.
+- May evening move a pinned node? Its ticket turns over any group that brings the totals closer, and doesn't mention pins, but that would break rule 9. For now rule 9 wins: a group that holds a pinned node is never turned, and still counts in the totals. So five lone nodes that are all pinned left stay five to none.
 
 ## Rules that must always hold
 My demands are my edges, pins, together pairs and protected nodes, and an answer keeps them all. Edges and pairs both connect nodes. One that's on no loop is a link, unless both of the pieces that it joins hold a pin. Clusters are the connected pieces that remain without the links.
@@ -15,6 +15,9 @@ My demands are my edges, pins, together pairs and protected nodes, and an answer
 7. No answer sets fewer nodes aside than `at_least`.
 8. Joining my clusters by links doesn't multiply their work. Nor do pins in parts that aren't connected to each other.
 9. A node that I pinned is never on the other side, and a together pair is never on opposite sides.
+10. Evening never leaves the totals of the two sides further apart than they were.
+11. Evening never changes which nodes are set aside.
+12. Programs that don't ask for evening still build, in Stet or another language, and get the same answers and steps, about as fast.
 
 ## Other rules that a user would notice
 - The budget is in steps of work and not time, so that the same call gives the same answer on every machine.
@@ -29,5 +32,6 @@ My demands are my edges, pins, together pairs and protected nodes, and an answer
 - Setting a node aside frees its partners from their pairs with it, and each node counts as one.
 - A node that's paired with itself asks for nothing. A pair that's also an edge is a loop of two nodes, so it can't keep both.
 - A pair that's listed twice, in either direction, can still be a link.
-- Nothing balances the sides. A split puts the first node of each connected part on the left, if that part has no pin.
+- Without evening, nothing balances the sides, and a split puts the first node of each connected part on the left, if that part has no pin.
+- A pin on a node that's aside stops no group from being turned over. Nor does a protected node.
 - A name that's listed twice is one node.
