@@ -11,6 +11,7 @@ import ./src/budget as budgets { Budget }
 import ./src/coloring
 import ./src/conflicts
 import ./src/demands as all_demands { Demands, conflict_is_broken }
+import ./src/exports
 import ./src/greedy
 import ./src/links
 import ./src/spacers
@@ -67,7 +68,7 @@ UnknownNode is Shown {
 }
 
 // Takes time in proportion to the number of nodes and edges.
-export fn split(node_count: Size, edges: [(Int, Int)]) -> Split fails UnknownNode {
+pub fn split(node_count: Size, edges: [(Int, Int)]) -> Split fails UnknownNode {
   claim never panics
   claim terminates
   claim succeeds == are_within(node_count, edges)
@@ -95,7 +96,7 @@ export fn split(node_count: Size, edges: [(Int, Int)]) -> Split fails UnknownNod
 // its budget. The budget leaves out a few passes over the graph, which find its clusters and make
 // the first plan. A cluster is a piece that stays connected without the edges that are on no loop,
 // and each is searched by itself.
-export fn set_aside(
+pub fn set_aside(
   node_count: Size,
   edges: [(Int, Int)],
   protected: [Int] = [],
@@ -155,7 +156,7 @@ export fn set_aside(
 
 // Like `split`, and also keeps each pair in `together` on one side, and each node in `pins` on the
 // side that's given for it.
-export fn split_with(
+pub fn split_with(
   node_count: Size,
   edges: [(Int, Int)],
   together: [(Int, Int)] = [],
@@ -203,7 +204,7 @@ export fn split_with(
 
 // Like `set_aside`, with the pairs and pins of `split_with`. Those only bind the nodes that are
 // kept, and protect none.
-export fn set_aside_with(
+pub fn set_aside_with(
   node_count: Size,
   edges: [(Int, Int)],
   together: [(Int, Int)] = [],
