@@ -2,6 +2,10 @@
 // that impossible. It can also find the fewest nodes to set aside so that the rest can be split.
 //
 // Nodes are numbered from 0, and an edge is a pair of nodes that have to be separated.
+//
+// With `even`, a call then turns over connected groups of the nodes that it kept, to bring the
+// totals of the two sides closer. Closer totals may still exist. That takes nothing from the
+// budget, and changes nothing else in the answer.
 
 pub module
 
@@ -11,6 +15,7 @@ import ./src/budget as budgets { Budget }
 import ./src/coloring
 import ./src/conflicts
 import ./src/demands as all_demands { Demands, conflict_is_broken }
+import ./src/evening { evened }
 import ./src/exports
 import ./src/greedy
 import ./src/links
@@ -68,7 +73,7 @@ UnknownNode is Shown {
 }
 
 // Takes time in proportion to the number of nodes and edges.
-pub fn split(node_count: Size, edges: [(Int, Int)]) -> Split fails UnknownNode {
+pub fn split(node_count: Size, edges: [(Int, Int)], even: Bool = false) -> Split fails UnknownNode {
   claim never panics
   claim terminates
   claim succeeds == are_within(node_count, edges)
@@ -85,7 +90,7 @@ pub fn split(node_count: Size, edges: [(Int, Int)]) -> Split fails UnknownNode {
   }
 
   match coloring.color(checked_graph(node_count, edges), List.filled(node_count, true)) {
-    :places(places) => :sides(sides_of(places))
+    :places(places) => :sides(sides_of(if even { evened(places, edges) } else { places }))
     :odd_loop(nodes) => :odd_loop(nodes)
   }
 }
@@ -101,6 +106,7 @@ pub fn set_aside(
   edges: [(Int, Int)],
   protected: [Int] = [],
   budget: Steps = default_budget,
+  even: Bool = false,
 ) -> Outcome fails UnknownNode {
   spec is_in_range = are_within(node_count, edges)
     and every node in protected { 0 <= node < node_count }
@@ -149,8 +155,9 @@ pub fn set_aside(
 
   var work = Budget(budget)
   best = links.minimize(graph, node_count, edit work)
-  aside = nodes_aside(best.places)
-  plan = Plan { places: best.places, aside, at_least: best.at_least, steps: work.spent }
+  places = if even { evened(best.places, edges) } else { best.places }
+  aside = nodes_aside(places)
+  plan = Plan { places, aside, at_least: best.at_least, steps: work.spent }
   if work.is_exceeded() { :out_of_budget(plan) } else { :smallest(plan) }
 }
 

@@ -78,7 +78,8 @@ fn smallest_first(
   parts
 }
 
-fn connected_parts(graph: Graph) -> List<List<Node>> {
+// The parts are in the order of their lowest nodes.
+pub fn connected_parts(graph: Graph) -> List<List<Node>> {
   claim is_partition(graph, result)
 
   var parts = List<List<Node>>(), is_found = List.filled(graph.size(), false)

@@ -109,3 +109,25 @@ fn Board.is_link(self, a: Int, b: Int) -> Bool {
   (near, far) = (model.reached_from(a, others), model.reached_from(b, others))
   not near.has(b) and not (@pins.any(pin => near.has(pin.0)) and @pins.any(pin => far.has(pin.0)))
 }
+
+// The places that evening should make of these.
+pub fn Board.evened(self, take places: List<Place>) -> List<Place> {
+  ties = @edges.filter(((a, b)) => are_kept(places, a, b))
+  firsts = model.first_of_each_part(@size, ties).keys().filter(node => places[node] != :aside)
+  groups = firsts.map(first => model.reached_from(first, ties).keys().sorted())
+  for group in groups.sorted_by(nodes => (-gap(nodes.map(node => places[node])), nodes[0])) {
+    var turned = places
+    for node in group {
+      turned[node] = if places[node] == :left { :right } else { :left }
+    }
+
+    if gap(turned) < gap(places) { places = turned }
+  }
+
+  places
+}
+
+// How far apart the totals of the two sides are.
+pub fn gap(places: [Place]) -> Int {
+  (places.count(place => place == :left) - places.count(place => place == :right)).abs()
+}

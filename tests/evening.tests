@@ -1,0 +1,93 @@
+import random
+import twosides { Place, Plan, Side, UnknownNode, default_budget, set_aside, split }
+import ./boards { Board }
+import ./shapes
+
+test "lone nodes are turned from the first, until that brings the totals no closer" {
+  expect split(5, [], even: true) == :sides([:right, :right, :left, :left, :left])
+  expect split(0, [], even: true) == :sides([])
+}
+
+test "the largest lean is taken first" {
+  expect split(7, [(2, 6), (3, 6), (4, 6), (5, 6)], even: true)
+    == :sides([:left, :left, :right, :right, :right, :right, :left])
+}
+
+test "a group stays if turning it would leave the totals as far apart" {
+  expect split(4, [(0, 1), (0, 2), (0, 3)], even: true) == :sides([:left, :right, :right, :right])
+}
+
+test "a node that's aside joins nothing" {
+  edges = [(0, 0), (0, 1), (0, 2), (0, 3), (0, 4)]
+  plan = Plan { places: [:aside, :left, :left, :left, :left], aside: [0], at_least: 1, steps: 9 }
+  expect set_aside(5, edges, [1]) == :smallest(plan)
+  expect set_aside(5, edges, [1], even: true)
+    == :smallest(Plan { ..plan, places: [:aside, :right, :right, :left, :left] })
+}
+
+test "a plan that ran out of budget is evened too" {
+  plan = Plan {
+    places: [:left, :right, :aside, :left, :left, :left, :left],
+    aside: [2],
+    at_least: 0,
+    steps: 1,
+  }
+
+  expect set_aside(7, shapes.ring(3), [0, 1], budget: 0) == :out_of_budget(plan)
+  expect set_aside(7, shapes.ring(3), [0, 1], budget: 0, even: true) == :out_of_budget(Plan {
+    ..plan,
+    places: [:left, :right, :aside, :right, :right, :left, :left],
+  })
+}
+
+test "evidence and failures are as they'd be without evening" {
+  expect split(7, shapes.ring(3), even: true) == :odd_loop([0, 1, 2])
+  expect set_aside(7, shapes.ring(3), [0, 1, 2], even: true) == :impossible([0, 1, 2])
+  expect split(2, [(0, 2)], even: true) fails UnknownNode { node: 2 }
+  expect set_aside(2, [], [-1], even: true) fails UnknownNode { node: -1 }
+}
+
+test "the first half of a million lone nodes go on the right" {
+  halves = List.filled(500_000, Side.right) + List.filled(500_000, Side.left)
+  expect split(1_000_000, [], even: true) == :sides(halves)
+}
+
+fn evened_sides(board: Board, sides: [Side]) -> List<Side> {
+  places = sides.map(side => if side == :left { Place.left } else { Place.right })
+  board.evened(places).map(place => if place == :left { Side.left } else { Side.right })
+}
+
+fn evened_plan(board: Board, plan: Plan) -> Plan {
+  Plan { ..plan, places: board.evened(plan.places) }
+}
+
+// Stars around a few hubs, which lean by different amounts to either side, and some stray edges.
+fn leaning_board(edit rng: random.Rng) -> Board {
+  (size, stray_count) = (1 + rng.below(40), rng.below(10))
+  hubs = shapes.random_nodes(edit rng, size, 6)
+  var edges = shapes.random_edges(edit rng, size, stray_count)
+  for node in 0..size {
+    if not hubs.has(node) and rng.chance(0.7) { edges.push((node, hubs[rng.below(6)])) }
+  }
+
+  Board { size, edges, protected: shapes.random_nodes(edit rng, size, 3) }
+}
+
+test "an evened answer is the plain one, as the model evens it" (seed: u32) {
+  var rng = random.new(seed)
+  board = leaning_board(edit rng)
+  Board { size, edges, protected, .. } = board
+  expect split(size, edges, even: true) == match split(size, edges) {
+    :sides(sides) => :sides(evened_sides(board, sides))
+    :odd_loop(nodes) => :odd_loop(nodes)
+  }
+
+  for budget in [0, 100, default_budget] {
+    plain = set_aside(size, edges, protected, budget)
+    expect set_aside(size, edges, protected, budget, even: true) == match plain {
+      :smallest(plan) => :smallest(evened_plan(board, plan))
+      :out_of_budget(plan) => :out_of_budget(evened_plan(board, plan))
+      :impossible(nodes) => :impossible(nodes)
+    }
+  }
+}
