@@ -4,8 +4,8 @@
 // Nodes are numbered from 0, and an edge is a pair of nodes that have to be separated.
 //
 // With `even`, a call then turns over connected groups of the nodes that it kept, to bring the
-// totals of the two sides closer. Closer totals may still exist. That takes nothing from the
-// budget, and changes nothing else in the answer.
+// totals of the two sides closer. It never turns one that holds a pin, and closer totals may still
+// exist. That takes nothing from the budget, and changes nothing else in the answer.
 
 pub module
 
@@ -168,6 +168,7 @@ pub fn split_with(
   edges: [(Int, Int)],
   together: [(Int, Int)] = [],
   pins: [(Int, Side)] = [],
+  even: Bool = false,
 ) -> SplitWith fails UnknownNode {
   claim never panics
   claim terminates
@@ -200,7 +201,8 @@ pub fn split_with(
   match coloring.color(graph, List.filled(graph.size(), true)) {
     :places(places) => {
       proof spacers.split_keeps_demands(graph, anchored.demands, places)
-      :sides(sides_of(anchored.pinned_places(places, proof_only(demands))))
+      pinned = anchored.pinned_places(places, proof_only(demands))
+      :sides(sides_of(if even { evened(pinned, edges, together, pins) } else { pinned }))
     }
     :odd_loop(nodes) => {
       ring = spacers.leave_out(anchored.demands, nodes, proof_only(graph))
@@ -218,6 +220,7 @@ pub fn set_aside_with(
   pins: [(Int, Side)] = [],
   protected: [Int] = [],
   budget: Steps = default_budget,
+  even: Bool = false,
 ) -> OutcomeWith fails UnknownNode {
   spec is_in_range = are_all_within(node_count, edges, together, pins)
     and every node in protected { 0 <= node < node_count }
@@ -272,7 +275,8 @@ pub fn set_aside_with(
   proof spacers.split_keeps_demands(searched, anchored.demands, best.places)
   proof spacers.bound_holds(searched, anchored.demands, best.at_least)
   proof anchors.bound_holds(anchored, demands, best.at_least)
-  places = anchored.pinned_places(best.places, proof_only(demands))
+  pinned = anchored.pinned_places(best.places, proof_only(demands))
+  places = if even { evened(pinned, edges, together, pins) } else { pinned }
   aside = nodes_aside(places)
   plan = Plan { places, aside, at_least: best.at_least, steps: work.spent }
   if work.is_exceeded() { :out_of_budget(plan) } else { :smallest(plan) }

@@ -110,12 +110,13 @@ fn Board.is_link(self, a: Int, b: Int) -> Bool {
   not near.has(b) and not (@pins.any(pin => near.has(pin.0)) and @pins.any(pin => far.has(pin.0)))
 }
 
-// The places that evening should make of these.
+// The places that evening should make of these. Rule 9 of NOTES.md holds a pinned group still.
 pub fn Board.evened(self, take places: List<Place>) -> List<Place> {
-  ties = @edges.filter(((a, b)) => are_kept(places, a, b))
+  ties = (@edges + @together).filter(((a, b)) => are_kept(places, a, b))
   firsts = model.first_of_each_part(@size, ties).keys().filter(node => places[node] != :aside)
   groups = firsts.map(first => model.reached_from(first, ties).keys().sorted())
   for group in groups.sorted_by(nodes => (-gap(nodes.map(node => places[node])), nodes[0])) {
+    if @pins.any(pin => group.has(pin.0)) { continue }
     var turned = places
     for node in group {
       turned[node] = if places[node] == :left { :right } else { :left }

@@ -1,5 +1,7 @@
 import random
-import twosides { Place, Plan, Side, UnknownNode, default_budget, set_aside, split }
+import twosides {
+  Place, Plan, Side, UnknownNode, default_budget, set_aside, set_aside_with, split, split_with,
+}
 import ./boards { Board }
 import ./shapes
 
@@ -88,6 +90,53 @@ test "an evened answer is the plain one, as the model evens it" (seed: u32) {
       :smallest(plan) => :smallest(evened_plan(board, plan))
       :out_of_budget(plan) => :out_of_budget(evened_plan(board, plan))
       :impossible(nodes) => :impossible(nodes)
+    }
+  }
+}
+
+test "together pairs make a group" {
+  expect split_with(6, [], together: [(1, 2), (2, 3)], even: true)
+    == :sides([:left, :right, :right, :right, :left, :left])
+}
+
+test "a group that holds a pin stays, and still counts in the totals" {
+  expect split_with(6, [], [(1, 2), (2, 3)], [(3, :left)], even: true)
+    == :sides([:right, :left, :left, :left, :right, :right])
+
+  all_left = List.filled_by(5, node => (Int(node), Side.left))
+  expect split_with(5, [], pins: all_left, even: true) == :sides(List.filled(5, Side.left))
+}
+
+test "a pin holds nothing through a node that's aside, and protection holds nothing" {
+  (edges, together) = ([(0, 0)], [(0, 1), (0, 2), (0, 3), (0, 4)])
+  expect set_aside_with(5, edges, together, [(0, :left)], [1], even: true) is :smallest(free)
+    and free.places == [:aside, :right, :right, :left, :left]
+  expect set_aside_with(5, edges, together, [(1, :left)], [2], even: true) is :smallest(held)
+    and held.places == [:aside, :left, :right, :right, :left]
+}
+
+test "an evened answer keeps every demand, and is the model's, with pins and pairs" (seed: u32) {
+  var rng = random.new(seed), board = leaning_board(edit rng)
+  rng.shuffle(edit board.edges)
+  board.together = board.edges.split_off(rng.below(board.edges.size + 1))
+  for _ in 0..rng.below(5) {
+    board.pins.push((rng.below(board.size), Side.all[rng.below(2)]))
+  }
+
+  Board { size, edges, together, pins, protected } = board
+  plain_split = split_with(size, edges, together, pins)
+  expect split_with(size, edges, together, pins, even: true) == match plain_split {
+    :sides(sides) => :sides(evened_sides(board, sides))
+    :conflict(conflict) => :conflict(conflict)
+  }
+
+  for budget in [0, 100, default_budget] {
+    outcome = set_aside_with(size, edges, together, pins, protected, budget, even: true)
+    if outcome is :smallest(plan) | :out_of_budget(plan) { expect board.allows(plan.places) }
+    expect outcome == match set_aside_with(size, edges, together, pins, protected, budget) {
+      :smallest(plan) => :smallest(evened_plan(board, plan))
+      :out_of_budget(plan) => :out_of_budget(evened_plan(board, plan))
+      :impossible(conflict) => :impossible(conflict)
     }
   }
 }
