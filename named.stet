@@ -43,7 +43,8 @@ UnknownName<N: Owned + Shown> is Shown {
   fn text(self) -> Text { "the graph has no node called {@name}" }
 }
 
-pub fn split<N: Key + Copy + Owned>(nodes: [N], edges: [(N, N)]) -> Split<N> fails UnknownName<N> {
+pub fn split<N: Key + Copy + Owned>(nodes: [N], edges: [(N, N)], even: Bool = false) -> Split<N>
+    fails UnknownName<N> {
   claim never panics
   claim terminates
   claim succeeds == are_listed(nodes, edges)
@@ -54,7 +55,7 @@ pub fn split<N: Key + Copy + Owned>(nodes: [N], edges: [(N, N)]) -> Split<N> fai
 
   numbering = Numbering(nodes)
   numbered = numbering.edges(edges)
-  answer = twosides.split(numbering.names.size, numbered) catch e {
+  answer = twosides.split(numbering.names.size, numbered, even) catch e {
     panic("a name got a bad number: {e}")
   }
 
@@ -72,6 +73,7 @@ pub fn set_aside<N: Key + Copy + Owned>(
   edges: [(N, N)],
   protected: [N] = [],
   budget: Steps = default_budget,
+  even: Bool = false,
 ) -> Outcome<N> fails UnknownName<N> {
   claim never panics except [greedy.oppose, Budget.record]
   claim terminates
@@ -98,7 +100,7 @@ pub fn set_aside<N: Key + Copy + Owned>(
 
   numbering = Numbering(nodes)
   (numbered, kept) = (numbering.edges(edges), protected.map(name => numbering.number(name)))
-  answer = twosides.set_aside(numbering.names.size, numbered, kept, budget) catch e {
+  answer = twosides.set_aside(numbering.names.size, numbered, kept, budget, even) catch e {
     panic("a name got a bad number: {e}")
   }
 
@@ -116,6 +118,7 @@ pub fn split_with<N: Key + Copy + Owned>(
   edges: [(N, N)],
   together: [(N, N)] = [],
   pins: [(N, Side)] = [],
+  even: Bool = false,
 ) -> SplitWith<N> fails UnknownName<N> {
   claim never panics
   claim terminates
@@ -132,7 +135,7 @@ pub fn split_with<N: Key + Copy + Owned>(
   numbering = Numbering(nodes)
   (numbered, paired, pinned) =
     (numbering.edges(edges), numbering.edges(together), numbering.pins(pins))
-  answer = twosides.split_with(numbering.names.size, numbered, paired, pinned) catch e {
+  answer = twosides.split_with(numbering.names.size, numbered, paired, pinned, even) catch e {
     panic("a name got a bad number: {e}")
   }
 
@@ -157,6 +160,7 @@ pub fn set_aside_with<N: Key + Copy + Owned>(
   pins: [(N, Side)] = [],
   protected: [N] = [],
   budget: Steps = default_budget,
+  even: Bool = false,
 ) -> OutcomeWith<N> fails UnknownName<N> {
   claim never panics except [greedy.oppose, Budget.record]
   claim terminates
@@ -189,7 +193,7 @@ pub fn set_aside_with<N: Key + Copy + Owned>(
     (numbering.edges(edges), numbering.edges(together), numbering.pins(pins))
   kept = protected.map(name => numbering.number(name))
   answer = twosides.set_aside_with(
-    numbering.names.size, numbered, paired, pinned, kept, budget,
+    numbering.names.size, numbered, paired, pinned, kept, budget, even,
   ) catch e {
     panic("a name got a bad number: {e}")
   }

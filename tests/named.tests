@@ -25,6 +25,15 @@ test "protection and the budget are passed on" {
   expect set_aside(jobs, clashes, budget: 0) is :out_of_budget(first) and first.at_least == 0
 }
 
+test "evening takes the first name first, and counts one that's listed twice as one" {
+  sides = Sides<Text> { left: ["sand", "sweep"], right: ["weld", "paint"] }
+  plan = Plan<Text> { left: sides.left, right: sides.right, aside: [], at_least: 0, steps: 0 }
+  expect split(jobs, [], even: true) == :sides(sides)
+  expect split_with(jobs, [], even: true) == :sides(sides)
+  expect set_aside(jobs, [], even: true) == :smallest(plan)
+  expect set_aside_with(jobs, [], even: true) == :smallest(plan)
+}
+
 test "a misspelled name is refused" {
   expect split(jobs, [("weld", "pain")]) fails UnknownName { name: "pain" }
   expect set_aside(jobs, clashes, ["wled"]) fails UnknownName { name: "wled" }
@@ -93,7 +102,8 @@ test "names get the same answers as numbers, at any budget" (seed: u32) {
   names = (nodes + shapes.random_nodes(edit rng, 16, 3)).map(node => name_of(node))
   pairs = edges.map(((a, b)) => (name_of(a), name_of(b)))
 
-  expect split(names, pairs) == match twosides.split(16, edges) {
+  even = each(false, true)
+  expect split(names, pairs, even) == match twosides.split(16, edges, even) {
     :sides(sides) => :sides(Sides {
       left: nodes.filter(node => sides[node] == :left).map(node => name_of(node)),
       right: nodes.filter(node => sides[node] == :right).map(node => name_of(node)),
@@ -102,8 +112,8 @@ test "names get the same answers as numbers, at any budget" (seed: u32) {
   }
 
   for budget in [0, 30, 100, 300, 1_000, 3_000, twosides.default_budget] {
-    outcome = set_aside(names, pairs, protected.map(node => name_of(node)), budget)
-    expect outcome == match twosides.set_aside(16, edges, protected, budget) {
+    outcome = set_aside(names, pairs, protected.map(node => name_of(node)), budget, even)
+    expect outcome == match twosides.set_aside(16, edges, protected, budget, even) {
       :smallest(plan) => :smallest(renamed(plan))
       :out_of_budget(plan) => :out_of_budget(renamed(plan))
       :impossible(ring) => :impossible(ring.map(node => name_of(node)))
@@ -134,8 +144,9 @@ test "names get the same answers as numbers, with pins and pairs" (seed: u32) {
   together = board.together.map(((a, b)) => (name_of(a), name_of(b)))
   pins = board.pins.map(((node, side)) => (name_of(node), side))
 
-  by_number = twosides.split_with(8, board.edges, board.together, board.pins)
-  expect split_with(names, edges, together, pins) == match by_number {
+  even = each(false, true)
+  by_number = twosides.split_with(8, board.edges, board.together, board.pins, even)
+  expect split_with(names, edges, together, pins, even) == match by_number {
     :sides(sides) => :sides(Sides {
       left: nodes.filter(node => sides[node] == :left).map(node => name_of(node)),
       right: nodes.filter(node => sides[node] == :right).map(node => name_of(node)),
@@ -145,8 +156,9 @@ test "names get the same answers as numbers, with pins and pairs" (seed: u32) {
 
   kept = protected.map(node => name_of(node))
   for budget in [0, 100, 1_000, twosides.default_budget] {
-    outcome = twosides.set_aside_with(8, board.edges, board.together, board.pins, protected, budget)
-    expect set_aside_with(names, edges, together, pins, kept, budget) == match outcome {
+    outcome =
+      twosides.set_aside_with(8, board.edges, board.together, board.pins, protected, budget, even)
+    expect set_aside_with(names, edges, together, pins, kept, budget, even) == match outcome {
       :smallest(plan) => :smallest(renamed(plan))
       :out_of_budget(plan) => :out_of_budget(renamed(plan))
       :impossible(conflict) => :impossible(renamed_conflict(conflict))
