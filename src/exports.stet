@@ -43,3 +43,40 @@ export fn set_aside_with(
 ) -> OutcomeWith fails UnknownNode {
   twosides.set_aside_with(node_count, edges, together, pins, protected, budget)
 }
+
+// Like `split`, and then evens up the sides. Closer totals may still exist.
+export fn split_evenly(node_count: Size, edges: [(Int, Int)]) -> Split fails UnknownNode {
+  twosides.split(node_count, edges, even: true)
+}
+
+// Like `set_aside`, and then evens up the sides, which takes nothing from the budget.
+export fn set_aside_evenly(
+  node_count: Size,
+  edges: [(Int, Int)],
+  protected: [Int] = [],
+  budget: Steps = default_budget,
+) -> Outcome fails UnknownNode {
+  twosides.set_aside(node_count, edges, protected, budget, even: true)
+}
+
+// Like `split_with`, and then evens up the sides without moving a pinned node.
+export fn split_evenly_with(
+  node_count: Size,
+  edges: [(Int, Int)],
+  together: [(Int, Int)] = [],
+  pins: [(Int, Side)] = [],
+) -> SplitWith fails UnknownNode {
+  twosides.split_with(node_count, edges, together, pins, even: true)
+}
+
+// Like `set_aside_with`, and then evens up the sides without moving a pinned node.
+export fn set_aside_evenly_with(
+  node_count: Size,
+  edges: [(Int, Int)],
+  together: [(Int, Int)] = [],
+  pins: [(Int, Side)] = [],
+  protected: [Int] = [],
+  budget: Steps = default_budget,
+) -> OutcomeWith fails UnknownNode {
+  twosides.set_aside_with(node_count, edges, together, pins, protected, budget, even: true)
+}

@@ -26,4 +26,15 @@ int main(void) {
   twosides_OutcomeWith pinned = twosides_set_aside_with(7, triangle, pair, pin, protected, 0).ok;
   assert(pinned.kind == twosides_OutcomeWith_out_of_budget);
   EXPECT(pinned.out_of_budget.places, "RALLLLL");
+
+  EXPECT(twosides_split_evenly(7, edge).ok.sides, "LRRRLLL");
+  EXPECT(twosides_split_evenly_with(7, edge, pair, pin).ok.sides, "RLLLRRL");
+
+  outcome = twosides_set_aside_evenly(7, triangle, protected, 0).ok;
+  assert(outcome.kind == twosides_Outcome_out_of_budget);
+  EXPECT(outcome.out_of_budget.places, "LARRRLL");
+
+  pinned = twosides_set_aside_evenly_with(7, triangle, pair, pin, protected, 0).ok;
+  assert(pinned.kind == twosides_OutcomeWith_out_of_budget);
+  EXPECT(pinned.out_of_budget.places, "RALLRRL");
 }
