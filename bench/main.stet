@@ -23,6 +23,19 @@ fn main() {
   }
 
   time_pins(edit rng)
+  time_evening("lone nodes", 1_000_000, [])
+  time_evening("grid", 1_000_000, grid(edit rng, 1_000, 0))
+  time_evening("small groups", 1_000_000, two_sides(edit rng, 1_000_000, 0)[..400_000])
+}
+
+fn time_evening(name: Str, node_count: Size, edges: [(Int, Int)]) {
+  for even in [false, true] {
+    start = Clock.monotonic()
+    :sides(sides) = twosides.split(node_count, edges, even) else panic("it has no odd loop")
+    elapsed = Clock.monotonic() - start
+    summary = "{sides.count(side => side == :left)} on the left, {elapsed.ms()} ms"
+    Console.print("{name} ({node_count} nodes, {edges.size} edges, even: {even}): {summary}")
+  }
 }
 
 fn time_pins(edit rng: random.Rng) {

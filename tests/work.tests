@@ -99,3 +99,26 @@ fn split_pinned(pinning: Pinning, count: Size) -> (Int, Int) {
   expect twosides.split_with(paired.size, [], paired.together, paired.pins) is :sides(_)
   (board.one_pass() + paired.one_pass(), 0)
 }
+
+// Boards to even up: lone nodes, one group, and many small groups whose leans are in no order.
+type Grouping = lone | one_path | mixed
+
+// Splits the board and plans it, and returns the steps in one pass over it.
+fn place_groups(grouping: Grouping, size: Size, even: Bool) -> Int {
+  var rng = random.new(1)
+  path = copy shapes.ring(size)[1..]
+  board = match grouping {
+    :lone => Board { size }
+    :one_path => Board { size, edges: path }
+    :mixed => Board {
+      size,
+      together: path.filter(_ => rng.chance(0.5)),
+      pins: shapes.random_nodes(edit rng, size, size / 10).map(node => (node, Side.left)),
+    }
+  }
+
+  Board { edges, together, pins, .. } = board
+  expect twosides.split_with(size, edges, together, pins, even) is :sides(_)
+  expect twosides.set_aside_with(size, edges, together, pins, [], 0, even) is :smallest(_)
+  board.one_pass()
+}
