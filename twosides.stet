@@ -155,8 +155,8 @@ pub fn set_aside(
 
   var work = Budget(budget)
   best = links.minimize(graph, node_count, edit work)
+  aside = nodes_aside(best.places)
   places = if even { evened(best.places, edges) } else { best.places }
-  aside = nodes_aside(places)
   plan = Plan { places, aside, at_least: best.at_least, steps: work.spent }
   if work.is_exceeded() { :out_of_budget(plan) } else { :smallest(plan) }
 }
@@ -276,13 +276,16 @@ pub fn set_aside_with(
   proof spacers.bound_holds(searched, anchored.demands, best.at_least)
   proof anchors.bound_holds(anchored, demands, best.at_least)
   pinned = anchored.pinned_places(best.places, proof_only(demands))
+  aside = nodes_aside(pinned)
   places = if even { evened(pinned, edges, together, pins) } else { pinned }
-  aside = nodes_aside(places)
   plan = Plan { places, aside, at_least: best.at_least, steps: work.spent }
   if work.is_exceeded() { :out_of_budget(plan) } else { :smallest(plan) }
 }
 
 fn sides_of(places: [Place]) -> List<Side> {
+  claim result.count_of(:left) == places.count_of(:left)
+  claim result.count_of(:right) == places.count_of(:right) + places.count_of(:aside)
+
   places.map(place => if place == :left { Side.left } else { Side.right })
 }
 

@@ -118,7 +118,7 @@ spec fn are_separate_parts(graph: Graph, parts: [List<Node>]) -> Bool {
   }
 }
 
-spec fn are_disjoint(a: [Node], b: [Node]) -> Bool {
+pub spec fn are_disjoint(a: [Node], b: [Node]) -> Bool {
   every x in a {
     every y in b { x != y }
   }
