@@ -301,13 +301,17 @@ fn Numbering.those_at<N: Key + Copy + Owned, P: Equal>(self, places: [P], wanted
 
 fn Numbering.sides(self, sides: [Side]) -> Sides<N> {
   proved require sides.size == @names.size
+  claim result.left.size == sides.count_of(:left) and result.right.size == sides.count_of(:right)
 
   Sides { left: @those_at(sides, :left), right: @those_at(sides, :right) }
 }
 
 fn Numbering.plan(self, plan: twosides.Plan) -> Plan<N> {
-  proved require plan.places.size == @names.size
+  proved require plan.places.size == @names.size, twosides.lists_aside(plan.places, plan.aside)
+  proved require plan.aside.size == plan.places.count_of(:aside)
   claim result.at_least == plan.at_least and result.steps == plan.steps
+  claim result.left.size == plan.places.count_of(:left)
+  claim result.right.size == plan.places.count_of(:right)
   claim result.aside.size == plan.places.count_of(:aside)
   claim is_drawn_from(@names, result.left)
     and is_drawn_from(@names, result.right)
@@ -321,7 +325,7 @@ fn Numbering.plan(self, plan: twosides.Plan) -> Plan<N> {
   Plan {
     left: @those_at(plan.places, :left),
     right: @those_at(plan.places, :right),
-    aside: @those_at(plan.places, :aside),
+    aside: plan.aside.map(number => @names[number]),
     at_least: plan.at_least,
     steps: plan.steps,
   }
