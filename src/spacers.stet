@@ -50,8 +50,6 @@ pub fn leave_out(demands: Demands, take spaced: List<Node>, graph: ProofOnly<Gra
 
   if spaced[0] >= demands.size { spaced.rotate_left(1) }
 
-  prove graph.has_odd_loop(spaced) and spaced[0] < demands.size
-
   var nodes = List<Int>(), ties = List<Tie>(), at: Size = 0
   while at < spaced.size {
     invariant nodes.size == ties.size and ties.count_of(:edge) % 2 == at % 2

@@ -5,9 +5,6 @@ proof fn ties_are_joined(graph: Graph, edges: [(Int, Int)], together: [(Int, Int
   require every tie in edges + together { graph.joins(tie.0, tie.1) }
   claim every edge in edges { graph.joins(edge.0, edge.1) }
   claim every pair in together { graph.joins(pair.0, pair.1) }
-
-  prove every at, edge in edges { (edges + together)[at] == edge }
-  prove every at, pair in together { (edges + together)[edges.size + at] == pair }
 }
 
 proof fn lean_is_unchanged(before: [Place], after: [Place], nodes: [Node]) {

@@ -135,9 +135,6 @@ proof fn conflict_has_names<N: Key + Copy + Owned>(
 
   pairs_have_names(names, edges, numbered)
   pairs_have_names(names, together, paired)
-  prove every at, node in conflict.nodes() { 0 <= node < names.size } by {
-    cases at + 1 < conflict.nodes().size
-  }
 }
 
 proof fn pairs_have_names<N: Key + Copy + Owned>(
