@@ -26,9 +26,9 @@ fn main() {
 If your nodes have names, `import you/twosides/named`. It has the same calls, which take a list of names in place of a count, and return lists called `left`, `right` and `aside`. demo/main.stet uses it to plan two shifts.
 
 ## The calls
-`split(node_count, edges)` takes linear time. In a loop, each node has an edge to the next, and the last has one to the first.
+`split(node_count, edges, even = false)` takes linear time. In a loop, each node has an edge to the next, and the last has one to the first.
 
-`set_aside(node_count, edges, protected = [], budget = default_budget)` returns one of these:
+`set_aside(node_count, edges, protected = [], budget = default_budget, even = false)` returns one of these:
 
 | Outcome | What it means |
 |-|-|
@@ -69,7 +69,7 @@ fn main() {
 
 Pins and pairs only bind the nodes that are kept. A pin doesn't protect its node, and setting one of a pair aside frees the other. Both may be repeated, pairs have no direction, and an unknown node fails as it does in an edge.
 
-`split_with(node_count, edges, together = [], pins = [])` takes linear time, and returns `:sides(sides)` or `:conflict(conflict)`. `set_aside_with(node_count, edges, together = [], pins = [], protected = [], budget = default_budget)` has the outcomes above, except that `:impossible` holds a conflict among the protected nodes.
+`split_with(node_count, edges, together = [], pins = [], even = false)` takes linear time, and returns `:sides(sides)` or `:conflict(conflict)`. `set_aside_with(node_count, edges, together = [], pins = [], protected = [], budget = default_budget, even = false)` has the outcomes above, except that `:impossible` holds a conflict among the protected nodes.
 
 | Conflict | What it is |
 |-|-|
@@ -77,6 +77,31 @@ Pins and pairs only bind the nodes that are kept. A pin doesn't protect its node
 | `:chain(chain)` | A chain of edges and pairs from `chain.first_pin` to `chain.last_pin`. Those are for the same side and it has an odd number of edges, or for opposite sides and it has an even number. A node that's pinned to both sides is a chain of one node. |
 
 Both have the lists `nodes` and `ties`. `ties[i]` is `:edge` or `:together`, and says what joins `nodes[i]` to the next node. A loop's last tie leads back to its first node.
+
+## Evening up the sides
+Answers tend to lean left. Pass `even: true` to any of the four calls, by number or by name, to even them up.
+
+```stet
+import you/twosides
+
+fn main() {
+  if twosides.split(5, [], even: true) is :sides(sides) {
+    Console.print("{sides}")  // [right, right, left, left, left]
+  }
+
+  if twosides.split_with(5, [], pins: [(0, :left)], even: true) is :sides(sides) {
+    Console.print("{sides}")  // [left, right, right, left, left]
+  }
+}
+```
+
+Evening starts from the answer that you'd get without it. A *group* is a connected piece of the nodes that are kept, joined by the edges and pairs between them, and its *lean* is how many more of its nodes are on one side than on the other. Each group is taken once, largest lean first, and a tie goes to the one with the lowest number or the first name in your list. It's turned over, swapping its left and right, if that brings the totals of the two sides strictly closer. **Closer totals may exist.**
+
+**A group that holds a pinned node is never turned over,** since that would break the pin. It still counts in the totals.
+
+The outcome, the nodes set aside, `at_least`, `steps`, any evidence and any failure stay the same, and the named lists keep their order. Evening takes nothing from the budget, so a plan that ran out is evened too. It costs a few passes over the graph, which add 0.03 to 0.2 s to bench/main.stet's splits of a million nodes.
+
+From another language, call `split_evenly`, `set_aside_evenly`, `split_evenly_with` or `set_aside_evenly_with`. The four other calls have no `even` there, since C, Rust and Go would have to pass it.
 
 ## The budget
 `set_aside` makes a greedy first plan, and then uses iterative compression: it adds that plan's missing nodes one by one, and shrinks the answer with minimum cuts. At worst, each further node in the answer triples the work. So the search has a budget of steps, where a step is about one look at a node or an edge. The default is 100 million. The same call always gives the same answer.
@@ -119,9 +144,11 @@ These hold for every answer of all four calls, by number or by name:
 - A plan is called smallest just when the steps that the search counted are within the budget. Otherwise they're over it by at most one step for each node, two for each edge, five for each pair and six for each pin.
 - A call fails just when it's given a number or a name that isn't a node.
 
+All of that holds with evening too. And compared with the same call without it, evening never leaves the totals further apart, and never changes the outcome, the nodes set aside, `at_least`, `steps` or the evidence. Those claims are in proved.stet.
+
 Every call ends, and splitting never panics. Nor does setting aside, except at two limits that are checked at run time: a cluster of more than 2^31 nodes, where a pair counts as one more and a pin as up to two, and a search of 2^63 steps.
 
-The proofs suppose that memory doesn't run out. They rely on the claims of Stet's own libraries, and on a little of their code that isn't proved. The named calls are proved for names that are `Int` or `Text`, and other types run the same code.
+The proofs suppose that memory doesn't run out. They rely on the claims of Stet's own libraries, and on a little of their code that isn't proved. The named calls are proved for names that are `Int` or `Text`, and their comparisons with and without evening just for `Int`. Other types run the same code.
 
 **Only tested:**
 - That the steps match the real work. A search for a path is proved to count each node that it goes on from, and that node's edges. For the whole search, test/work.sh measures the work per step on nine kinds of graph.
@@ -131,6 +158,8 @@ The proofs suppose that memory doesn't run out. They rely on the claims of Stet'
 - That those limits on work and memory hold with pins and pairs, and that `split_with` takes linear time. test/pins.sh measures three kinds of board.
 - That a larger budget never gives a worse plan. It's proved that no round of the search makes a part's plan worse. Runs with different budgets are compared by tests, on up to 1,000 nodes.
 - That the search finishes in a useful number of steps, that it needs none if nothing has to be set aside, and that `at_least` is any better than 0 when the budget runs out.
+- That evening brings the totals any closer, and which groups it turns. It's compared with a slow model on random boards. test/evening.sh measures its work on up to 200,000 nodes.
+- That the calls for other languages, in src/exports.stet, pass their arguments on. test/host.sh makes all eight from C.
 - Which side a node gets if no pin decides that, the order of the named lists, and which number or name a failure reports.
 
 The tests also compare answers with an exhaustive search of small graphs, and the named calls with the numbered ones.
