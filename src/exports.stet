@@ -1,6 +1,6 @@
 // What other languages call. C, Rust and Go have to pass every argument, even one with a default,
 // so a new parameter here would stop their programs from building. Add a new call instead.
-import /twosides {
+import ../twosides {
   Outcome, OutcomeWith, Side, Split, SplitWith, Steps, UnknownNode, default_budget,
 }
 
