@@ -138,17 +138,19 @@ Memory is mostly in proportion to the graph, at under 300 bytes for each node an
 These hold for every answer of all four calls, by number or by name:
 - Every node has one place, every remaining edge joins opposite sides, links included, and no protected node is set aside, even if the budget ran out.
 - No pinned node is on the other side, and no together pair is on opposite sides, even if the budget ran out.
-- Every loop or chain follows your edges and pairs, says truly which each step is, and repeats no node. A loop has an odd number of edges. A chain runs between two of your pins, and has an odd number of edges just if they're for the same side. Those of `:impossible` hold only protected nodes.
+- Every loop or chain follows your edges and pairs, says truly which each step is, and repeats no node. A loop has an odd number of edges. A chain runs between two of your pins. Its number of edges is odd if they're for the same side, and even if not. The loop or chain of `:impossible` holds only protected nodes.
 - You only get a loop or a chain if no split exists, and only get `:impossible` if no plan does.
 - No plan that keeps all your demands sets aside fewer nodes than `at_least`, and a plan that's called smallest sets aside exactly that many.
 - A plan is called smallest just when the steps that the search counted are within the budget. Otherwise they're over it by at most one step for each node, two for each edge, five for each pair and six for each pin.
 - A call fails just when it's given a number or a name that isn't a node.
 
-All of that holds with evening too. And compared with the same call without it, evening never leaves the totals further apart, and never changes the outcome, the nodes set aside, `at_least`, `steps` or the evidence. Those claims are in proved.stet.
+All of that holds with evening too. Two more rules, in proved.stet, compare a call with the same call without evening:
+- Evening never leaves the totals of the two sides further apart.
+- Evening never changes the outcome, the nodes set aside, `at_least`, `steps` or the evidence.
 
-Every call ends, and splitting never panics. Nor does setting aside, except at two limits that are checked at run time: a cluster of more than 2^31 nodes, where a pair counts as one more and a pin as up to two, and a search of 2^63 steps.
+Every call ends, and splitting never panics. Nor does setting aside, except in two short functions that this proof leaves out. One panics on a cluster of more than 2^31 nodes, where a pair counts as one more and a pin as up to two. The other panics after 2^63 steps. That they panic at no other time is only tested.
 
-The proofs suppose that memory doesn't run out. They rely on the claims of Stet's own libraries, and on a little of their code that isn't proved. The named calls are proved for names that are `Int` or `Text`, and their comparisons with and without evening just for `Int`. Other types run the same code.
+The proofs suppose that memory doesn't run out. They rely on the claims of Stet's own libraries, and on a little of their code that isn't proved. The named calls are proved for names that are `Int` or `Text`, except that evening's two rules are only tested for `Text`. Names of other types run the same code, but aren't covered by the proofs.
 
 **Only tested:**
 - That the steps match the real work. A search for a path is proved to count each node that it goes on from, and that node's edges. For the whole search, test/work.sh measures the work per step on nine kinds of graph.
@@ -156,7 +158,7 @@ The proofs suppose that memory doesn't run out. They rely on the claims of Stet'
 - That the work outside the budget is in proportion to the graph. test/first_plan.sh measures it on up to 100,000 clusters.
 - How much memory a call takes. It's proved that the paths kept for later tries stay within a few times the graph's size, apart from those of the last three tries. test/memory.sh measures the whole call on the same nine graphs.
 - That those limits on work and memory hold with pins and pairs, and that `split_with` takes linear time. test/pins.sh measures three kinds of board.
-- That a larger budget never gives a worse plan. It's proved that no round of the search makes a part's plan worse. Runs with different budgets are compared by tests, on up to 1,000 nodes.
+- That a larger budget never gives a worse plan. It's proved that no round of the search makes a cluster's plan worse. Runs with different budgets are compared by tests, on up to 1,000 nodes.
 - That the search finishes in a useful number of steps, that it needs none if nothing has to be set aside, and that `at_least` is any better than 0 when the budget runs out.
 - That evening brings the totals any closer, and which groups it turns. It's compared with a slow model on random boards. test/evening.sh measures its work on up to 200,000 nodes.
 - That the calls for other languages, in src/exports.stet, pass their arguments on. test/host.sh makes all eight from C.
