@@ -127,3 +127,18 @@ pub fn star_of_groups(count: Size) -> Edges {
   for group in 0..count { edges.push((4 * count, 4 * group)) }
   edges
 }
+
+// The chain of nine groups, closed into one cluster. It has 36 nodes, of which 18 have to go, and
+// the default budget can't show that.
+pub fn tangle() -> Edges { chain_of_groups(9) + [(35, 0)] }
+
+// A square of nodes, numbered row by row.
+pub fn grid(width: Size) -> Edges {
+  var edges: Edges = []
+  for node in 0..width * width {
+    if node % width < width - 1 { edges.push((node, node + 1)) }
+    if node < width * (width - 1) { edges.push((node, node + width)) }
+  }
+
+  edges
+}
