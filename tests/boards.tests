@@ -23,6 +23,17 @@ pub fn random_board(edit rng: random.Rng, size: Size) -> Board {
   Board { size, edges, together, pins }
 }
 
+// Both boards in one, with the other's nodes numbered last.
+pub fn Board.beside(self, other: Board) -> Board {
+  Board {
+    size: @size + other.size,
+    edges: @edges + shapes.shifted(other.edges, @size),
+    together: @together + shapes.shifted(other.together, @size),
+    pins: @pins + other.pins.map(((node, side)) => (@size + node, side)),
+    protected: @protected + other.protected.map(node => @size + node),
+  }
+}
+
 // Whether these places for the first few nodes break no demand.
 pub fn Board.allows(self, places: [Place]) -> Bool {
   @edges.all(((a, b)) => not are_kept(places, a, b) or places[a] != places[b])
