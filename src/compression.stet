@@ -11,7 +11,7 @@ import ./budget { Budget, OutOfBudget }
 import ./coloring
 import ./counting { count_covered, count_grows }
 import ./flow { Flow, PathFinder, cuts_every_path }
-import ./lineup { Lineup, costs_add_up }
+import ./lineup { Lineup, Loops, costs_add_up }
 import ./round { Round, is_partial_split }
 
 part lemmas/compression
@@ -20,70 +20,103 @@ part lemmas/compression
 // cut. A branch that's waiting may have dropped its flow to save memory.
 data Branch { choices: List<Place> = [], flow: Flow = Flow {}, has_dropped_flow: Bool = false }
 
-// Returns a split that meets the round's target, if there is one. The flows of the branches that
-// are waiting may be as large as `waiting_passes` over the graph.
-pub fn compress(
-  round: Round,
-  edit finder: PathFinder,
-  edit budget: Budget,
-  waiting_passes: u8 = 4,
-) -> List<Place>? fails OutOfBudget {
-  proved require finder.fits(round.graph)
+// A round that's under way. It goes on in pieces, so that other work can come between them.
+pub type Compression { stage: Stage }
+
+type Stage = lining_up(Loops) | branching(Tree)
+
+data Tree { lineup: Lineup, pending: List<Branch> }
+
+const default_waiting_passes: u8 = 4
+
+// Whether any split meets the round's target.
+pub type Verdict = met_by(List<Place>) | ruled_out
+
+pub fn Compression.new(round: Round, edit budget: Budget) -> Compression fails OutOfBudget {
   proved require round.is_sound()
   claim budget.follows(old budget, round.graph.one_pass()) and if fails { budget.is_exceeded() }
   claim if succeeds { budget.spent >= old budget.spent + round.graph.size() }
-  claim if succeeds and result is some(places) {
-    is_partial_split(round.graph, places, round.is_added)
-      and aside_among(places, round.is_added) <= round.target
-  }
-
-  claim if succeeds and result is none {
-    every rival: List<Place> { not round.is_met_by(rival, :left) }
-  }
-
-  claim if succeeds and result is none {
-    every rival: List<Place> { not round.is_met_by(rival, :right) }
-  } by {
-    mirror_is_as_good(round, rival)
-  }
+  claim if succeeds { result.can_advance(round) }
 
   budget.spend(round.graph.size())
-  lineup = Lineup(round, edit finder, edit budget)
+  Compression { stage: :lining_up(Loops(round)) }
+}
 
-  flow_limit = waiting_passes * round.graph.steps_in_pass
-
-  // A better split has to keep the newest node, and its mirror image is just as good.
-  var pending: List<Branch> = [try Branch {}.then(round, lineup, :left, edit budget)]
-  while pending.pop() is some(next) {
-    // No split that meets the target has been dropped.
-    invariant every waiting in pending { waiting.can_resume(round, lineup) }
-    invariant every rival: List<Place> {
-      if round.is_met_by(rival, :left) { covers(lineup, pending, rival) }
-    }
-
-    // However many branches wait, all but the last three hold no more than a few graphs' worth.
-    invariant held_by(pending[..max(pending.size - 3, 0)])
-      <= waiting_passes * round.graph.one_pass()
-
-    // Every branch that's added has been paid for.
-    decreases (budget.room(), pending.size)
-
-    proof fewer_hold_less(pending + [next], max(pending.size - 3, 0), max(pending.size - 2, 0))
-    var branch = next
-    if branch.has_dropped_flow { branch.restore_demands(round, lineup, edit budget) }
-    if not branch.could_meet_target(round, lineup, edit finder, edit budget) { continue }
-    if branch.choices.size == lineup.suspects.size {
-      cut = finder.cut(round.graph, branch.flow, proof_only(lineup.region(branch.choices.size)))
-      proof cut_gives_split(round, lineup, branch, finder, cut)
-      return branch.finish(round, lineup, cut, edit budget)
-    }
-
-    drop_oldest_flows(edit pending, flow_limit, proof_only(round), proof_only(lineup))
-    spec older = pending
-    pending.append(branch.children(round, lineup, edit budget))
-    proof fewer_hold_less(pending, max(pending.size - 3, 0), older.size)
+// Does the next piece, which searches for one path at most. The last call returns the verdict.
+pub fn Compression.advance(
+  edit self,
+  round: Round,
+  edit finder: PathFinder,
+  edit budget: Budget,
+) -> Verdict? fails OutOfBudget {
+  proved require finder.fits(round.graph), @can_advance(round)
+  claim budget.follows(old budget, round.graph.one_pass()) and if fails { budget.is_exceeded() }
+  claim if succeeds {
+    if result is some(verdict) { verdict.is_true_of(round) } else { @can_advance(round) }
   }
 
+  match edit @stage {
+    :branching(tree) => tree.advance(round, edit finder, edit budget)
+    :lining_up(loops) => {
+      lineup = try loops.advance(round, edit finder, edit budget)
+      @stage = :branching(Tree(round, lineup, edit budget))
+      none
+    }
+  }
+}
+
+fn Tree.new(round: Round, take lineup: Lineup, edit budget: Budget) -> Tree fails OutOfBudget {
+  proved require round.is_sound(), lineup.is_sound(round), lineup.is_complete(round)
+  claim budget.follows(old budget, round.graph.one_pass()) and if fails { budget.is_exceeded() }
+  claim if succeeds { result.can_advance(round, default_waiting_passes) }
+
+  // A better split has to keep the newest node, and its mirror image is just as good.
+  var pending = List<Branch>()
+  if Branch {}.then(round, lineup, :left, edit budget) is some(first) { pending.push(first) }
+  Tree { lineup, pending }
+}
+
+// The flows of the branches that are waiting may be as large as `waiting_passes` over the graph.
+fn Tree.advance(
+  edit self,
+  round: Round,
+  edit finder: PathFinder,
+  edit budget: Budget,
+  waiting_passes: u8 = default_waiting_passes,
+) -> Verdict? fails OutOfBudget {
+  proved require finder.fits(round.graph), @can_advance(round, waiting_passes)
+  claim budget.follows(old budget, round.graph.one_pass()) and if fails { budget.is_exceeded() }
+  claim if succeeds and result is some(verdict) { verdict.is_true_of(round) }
+  claim if succeeds and result is none { @can_advance(round, waiting_passes) }
+
+  proof fewer_hold_less(@pending, max(@pending.size - 4, 0), max(@pending.size - 3, 0))
+  var branch = @pending.pop() else {
+    prove every rival: List<Place> { not round.is_met_by(rival, :right) } by {
+      if round.is_met_by(rival, :right) { mirror_is_as_good(round, rival) }
+    }
+
+    return :ruled_out
+  }
+
+  if not branch.could_meet_target(round, @lineup) { return none }
+  if branch.has_dropped_flow { branch.restore_demands(round, @lineup, edit budget) }
+  region = @lineup.region(branch.choices.size)
+  if finder.add_path(round.graph, region, edit branch.flow, edit budget) {
+    @pending.push(branch)
+    return none
+  }
+
+  if branch.choices.size == @lineup.suspects.size {
+    cut = finder.cut(round.graph, branch.flow, proof_only(region))
+    proof cut_gives_split(round, @lineup, branch, finder, cut)
+    return :met_by(branch.finish(round, @lineup, cut, edit budget))
+  }
+
+  flow_limit = waiting_passes * round.graph.steps_in_pass
+  drop_oldest_flows(edit @pending, flow_limit, proof_only(round), proof_only(@lineup))
+  spec older = @pending
+  @pending.append(branch.children(round, @lineup, edit budget))
+  proof fewer_hold_less(@pending, max(@pending.size - 3, 0), older.size)
   none
 }
 
@@ -193,36 +226,17 @@ fn Branch.then(self, round: Round, lineup: Lineup, choice: Place, edit budget: B
   Branch { choices, flow }
 }
 
-// Adds paths until there are too many, and returns false, or until there's no room for another.
-fn Branch.could_meet_target(
-  edit self,
-  round: Round,
-  lineup: Lineup,
-  edit finder: PathFinder,
-  edit budget: Budget,
-) -> Bool fails OutOfBudget {
-  proved require finder.fits(round.graph)
-  proved require @is_sound(round, lineup), @is_complete(round, lineup)
-  claim budget.follows(old budget, round.graph.one_pass()) and if fails { budget.is_exceeded() }
-  claim @is_sound(round, lineup) and @is_complete(round, lineup)
-  claim if succeeds and result {
-    finder.is_stuck(round.graph, lineup.region(@choices.size), @flow)
-      and lineup.known_cost(@choices) + @flow.path_count <= round.target
-  }
-
+// It can't once it has more paths than there are nodes left to cut them with.
+fn Branch.could_meet_target(self, round: Round, lineup: Lineup) -> Bool {
+  proved require @is_sound(round, lineup)
+  claim result == (lineup.known_cost(@choices) + @flow.path_count <= round.target)
   claim every rival: List<Place> {
-    if succeeds and round.is_met_by(rival, :left) and lineup.agrees(rival, @choices) { result }
+    if round.is_met_by(rival, :left) and lineup.agrees(rival, @choices) { result }
   } by {
     branch_bounds_cost(round, lineup, self, rival)
   }
 
-  region = lineup.region(@choices.size)
-  largest_cut = round.target - lineup.known_cost(@choices)
-  while @flow.path_count <= largest_cut {
-    if not finder.add_path(round.graph, region, edit @flow, edit budget) { return true }
-  }
-
-  false
+  @flow.path_count <= round.target - lineup.known_cost(@choices)
 }
 
 // The split that a choice for every suspect and a minimum cut lead to.
@@ -260,4 +274,35 @@ fn Branch.finish(
   }
 
   coloring.split(round.graph, is_kept)
+}
+
+// The claims above are written in these terms.
+
+pub spec fn Verdict.is_true_of(self, round: Round) -> Bool {
+  match self {
+    :met_by(places) => is_partial_split(round.graph, places, round.is_added)
+      and aside_among(places, round.is_added) <= round.target
+    :ruled_out => every rival: List<Place> {
+      not round.is_met_by(rival, :left) and not round.is_met_by(rival, :right)
+    }
+  }
+}
+
+pub spec fn Compression.can_advance(self, round: Round) -> Bool {
+  round.is_sound() and match @stage {
+    :lining_up(loops) => loops.can_advance(round)
+    :branching(tree) => tree.can_advance(round, default_waiting_passes)
+  }
+}
+
+// No split that meets the target has been dropped. And however many branches wait, all but the last
+// three hold no more than a few graphs' worth.
+spec fn Tree.can_advance(self, round: Round, waiting_passes: Int) -> Bool {
+  round.is_sound()
+    and @lineup.is_complete(round)
+    and (every waiting in @pending { waiting.can_resume(round, @lineup) })
+    and (every rival: List<Place> {
+      if round.is_met_by(rival, :left) { covers(@lineup, @pending, rival) }
+    })
+    and held_by(@pending[..max(@pending.size - 3, 0)]) <= waiting_passes * round.graph.one_pass()
 }

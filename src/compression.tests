@@ -15,8 +15,18 @@ test "a round gets the model's answer even if waiting branches drop every flow" 
   for target in max(fewest - 1, 0)..=fewest {
     var finder = PathFinder(graph), budget = Budget(1_000_000)
     round = Round { graph, places, is_added: [true; 9], newest, target }
-    better = compress(round, edit finder, edit budget, waiting_passes: 0)
-    expect better.map(split => split.count(place => place == :aside))
-      == if target == fewest { some(fewest) } else { none }
+    var loops = Loops(round), lineup: Lineup? = none
+    while lineup is none { lineup = loops.advance(round, edit finder, edit budget) }
+
+    var tree = Tree(round, lineup else never, edit budget), verdict: Verdict? = none
+    while verdict is none {
+      verdict = tree.advance(round, edit finder, edit budget, waiting_passes: 0)
+    }
+
+    if target == fewest {
+      expect verdict is some(:met_by(split)) and split.count(place => place == :aside) == fewest
+    } else {
+      expect verdict == :ruled_out
+    }
   }
 }

@@ -24,41 +24,57 @@ pub data Lineup {
 // A node's holder is one more than the number of the suspect whose loop it's on, and a node that's
 // aside holds itself. That leaves 0 for a free node, so the holders can serve as a Region. A
 // protected node is always free, since no loop can be broken there.
-data Loops { holders: List<Size>, with_loop: List<Node> = [], without_loop: List<Node> = [] }
+pub type Loops {
+  holders: List<Size>,
+  with_loop: List<Node> = [],
+  without_loop: List<Node> = [],
+  next: Node = 0,  // The suspects below this have looked for their loops.
+}
 
-pub fn Lineup.new(round: Round, edit finder: PathFinder, edit budget: Budget) -> Lineup
-    fails OutOfBudget {
-  proved require finder.fits(round.graph)
+pub fn Loops.new(round: Round) -> Loops {
   proved require round.is_sound()
-  claim budget.follows(old budget, round.graph.one_pass()) and if fails { budget.is_exceeded() }
-  claim if succeeds { result.is_sound(round) and result.is_complete(round) }
+  claim result.can_advance(round)
 
-  var loops = Loops(round.places)
-  for node in 0..round.graph.size() {
-    invariant loops.is_sound(round, node)
+  holders = List<Size>.filled_by(round.places.size, node => {
+    if round.places[node] == :aside { node + 1 } else { 0 }
+  })
+
+  Loops { holders }
+}
+
+// Looks for one more suspect's loop. The last call returns the lineup.
+pub fn Loops.advance(
+  edit self,
+  round: Round,
+  edit finder: PathFinder,
+  edit budget: Budget,
+) -> Lineup? fails OutOfBudget {
+  proved require finder.fits(round.graph), @can_advance(round)
+  claim budget.follows(old budget, round.graph.one_pass()) and if fails { budget.is_exceeded() }
+  claim if succeeds { @can_advance(round) }
+  claim if succeeds and result is some(lineup) {
+    lineup.is_sound(round) and lineup.is_complete(round)
+  }
+
+  for node in @next..round.graph.size() {
+    invariant @is_sound(round, node)
 
     if round.is_suspect(node) and node != round.newest {
-      loops.reserve(round, node, edit finder, edit budget)
+      @reserve(round, node, edit finder, edit budget)
+      @next = node + 1
+      return none
     }
   }
 
   // Only the suspects without a loop keep a branch from being dropped at once. Whatever settles
   // their cost is likely to be near them, so the nearest loops go first.
-  var unsettled = copy loops.without_loop
-  if loops.find(round, round.newest, edit finder, edit budget) is none {
+  var unsettled = copy @without_loop
+  if @find(round, round.newest, edit finder, edit budget) is none {
     unsettled.insert(0, round.newest)
   }
 
-  with_loop = nearest_first(round, loops.with_loop, unsettled, edit budget)
-  arrange(round, [round.newest] + loops.without_loop + with_loop, with_loop.size, loops.holders)
-}
-
-fn Loops.new(places: [Place]) -> Loops {
-  holders = List<Size>.filled_by(places.size, node => {
-    if places[node] == :aside { node + 1 } else { 0 }
-  })
-
-  Loops { holders }
+  with_loop = nearest_first(round, @with_loop, unsettled, edit budget)
+  arrange(round, [round.newest] + @without_loop + with_loop, with_loop.size, @holders)
 }
 
 // A path through free nodes that makes an odd loop with the suspect.
@@ -193,6 +209,10 @@ pub fn Lineup.choice_for(self, node: Node, choices: [Place]) -> Place? {
 }
 
 // Claims about a lineup are written in these terms.
+
+pub spec fn Loops.can_advance(self, round: Round) -> Bool {
+  round.is_sound() and @next <= round.graph.size() and @is_sound(round, @next)
+}
 
 // The newest node goes first, the levels match the suspects, paths can only use nodes that are
 // kept, and every split breaks each reserved loop.

@@ -5,7 +5,7 @@ import ./adjacency {
 }
 import ./budget { Budget, OutOfBudget }
 import ./coloring
-import ./compression { compress }
+import ./compression as compressions { Compression }
 import ./flow { PathFinder }
 import ./greedy
 import ./round { Round, is_partial_split }
@@ -58,7 +58,7 @@ fn Best.add(
   proof unmarked_are_counted(@places, is_added, is_added.size)
   is_added[node] = true
 
-  // A rival that sets the new node aside misses the target, so `compress` needn't try that.
+  // A rival that sets the new node aside misses the target, so the round needn't try that.
   prove every rival: List<Place> {
     aside_among(rival, is_added)
       >= aside_among(rival, old is_added) + Int(rival.get(node) == :aside)
@@ -67,7 +67,16 @@ fn Best.add(
   }
 
   round = Round { graph, places: @places, is_added, newest: node, target: @at_least }
-  if compress(round, edit finder, edit budget) is some(better) {
+  var compression = Compression(round, edit budget)
+  var verdict: compressions.Verdict? = none
+  while verdict is none {
+    decreases budget.room()
+
+    budget.spend(1)
+    verdict = compression.advance(round, edit finder, edit budget)
+  }
+
+  if verdict is some(:met_by(better)) {
     proof unmarked_are_counted(better, is_added, is_added.size)
     @places = better
     @add_all_that_fit(graph, edit is_added)
