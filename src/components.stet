@@ -3,7 +3,8 @@
 import ./adjacency {
   Graph, Node, Place, aside_among, can_be_neighbors, is_aside, needs_among_all, one_more_is_counted,
 }
-import ./budget { Budget }
+import ./budget { Budget, OutOfBudget }
+import ./job { Job }
 import ./search { Best }
 
 part lemmas/components
@@ -33,12 +34,17 @@ pub fn minimize(graph: Graph, own_count: Size, edit budget: Budget) -> Best {
     for at, node in nodes { positions[node] = at }
     piece = graph.part(nodes, positions)
     proof part_can_keep_protected(graph, piece, nodes)
-    best = search.minimize(piece, edit budget)
-    proof needs_add_up(graph, is_done, total.at_least, piece, nodes, best.at_least)
+    var job = Job(piece)
+    while job.has_work() {
+      job.advance(edit budget) catch OutOfBudget(_) { break }
+    }
+
+    best = job.best
+    proof needs_add_up(graph, is_done, total.at_least, job.graph, nodes, best.at_least)
     spec before = total.places
     copy_back(best.places, nodes, edit total.places)
     total.at_least += best.at_least
-    proof part_is_placed(graph, is_done, piece, nodes, best.places, before, total.places)
+    proof part_is_placed(graph, is_done, job.graph, nodes, best.places, before, total.places)
     proof marking_is_counted(is_done, nodes)
     spec is_done = with_marked(is_done, nodes)
   }

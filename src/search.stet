@@ -5,7 +5,7 @@ import ./adjacency {
 }
 import ./budget { Budget, OutOfBudget }
 import ./coloring
-import ./compression as compressions { Compression }
+import ./compression { Compression }
 import ./flow { PathFinder }
 import ./greedy
 import ./round { Round, is_partial_split }
@@ -13,76 +13,77 @@ import ./round { Round, is_partial_split }
 // The best split that was found, and the fewest nodes that any split could set aside.
 pub data Best { places: List<Place>, at_least: Size }
 
-pub fn minimize(graph: Graph, edit budget: Budget) -> Best {
-  proved require graph.can_keep(graph.is_protected)
-  claim budget.follows(old budget, graph.one_pass())
-  claim if graph.size() == 0 { budget == old budget }
-  claim graph.allows(result.places) and graph.needs(result.at_least)
-  claim budget.is_exceeded() or result.places.count_of(:aside) <= result.at_least
-
-  var is_added = greedy.choose_kept(graph)
-  var best = Best { places: coloring.split(graph, is_added), at_least: 0 }
-  var finder = PathFinder(graph)
-  for node in 0..graph.size() {
-    // A node that hasn't been added is aside, so the places are always a split of the whole graph.
-    invariant best.is_sound(graph, is_added) and best.is_tight(is_added)
-    invariant every earlier in 0..node { is_added[earlier] }
-
-    if is_added[node] { continue }
-    best.add(graph, edit is_added, node, edit finder, edit budget) catch OutOfBudget(_) { break }
-  }
-
-  proof needs_among_all(graph, is_added, best.at_least)
-  best
+// A node that hasn't been added is aside, so the places are always a split of the whole graph.
+pub type Search {
+  pub readonly best: Best,
+  is_added: List<Bool>,
+  finder: PathFinder,
+  adding: Adding? = none,
 }
 
-fn Best.add(
-  edit self,
-  graph: Graph,
-  edit is_added: List<Bool>,
-  node: Node,
-  edit finder: PathFinder,
-  edit budget: Budget,
-) fails OutOfBudget {
-  proved require finder.fits(graph)
-  proved require @is_sound(graph, is_added), @is_tight(is_added), is_added.get(node) == false
+// The round that's under way.
+data Adding { newest: Node, compression: Compression }
+
+pub fn Search.new(graph: Graph) -> Search {
+  proved require graph.can_keep(graph.is_protected)
+  claim result.is_sound(graph)
+
+  is_added = greedy.choose_kept(graph)
+  best = Best { places: coloring.split(graph, is_added), at_least: 0 }
+  proof unmarked_are_counted(best.places, is_added, is_added.size)
+  Search { best, is_added, finder: PathFinder(graph) }
+}
+
+// Does the next piece of work, and returns whether that ended a round.
+pub fn Search.advance(edit self, graph: Graph, edit budget: Budget) -> Bool fails OutOfBudget {
+  proved require @is_sound(graph), @best.places.count_of(:aside) > @best.at_least
   claim budget.follows(old budget, graph.one_pass()) and if fails { budget.is_exceeded() }
-  claim @is_sound(graph, is_added) and if succeeds { @is_tight(is_added) }
-  claim is_added[node] and every other, was_added in old is_added {
-    if was_added { is_added[other] }
-  }
+  claim if succeeds { @is_sound(graph) and (result or @best == old @best) }
 
   // Stopping the search later never gives a worse plan, or a weaker bound.
-  claim @places.count_of(:aside) <= (old @places).count_of(:aside) and @at_least >= old @at_least
+  claim @best.places.count_of(:aside) <= (old @best.places).count_of(:aside)
+    and @best.at_least >= old @best.at_least
 
-  proof unmarked_are_counted(@places, is_added, is_added.size)
-  is_added[node] = true
+  edit adding = @adding else {
+    @start_round(graph, edit budget)
+    return false
+  }
 
-  // A rival that sets the new node aside misses the target, so the round needn't try that.
+  Best { places, at_least } = @best
+  round = Round { graph, places, is_added: @is_added, newest: adding.newest, target: at_least }
+  verdict = adding.compression.advance(round, edit @finder, edit budget) else return false
+  proof unmarked_are_counted(places, @is_added, @is_added.size)
+  @adding = none
+  match take verdict {
+    :met_by(better) => {
+      proof unmarked_are_counted(better, @is_added, @is_added.size)
+      @best.places = better
+      @best.add_all_that_fit(graph, edit @is_added)
+    }
+    :ruled_out => @best.at_least += 1
+  }
+
+  true
+}
+
+fn Search.start_round(edit self, graph: Graph, edit budget: Budget) fails OutOfBudget {
+  proved require @is_sound(graph), @adding is none
+  proved require @best.places.count_of(:aside) > @best.at_least
+  claim budget.follows(old budget, graph.one_pass()) and if fails { budget.is_exceeded() }
+  claim @best == old @best and if succeeds { @is_sound(graph) }
+
+  newest = @is_added.find(false) else never
+  spec before = @is_added
+  @is_added[newest] = true
   prove every rival: List<Place> {
-    aside_among(rival, is_added)
-      >= aside_among(rival, old is_added) + Int(rival.get(node) == :aside)
+    aside_among(rival, @is_added) >= aside_among(rival, before) + Int(rival.get(newest) == :aside)
   } by {
-    one_more_is_counted(rival, old is_added, node)
+    one_more_is_counted(rival, before, newest)
   }
 
-  round = Round { graph, places: @places, is_added, newest: node, target: @at_least }
-  var compression = Compression(round, edit budget)
-  var verdict: compressions.Verdict? = none
-  while verdict is none {
-    decreases budget.room()
-
-    budget.spend(1)
-    verdict = compression.advance(round, edit finder, edit budget)
-  }
-
-  if verdict is some(:met_by(better)) {
-    proof unmarked_are_counted(better, is_added, is_added.size)
-    @places = better
-    @add_all_that_fit(graph, edit is_added)
-  } else {
-    @at_least += 1
-  }
+  Best { places, at_least } = @best
+  round = Round { graph, places, is_added: @is_added, newest, target: at_least }
+  @adding = Adding { newest, compression: Compression(round, edit budget) }
 }
 
 // This is done at once, so that a search that's stopped later never has more aside than one that's
@@ -122,11 +123,43 @@ fn free_side(graph: Graph, places: [Place], node: Node) -> Place? {
   none
 }
 
+pub spec fn Search.is_sound(self, graph: Graph) -> Bool {
+  claim if result { graph.allows(@best.places) }
+
+  @finder.fits(graph)
+    and @best.is_sound(graph, @is_added)
+    and if @adding is some(adding) {
+      adding.is_sound(Round {
+        graph,
+        places: @best.places,
+        is_added: @is_added,
+        newest: adding.newest,
+        target: @best.at_least,
+      })
+    } else {
+      // Of the nodes that have been added, no more are aside than have to be.
+      @best.places.count_of(:aside) == @best.at_least + @is_added.count_of(false)
+    }
+}
+
 spec fn Best.is_sound(self, graph: Graph, is_added: [Bool]) -> Bool {
   is_partial_split(graph, @places, is_added) and graph.needs_among(is_added, @at_least)
 }
 
-// Of the nodes that have been added, no more are aside than have to be.
-spec fn Best.is_tight(self, is_added: [Bool]) -> Bool {
-  @places.count_of(:aside) <= @at_least + is_added.count_of(false)
+// A rival that sets the newest node aside misses the target, so the round needn't try that.
+spec fn Adding.is_sound(self, round: Round) -> Bool {
+  @compression.can_advance(round)
+    and round.places.count_of(:aside) == round.target + 1 + round.is_added.count_of(false)
+    and every rival: List<Place> {
+      if round.graph.allows(rival) and rival.get(@newest) == :aside {
+        aside_among(rival, round.is_added) > round.target
+      }
+    }
+}
+
+pub proof fn bound_holds(graph: Graph, search: Search) {
+  require search.is_sound(graph)
+  claim graph.needs(search.best.at_least)
+
+  needs_among_all(graph, search.is_added, search.best.at_least)
 }
