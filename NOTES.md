@@ -18,14 +18,15 @@ My demands are my edges, pins, together pairs and protected nodes, and an answer
 10. Evening never leaves the totals of the two sides further apart than they were.
 11. Evening never changes which nodes are set aside.
 12. Programs that don't ask for evening still build, in Stet or another language, and get the same answers and steps, about as fast.
+13. A larger budget never gives a plan that sets more aside.
+14. A cluster's *share* is the budget divided by the number of clusters that need a node set aside. One that would finish alone in a tenth of its share gets its smallest plan, and counts in full in `at_least`, whatever else is in the call.
 
 ## Other rules that a user would notice
 - The budget is in steps of work and not time, so that the same call gives the same answer on every machine.
 - The budget doesn't cover the first plan, so a budget of 0 still gives one. It's called smallest if nothing has to be set aside.
 - The work that the budget leaves out is a few passes over the graph, with its pins and pairs, however long a chain of clusters is.
 - `steps` goes over the budget by one pass over the graph at most, which is a step for each node, two for each edge, five for each together pair and six for each pin. If the search stops because its next piece of work won't fit, `steps` is the budget plus one.
-- A larger budget never gives a plan that sets more aside.
-- Clusters share the budget, and those with the fewest nodes are searched first, however many pins and pairs they have. If it runs out, `at_least` adds up what was shown for every cluster.
+- What one cluster doesn't need of the budget is there for the others, so a graph finishes in the steps that its clusters would take alone. If the budget runs out, `at_least` adds up what was shown for every cluster.
 - If the protected nodes hold such a loop or chain by themselves, no answer exists, and that's the evidence.
 - An edge from a node to itself is an odd loop of one edge, so that node has to be set aside.
 - A pin doesn't protect its node. A node that's pinned to both sides is a chain of one node, so it has to be set aside.

@@ -6,45 +6,69 @@ import ./adjacency {
 import ./budget { Budget, OutOfBudget }
 import ./job { Job }
 import ./search { Best }
+import ./turns { take_turns }
 
 part lemmas/components
 
-// The first `own_count` nodes are the caller's own, and any others stand for pins and pairs.
-pub fn minimize(graph: Graph, own_count: Size, edit budget: Budget) -> Best {
+pub fn minimize(graph: Graph, edit budget: Budget) -> Best {
   proved require graph.can_keep(graph.is_protected)
   claim budget.follows(old budget, graph.one_pass())
   claim if graph.size() == 0 { budget == old budget }
   claim graph.allows(result.places) and graph.needs(result.at_least)
   claim budget.is_exceeded() or result.places.count_of(:aside) <= result.at_least
 
-  parts = smallest_first(proof_only(graph), connected_parts(graph), own_count)
+  parts = connected_parts(graph)
+  var jobs = jobs_for(graph, parts)
+  take_turns(edit jobs, edit budget) catch OutOfBudget(_) {}
+  put_together(graph, parts, jobs)
+}
+
+fn jobs_for(graph: Graph, parts: [List<Node>]) -> List<Job> {
+  proved require graph.can_keep(graph.is_protected), is_partition(graph, parts)
+  claim are_jobs_for(graph, parts, result)
+  claim every job in result { job.has_work() or job.is_smallest() }
+  claim every job in result { job.graph.one_pass() <= graph.one_pass() }
+
+  var jobs = List<Job>(), positions = List<Size>.filled(graph.size(), 0)
+  jobs.reserve(parts.size)
+  for done, nodes in parts {
+    invariant positions.size == graph.size() and are_jobs_for(graph, parts[..done], jobs)
+
+    for at, node in nodes { positions[node] = at }
+    piece = graph.part(nodes, positions)
+    proof part_can_keep_protected(graph, piece, nodes)
+    jobs.push(Job(piece))
+  }
+
+  jobs
+}
+
+fn put_together(graph: Graph, parts: [List<Node>], jobs: [Job]) -> Best {
+  proved require is_partition(graph, parts), are_jobs_for(graph, parts, jobs)
+  spec are_smallest = every job in jobs { job.is_smallest() }
+  claim graph.allows(result.places) and graph.needs(result.at_least)
+  claim if are_smallest { result.places.count_of(:aside) <= result.at_least }
+
   var total = Best { places: List.filled(graph.size(), Place.aside), at_least: 0 }
-  var positions = List<Size>.filled(graph.size(), 0)
   spec var is_done = total.places.map(_ => false)
   for done, nodes in parts {
-    invariant positions.size == graph.size() and is_done.size == graph.size()
+    invariant is_done.size == graph.size()
     invariant every node in 0..graph.size() { is_done[node] == is_in_any(parts[..done], node) }
     invariant are_placed(graph, total.places, is_done)
       and graph.needs_among(is_done, total.at_least)
     invariant every node in 0..graph.size() { is_done[node] or total.places[node] == :aside }
     invariant total.at_least + is_done.count_of(false) <= graph.size()
-    invariant budget.is_exceeded()
-      or total.places.count_of(:aside) <= total.at_least + is_done.count_of(false)
-
-    for at, node in nodes { positions[node] = at }
-    piece = graph.part(nodes, positions)
-    proof part_can_keep_protected(graph, piece, nodes)
-    var job = Job(piece)
-    while job.has_work() {
-      job.advance(edit budget) catch OutOfBudget(_) { break }
+    invariant if are_smallest {
+      total.places.count_of(:aside) <= total.at_least + is_done.count_of(false)
     }
 
-    best = job.best
-    proof needs_add_up(graph, is_done, total.at_least, job.graph, nodes, best.at_least)
+    best = jobs[done].best
+    spec piece = jobs[done].graph
+    proof needs_add_up(graph, is_done, total.at_least, piece, nodes, best.at_least)
     spec before = total.places
     copy_back(best.places, nodes, edit total.places)
     total.at_least += best.at_least
-    proof part_is_placed(graph, is_done, job.graph, nodes, best.places, before, total.places)
+    proof part_is_placed(graph, is_done, piece, nodes, best.places, before, total.places)
     proof marking_is_counted(is_done, nodes)
     spec is_done = with_marked(is_done, nodes)
   }
@@ -69,19 +93,6 @@ fn copy_back(part_places: [Place], nodes: [Node], edit places: List<Place>) {
 
     places[node] = part_places[at]
   }
-}
-
-// This order stops one hard part from using up the budget of many easy ones.
-fn smallest_first(
-  graph: ProofOnly<Graph>,
-  take parts: List<List<Node>>,
-  own_count: Size,
-) -> List<List<Node>> {
-  proved require is_partition(graph, parts)
-  claim is_partition(graph, result)
-
-  parts.sort_by(nodes => nodes.count(node => node < own_count))
-  parts
 }
 
 // The parts are in the order of their lowest nodes.

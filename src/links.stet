@@ -8,7 +8,7 @@ import ./search { Best }
 
 part lemmas/links
 
-pub fn minimize(take graph: Graph, own_count: Size, edit budget: Budget) -> Best {
+pub fn minimize(take graph: Graph, edit budget: Budget) -> Best {
   proved require graph.can_keep(graph.is_protected)
   claim budget.follows(old budget, (old graph).one_pass())
   claim if (old graph).size() == 0 { budget == old budget }
@@ -23,7 +23,7 @@ pub fn minimize(take graph: Graph, own_count: Size, edit budget: Budget) -> Best
     if (old graph).allows(rival) { graph.allows(rival) }
   }
 
-  best = components.minimize(graph, own_count, edit budget)
+  best = components.minimize(graph, edit budget)
   places = separate_links(clusters, best.places, proof_only(old graph))
   proof links_are_put_back(old graph, graph, clusters, best.places, places)
   Best { places, at_least: best.at_least }

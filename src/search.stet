@@ -34,11 +34,13 @@ pub fn Search.new(graph: Graph) -> Search {
   Search { best, is_added, finder: PathFinder(graph) }
 }
 
-// Does the next piece of work, and returns whether that ended a round.
+// Does the next piece of work, and returns whether that changed the places.
 pub fn Search.advance(edit self, graph: Graph, edit budget: Budget) -> Bool fails OutOfBudget {
   proved require @is_sound(graph), @best.places.count_of(:aside) > @best.at_least
   claim budget.follows(old budget, graph.one_pass()) and if fails { budget.is_exceeded() }
-  claim if succeeds { @is_sound(graph) and (result or @best == old @best) }
+  claim if succeeds {
+    @is_sound(graph) and (result or @best.places == old @best.places)
+  }
 
   // Stopping the search later never gives a worse plan, or a weaker bound.
   claim @best.places.count_of(:aside) <= (old @best.places).count_of(:aside)
@@ -59,11 +61,13 @@ pub fn Search.advance(edit self, graph: Graph, edit budget: Budget) -> Bool fail
       proof unmarked_are_counted(better, @is_added, @is_added.size)
       @best.places = better
       @best.add_all_that_fit(graph, edit @is_added)
+      true
     }
-    :ruled_out => @best.at_least += 1
+    :ruled_out => {
+      @best.at_least += 1
+      false
+    }
   }
-
-  true
 }
 
 fn Search.start_round(edit self, graph: Graph, edit budget: Budget) fails OutOfBudget {

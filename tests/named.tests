@@ -69,14 +69,14 @@ test "a plan that ran out of budget still has two sides, a bound and its steps" 
   second: List<(Text, Text)> = [("cut", "drill"), ("drill", "pack"), ("pack", "cut")]
   :smallest(first) = set_aside(jobs, clashes) else panic("expected :smallest")
 
-  // There's just enough for the first triangle.
+  // There's one step too few for both triangles.
   :out_of_budget(plan) = set_aside(
     jobs + ["cut", "drill", "pack"],
     clashes + second,
-    budget: first.steps,
+    budget: 2 * first.steps - 1,
   ) else panic("expected :out_of_budget")
   expect plan.left == ["weld", "sweep", "cut"] and plan.right == ["paint", "drill"]
-  expect plan.aside == ["sand", "pack"] and plan.at_least == 1 and plan.steps > first.steps
+  expect plan.aside == ["sand", "pack"] and plan.at_least == 1 and plan.steps >= 2 * first.steps
 }
 
 // The names aren't in the order of their numbers, so a sorted list would be noticed.

@@ -48,16 +48,17 @@ test "a pair that's listed again, in either direction, is still a link" {
   expect smallest_plan(board, budget: 100_000).aside.size == 60
 }
 
-test "small clusters are searched first, however many pins and pairs they have" {
+test "a cluster gets its share, however many pins and pairs it has" {
   // The last twelve nodes are all paired, and only the first of them is pinned right.
   pins = List.filled_by(12, at => (40 + at, if at == 0 { Side.right } else { Side.left }))
   easy = Board { size: 52, together: shapes.shifted(shapes.clique(12), 40), pins }
   alone = smallest_plan(easy)
 
-  // The hard cluster has one more node than the easy one, and can't afford its first round.
+  // The hard cluster can't afford its first round.
+  budget = 20 * alone.steps
   var edges: shapes.Edges = []
-  for _ in 0..alone.steps { edges.append(shapes.ring(13)) }
-  expect sound_plan(Board { ..easy, edges }, budget: alone.steps).at_least == alone.at_least == 1
+  for _ in 0..budget / 4 { edges.append(shapes.ring(3)) }
+  expect sound_plan(Board { ..easy, edges }, budget).at_least == alone.at_least == 1
 }
 
 // Random boards, most with an edge or a pair to an earlier one. Only a few keep their pins.

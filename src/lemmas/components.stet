@@ -127,3 +127,7 @@ pub spec fn are_disjoint(a: [Node], b: [Node]) -> Bool {
 spec fn is_partition(graph: Graph, parts: [List<Node>]) -> Bool {
   are_separate_parts(graph, parts) and every node in 0..graph.size() { is_in_any(parts, node) }
 }
+
+spec fn are_jobs_for(graph: Graph, parts: [List<Node>], jobs: [Job]) -> Bool {
+  jobs.size == parts.size and every at, job in jobs { job.graph.is_part_of(graph, parts[at]) }
+}
