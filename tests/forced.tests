@@ -1,4 +1,5 @@
 // A node is forced aside if it has an edge to itself, or is pinned to both sides.
+import random
 import twosides { Side, set_aside }
 import ./boards { Board }
 import ./set_aside_with { smallest_plan }
@@ -21,4 +22,35 @@ test "a grid loses just the nodes that are pinned to both sides" {
   pins = List.filled_by(10_000, at => (Int(at / 2), Side.all[at % 2]))
   plan = smallest_plan(Board { size: 10_000, edges: shapes.grid(100), pins }, budget: 1_000_000)
   expect plan.aside == List<Size>.filled_by(5_000, node => node)
+}
+
+// Adds forced nodes of both kinds, with edges and pairs to any of the board's nodes.
+fn with_forced(edit rng: random.Rng, take board: Board, count: Size) -> Board {
+  for _ in 0..count {
+    node = board.size
+    board.size += 1
+    if rng.chance(0.5) {
+      board.edges.push((node, node))
+    } else {
+      board.pins.extend([(node, :left), (node, :right)])
+    }
+
+    for _ in 0..rng.below(4) { board.edges.push((node, rng.below(node))) }
+    for _ in 0..rng.below(2) { board.together.push((rng.below(node), node)) }
+  }
+
+  board
+}
+
+test "forced nodes add a pass at most to the steps, whatever they join" (seed: u32) {
+  var rng = random.new(seed), rest = Board { size: 36, edges: shapes.chain_of_groups(9) }
+  for _ in 0..rng.below(4) { rest = rest.beside(boards.random_board(edit rng, 8)) }
+
+  // With more pins, two pieces could each hold several, and README.md gives that limit.
+  rest.pins.truncate(3)
+  alone = smallest_plan(rest)
+  count = rng.below(300)
+  board = with_forced(edit rng, rest, count)
+  plan = smallest_plan(board, budget: alone.steps + board.one_pass())
+  expect plan.aside.size == alone.aside.size + count
 }
