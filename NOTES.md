@@ -23,13 +23,14 @@ My demands are my edges, pins, together pairs and protected nodes, and an answer
 
 ## Other rules that a user would notice
 - The budget is in steps of work and not time, so that the same call gives the same answer on every machine.
-- The budget doesn't cover the first plan, so a budget of 0 still gives one. It's called smallest if nothing has to be set aside.
+- The budget doesn't cover the first plan, so a budget of 0 still gives one. It's called smallest if nothing has to be set aside, or only forced nodes.
 - The work that the budget leaves out is a few passes over the graph, with its pins and pairs, however long a chain of clusters is.
 - `steps` goes over the budget by one pass over the graph at most, which is a step for each node, two for each edge, five for each together pair and six for each pin. If the search stops because its next piece of work won't fit, `steps` is the budget plus one.
 - What one cluster doesn't need of the budget is there for the others, so a graph finishes in the steps that its clusters would take alone. If the budget runs out, `at_least` adds up what was shown for every cluster.
 - If the protected nodes hold such a loop or chain by themselves, no answer exists, and that's the evidence.
 - An edge from a node to itself is an odd loop of one edge, so that node has to be set aside.
 - A pin doesn't protect its node. A node that's pinned to both sides is a chain of one node, so it has to be set aside.
+- Those two kinds of node are *forced*. They take no steps, and count in `at_least` at any budget. If a cluster falls apart without them, its parts are searched separately, and have its one share between them. Pins in those parts still count as being in one connected part.
 - Setting a node aside frees its partners from their pairs with it, and each node counts as one.
 - A node that's paired with itself asks for nothing. A pair that's also an edge is a loop of two nodes, so it can't keep both.
 - A pair that's listed twice, in either direction, can still be a link.

@@ -17,8 +17,8 @@ import ./src/conflicts
 import ./src/demands as all_demands { Demands, conflict_is_broken }
 import ./src/evening { evened }
 import ./src/exports
+import ./src/forced
 import ./src/greedy
-import ./src/links
 import ./src/spacers
 
 part src/lemmas/twosides
@@ -154,7 +154,7 @@ pub fn set_aside(
   }
 
   var work = Budget(budget)
-  best = links.minimize(graph, edit work)
+  best = forced.minimize(graph, [], edit work)
   aside = nodes_aside(best.places)
   places = if even { evened(best.places, edges) } else { best.places }
   plan = Plan { places, aside, at_least: best.at_least, steps: work.spent }
@@ -271,7 +271,8 @@ pub fn set_aside_with(
 
   var work = Budget(budget)
   spec searched = graph
-  best = links.minimize(graph, edit work)
+  proof pins_are_enforced(anchored, demands, graph)
+  best = forced.minimize(graph, pins, edit work)
   proof spacers.split_keeps_demands(searched, anchored.demands, best.places)
   proof spacers.bound_holds(searched, anchored.demands, best.at_least)
   proof anchors.bound_holds(anchored, demands, best.at_least)

@@ -110,6 +110,27 @@ pub fn Graph.keep_edges_within(edit self, groups: [Size]) {
   @steps_in_pass = @neighbors.sum(list => 1 + list.size)
 }
 
+// Drops each edge that has a marked end.
+pub fn Graph.drop_edges_at(edit self, marks: [Bool]) {
+  proved require marks.size == @size()
+  claim @has_edges_apart_from(old self, marks) and @one_pass() <= (old self).one_pass()
+
+  for node, marked in marks {
+    invariant @neighbors.size == marks.size
+    invariant @neighbors.sum(list => 1 + list.size) <= (old self).one_pass()
+    invariant every list in @neighbors { are_below(list, marks.size) }
+    invariant every a: Int, b: Int {
+      leads_to(@neighbors, a, b)
+        == ((old self).joins(a, b)
+          and (a >= node or not (is_marked(marks, a) or is_marked(marks, b))))
+    }
+
+    @neighbors[node].retain(neighbor => not (marked or marks[neighbor]))
+  }
+
+  @steps_in_pass = @neighbors.sum(list => 1 + list.size)
+}
+
 // Lists the starts and all that they lead to, nearest first, and marks those as found. It doesn't
 // go through a node that was found before.
 pub fn Graph.explore(self, starts: [Node], edit is_found: List<Bool>) -> List<Node> {
@@ -229,6 +250,13 @@ pub spec fn Graph.is_part_of(self, whole: Graph, nodes: [Node]) -> Bool {
 pub spec fn Graph.has_edges_within(self, whole: Graph, groups: [Size]) -> Bool {
   @size() == whole.size() and @is_protected == whole.is_protected and every a: Int, b: Int {
     @joins(a, b) == (whole.joins(a, b) and groups.get(a) == groups.get(b))
+  }
+}
+
+// It's the whole graph, less the edges that have a marked end.
+pub spec fn Graph.has_edges_apart_from(self, whole: Graph, marks: [Bool]) -> Bool {
+  @size() == whole.size() and @is_protected == whole.is_protected and every a: Int, b: Int {
+    @joins(a, b) == (whole.joins(a, b) and not is_marked(marks, a) and not is_marked(marks, b))
   }
 }
 

@@ -10,8 +10,9 @@ import ./turns { take_turns }
 
 part lemmas/components
 
-pub fn minimize(graph: Graph, edit budget: Budget) -> Best {
-  proved require graph.can_keep(graph.is_protected)
+// `accounts` gives each node's account, as in turns.stet.
+pub fn minimize(graph: Graph, accounts: [Size], edit budget: Budget) -> Best {
+  proved require graph.can_keep(graph.is_protected), accounts.size == graph.size()
   claim budget.follows(old budget, graph.one_pass())
   claim if graph.size() == 0 { budget == old budget }
   claim graph.allows(result.places) and graph.needs(result.at_least)
@@ -19,7 +20,7 @@ pub fn minimize(graph: Graph, edit budget: Budget) -> Best {
 
   parts = connected_parts(graph)
   var jobs = jobs_for(graph, parts)
-  take_turns(edit jobs, edit budget) catch OutOfBudget(_) {}
+  take_turns(edit jobs, parts.map(nodes => accounts[nodes[0]]), edit budget) catch OutOfBudget(_) {}
   put_together(graph, parts, jobs)
 }
 
@@ -97,7 +98,7 @@ fn copy_back(part_places: [Place], nodes: [Node], edit places: List<Place>) {
 
 // The parts are in the order of their lowest nodes.
 pub fn connected_parts(graph: Graph) -> List<List<Node>> {
-  claim is_partition(graph, result)
+  claim is_partition(graph, result) and every nodes in result { nodes.size > 0 }
 
   var parts = List<List<Node>>(), is_found = List.filled(graph.size(), false)
   for start in 0..graph.size() {

@@ -8,14 +8,20 @@ import ./search { Best }
 
 part lemmas/links
 
-pub fn minimize(take graph: Graph, edit budget: Budget) -> Best {
-  proved require graph.can_keep(graph.is_protected)
+// `accounts` gives each node's account, as in turns.stet.
+pub fn minimize(
+  take graph: Graph,
+  clusters: Clusters,
+  accounts: [Size],
+  edit budget: Budget,
+) -> Best {
+  proved require graph.can_keep(graph.is_protected), clusters.is_sound(graph)
+  proved require accounts.size == graph.size()
   claim budget.follows(old budget, (old graph).one_pass())
   claim if (old graph).size() == 0 { budget == old budget }
   claim (old graph).allows(result.places) and (old graph).needs(result.at_least)
   claim budget.is_exceeded() or result.places.count_of(:aside) <= result.at_least
 
-  clusters = Clusters(graph)
   graph.keep_edges_within(clusters.numbers)
 
   // Dropping edges rules out no split, so a lower bound without the links holds with them too.
@@ -23,7 +29,7 @@ pub fn minimize(take graph: Graph, edit budget: Budget) -> Best {
     if (old graph).allows(rival) { graph.allows(rival) }
   }
 
-  best = components.minimize(graph, edit budget)
+  best = components.minimize(graph, accounts, edit budget)
   places = separate_links(clusters, best.places, proof_only(old graph))
   proof links_are_put_back(old graph, graph, clusters, best.places, places)
   Best { places, at_least: best.at_least }

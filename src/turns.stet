@@ -8,26 +8,28 @@
 import ./budget { Budget, OutOfBudget, Steps }
 import ./job { Job }
 
-data Account { job: Size, spent: Steps = 0 }
-
-pub fn take_turns(edit jobs: List<Job>, edit budget: Budget) fails OutOfBudget {
-  var accounts = List<Account>()
+// A cluster is one job, unless it fell apart without its forced nodes. Its jobs then have the same
+// number in `accounts`, and share one allowance.
+pub fn take_turns(edit jobs: List<Job>, accounts: [Size], edit budget: Budget) fails OutOfBudget {
+  var waiting = Deque<Size>()
   for at, job in jobs {
-    if job.has_work() { accounts.push(Account { job: at }) }
+    if job.has_work() { waiting.push_back(at) }
   }
 
-  var allowance: Steps = 0
-  while not accounts.is_empty() {
+  var spent = List<Steps>.filled(1 + (accounts.max() else 0), 0), allowance: Steps = 0
+  while not waiting.is_empty() {
     allowance = allowance.saturating_add(1 + allowance / 4)
-    for edit account in accounts {
-      edit job = jobs[account.job]
-      while job.has_work() and max(account.spent, job.one_pass) <= allowance {
-        before = budget.spent
-        job.advance(edit budget)
-        account.spent += budget.spent - before
+    var ready = replace(edit waiting, Deque())
+    while ready.pop_front() is some(at) {
+      if max(spent[accounts[at]], jobs[at].one_pass) > allowance {
+        waiting.push_back(at)
+        continue
       }
-    }
 
-    accounts.retain(account => jobs[account.job].has_work())
+      before = budget.spent
+      jobs[at].advance(edit budget)
+      spent[accounts[at]] += budget.spent - before
+      if jobs[at].has_work() { ready.push_back(at) }
+    }
   }
 }

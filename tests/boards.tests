@@ -55,6 +55,13 @@ pub fn Board.fewest_aside(self, places: [Place] = []) -> Int? {
   Place.all.filter_map(place => @fewest_aside(places + [place])).min()
 }
 
+// How many nodes have an edge to themselves, or pins to both sides.
+pub fn Board.forced_count(self) -> Int {
+  List.filled_by(@size, node => Int(node)).count(node => {
+    @edges.has((node, node)) or (@pins.has((node, :left)) and @pins.has((node, :right)))
+  })
+}
+
 pub fn nodes_of(conflict: Conflict) -> List<Int> {
   match conflict {
     :odd_loop(ring) => ring.nodes

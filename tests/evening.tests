@@ -21,7 +21,7 @@ test "a group stays if turning it would leave the totals as far apart" {
 
 test "a node that's aside joins nothing" {
   edges = [(0, 0), (0, 1), (0, 2), (0, 3), (0, 4)]
-  plan = Plan { places: [:aside, :left, :left, :left, :left], aside: [0], at_least: 1, steps: 14 }
+  plan = Plan { places: [:aside, :left, :left, :left, :left], aside: [0], at_least: 1, steps: 0 }
   expect set_aside(5, edges, [1]) == :smallest(plan)
   expect set_aside(5, edges, [1], even: true)
     == :smallest(Plan { ..plan, places: [:aside, :right, :right, :left, :left] })

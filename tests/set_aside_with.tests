@@ -100,7 +100,7 @@ fn expect_same_as_model(board: Board) -> Bool {
   }
 
   best = smallest_plan(board)
-  expect best.aside.size == fewest and (best.steps == 0) == (fewest == 0)
+  expect best.aside.size == fewest and (best.steps == 0) == (fewest == board.forced_count())
 
   plans = List.filled_by(11, tenths => sound_plan(board, best.steps * tenths / 10))
   expect plans[10] == best

@@ -93,3 +93,18 @@ test "what one cluster doesn't need is there for the others" (seed: u32) {
 
   expect smallest_plan(board, budget: steps).steps == steps
 }
+
+test "a cluster that falls apart without a forced node still has just one share" {
+  // Node 0 has an edge to itself, and is on a loop with each of 200 tangles.
+  var board = Board { size: 1, edges: [(0, 0)] }
+  for _ in 0..200 {
+    board.edges.extend([(0, board.size), (0, board.size + 1)])
+    board = board.beside(Board { size: 36, edges: shapes.tangle() })
+  }
+
+  // The grid's first plan sets more than one node aside.
+  grid = Board { size: 400, edges: shapes.grid(20) + [(0, 399)] }
+  expect sound_plan(grid, budget: 0).aside.size > 1
+  plan = sound_plan(board.beside(grid), budget: 20 * smallest_plan(grid).steps)
+  expect plan.aside.count(node => node >= board.size) == 1
+}
