@@ -1,5 +1,6 @@
 // A board that had two sides before a few wrong edges were added should lose about a node for each,
 // even if the search runs out.
+import random
 import twosides { Side }
 import twosides/named
 import ./boards { Board }
@@ -56,4 +57,70 @@ test "so it does with pins and protected nodes, and as many by name and with eve
 test "a random board with 300 wrong edges loses 450 nodes at most" {
   set_time_limit(120s)
   expect sound_plan(crossed_random_board()).aside.size <= 450
+}
+
+// The same board, with its nodes and edges in another order.
+fn shuffled(edit rng: random.Rng, board: Board) -> Board {
+  var numbers = List.filled_by(board.size, node => Int(node))
+  rng.shuffle(edit numbers)
+  var edges = board.edges.map(((a, b)) => (numbers[a], numbers[b]))
+  rng.shuffle(edit edges)
+  Board {
+    size: board.size,
+    edges,
+    together: board.together.map(((a, b)) => (numbers[a], numbers[b])),
+    pins: board.pins.map(((node, side)) => (numbers[node], side)),
+    protected: board.protected.map(node => numbers[node]),
+  }
+}
+
+// A grid or a random board, whose even nodes go on the left. Each wrong edge leads from an even
+// node in the first half, which may be protected, to one in the second.
+fn board_with_wrong_edges(edit rng: random.Rng, wrong_count: Size) -> Board {
+  var board = Board { size: 41 * 41 }
+  half = board.size / 2
+  if rng.chance(0.5) {
+    board.edges = shapes.grid(41)
+  } else {
+    for _ in 0..3 * board.size {
+      board.edges.push((2 * rng.below(half), 2 * rng.below(half) + 1))
+    }
+  }
+
+  spread = half / (2 << rng.below(3))
+  for _ in 0..wrong_count {
+    (a, b) = (2 * rng.below(spread), 2 * (half - rng.below(spread)))
+    board.edges.push((a, b))
+    if rng.chance(0.3) { board.protected.push(a) }
+  }
+
+  for node in shapes.random_nodes(edit rng, board.size, 3) {
+    if rng.chance(0.5) { board.pins.push((node, Side.all[node % 2])) }
+    if rng.chance(0.5) { board.together.push((node, 2 * rng.below(half) + node % 2)) }
+  }
+
+  shuffled(edit rng, board)
+}
+
+test "a board loses half as many again as its wrong edges at most, in any order" (seed: u32) {
+  set_time_limit(120s)
+  var rng = random.new(seed)
+  wrong_count = 8 + rng.below(8)
+  board = board_with_wrong_edges(edit rng, wrong_count)
+  expect 2 * sound_plan(board, budget: 300 * board.one_pass()).aside.size <= 3 * wrong_count
+}
+
+test "the three large boards do as well in other orders" {
+  set_time_limit(120s)
+  var rng = random.new(1)
+  for (board, most) in [
+    (crossed_grid(), 30),
+    (crossed_grid_with_demands(), 30),
+    (crossed_random_board(), 450),
+  ] {
+    // The default budget is more than this, and so does no worse.
+    for _ in 0..2 {
+      expect sound_plan(shuffled(edit rng, board), 300 * board.one_pass()).aside.size <= most
+    }
+  }
 }
