@@ -24,6 +24,7 @@ My demands are my edges, pins, together pairs and protected nodes, and an answer
 ## Other rules that a user would notice
 - The budget is in steps of work and not time, so that the same call gives the same answer on every machine.
 - The budget doesn't cover the first plan, so a budget of 0 still gives one. It's called smallest if nothing has to be set aside, or only forced nodes.
+- If a cluster's search goes on for long, up to about half of its further steps go to guessing at a better plan. A plan that ran out can still be far from the smallest.
 - The work that the budget leaves out is a few passes over the graph, with its pins and pairs, however long a chain of clusters is.
 - `steps` goes over the budget by one pass over the graph at most, which is a step for each node, two for each edge, five for each together pair and six for each pin. If the search stops because its next piece of work won't fit, `steps` is the budget plus one.
 - What one cluster doesn't need of the budget is there for the others, so a graph finishes in the steps that its clusters would take alone. If the budget runs out, `at_least` adds up what was shown for every cluster.

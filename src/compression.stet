@@ -42,7 +42,8 @@ pub fn Compression.new(round: Round, edit budget: Budget) -> Compression fails O
   Compression { stage: :lining_up(Loops(round)) }
 }
 
-// Does the next piece, which searches for one path at most. The last call returns the verdict.
+// Does the next piece, which looks at the graph a few times and at one flow. The last call returns
+// the verdict.
 pub fn Compression.advance(
   edit self,
   round: Round,

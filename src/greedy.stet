@@ -4,15 +4,21 @@ import ./adjacency { Graph, Node, Place, is_marked }
 
 part lemmas/greedy
 
-// Keeps the protected nodes, and then each other node that closes no odd loop. Those with few edges
-// go first, since they leave the most room for the rest.
+// Nodes with few edges go first, since they leave the most room for the rest.
 pub fn choose_kept(graph: Graph) -> List<Bool> {
   proved require graph.can_keep(graph.is_protected)
+
+  choose_kept_by(graph, graph.neighbors.map(list => list.size))
+}
+
+// Keeps the protected nodes, and then each other node that closes no odd loop, lowest rank first.
+pub fn choose_kept_by(graph: Graph, ranks: [Size]) -> List<Bool> {
+  proved require graph.can_keep(graph.is_protected), ranks.size == graph.size()
   claim result.size == graph.size()
     and every node, kept in result { kept or not graph.is_protected[node] }
   claim graph.can_keep(result)
 
-  order = protected_first(graph)
+  order = protected_first(graph, ranks)
 
   // Each node has two statements, that it's on the left and that it's on the right. Statements are
   // in one group if the edges between kept nodes make them stand or fall together.
@@ -48,7 +54,8 @@ pub fn choose_kept(graph: Graph) -> List<Bool> {
   is_kept
 }
 
-fn protected_first(graph: Graph) -> List<Node> {
+fn protected_first(graph: Graph, ranks: [Size]) -> List<Node> {
+  proved require ranks.size == graph.size()
   claim result.all_distinct(node => node)
   claim every node in 0..graph.size() { result.has(node) }
   claim every i, node in result {
@@ -59,7 +66,7 @@ fn protected_first(graph: Graph) -> List<Node> {
   }
 
   var order = List<Node>.filled_by(graph.size(), node => node)
-  order.sort_by_int(node => if graph.is_protected[node] { -1 } else { graph.neighbors[node].size })
+  order.sort_by_int(node => if graph.is_protected[node] { -1 } else { ranks[node] })
   order
 }
 

@@ -1,6 +1,7 @@
 // The work on one connected part of a graph. It's done in pieces, and has a plan after each.
 import ./adjacency { Graph, Place }
 import ./budget { Budget, OutOfBudget, Steps }
+import ./guess { Guess }
 import ./search { Best, Search, bound_holds }
 
 // A graph can have a million parts, so one that has no work left keeps only its plan.
@@ -15,7 +16,19 @@ pub type Job {
   claim @aside_count == @best.places.count_of(:aside) and @one_pass == @graph.one_pass()
   claim if @work is some(work) { work.value.is_for(@graph, @best) }
 
-data Work { graph: Graph, search: Search, has_started: Bool = false }
+// Most searches finish in this many passes, and need no guess. After that, the search and the guess
+// take about as many steps as each other until the guess is finished.
+const passes_before_guess = 16
+
+const steps_to_resume = 4
+
+data Work {
+  graph: Graph,
+  search: Search,
+  guess: Guess? = none,
+  steps_until_guess: Steps,
+  has_started: Bool = false,
+}
 
 pub fn Job.new(take graph: Graph) -> Job {
   proved require graph.can_keep(graph.is_protected)
@@ -30,7 +43,11 @@ pub fn Job.new(take graph: Graph) -> Job {
     aside_count: count_aside(search.best.places),
   }
 
-  if not job.is_smallest() { job.work = Box.of(Work { graph, search }) }
+  if not job.is_smallest() {
+    steps_until_guess = passes_before_guess * graph.steps_in_pass
+    job.work = Box.of(Work { graph, search, steps_until_guess })
+  }
+
   job
 }
 
@@ -56,11 +73,9 @@ pub fn Job.advance(edit self, edit budget: Budget) fails OutOfBudget {
 
   var boxed = @work.take() else never
   edit work = boxed.value
-  budget.spend(if work.has_started { 1 } else { work.graph.steps_in_pass })
-  work.has_started = true
-  if work.search.advance(work.graph, edit budget) {
-    @best.places = work.search.best.places
-    @aside_count = count_aside(@best.places)
+  if work.advance(edit budget) is some(places) and count_aside(places) <= @aside_count {
+    @aside_count = count_aside(places)
+    @best.places = places
   }
 
   proof bound_holds(work.graph, work.search)
@@ -68,11 +83,44 @@ pub fn Job.advance(edit self, edit budget: Budget) fails OutOfBudget {
   if not @is_smallest() { @work = boxed }
 }
 
+// Returns any new plan that the search or the guess came to.
+fn Work.advance(edit self, edit budget: Budget) -> List<Place>? fails OutOfBudget {
+  proved require @is_sound(), @search.best.at_least < @search.best.places.count_of(:aside)
+  claim budget.follows(old budget, @graph.one_pass()) and if fails { budget.is_exceeded() }
+  claim @graph == old @graph and @search.best.at_least >= old @search.best.at_least
+  claim if succeeds { @is_sound() and budget.room() < (old budget).room() }
+  claim if succeeds and result is some(places) { @graph.allows(places) }
+  claim if succeeds {
+    @search.best.places == old @search.best.places or result == @search.best.places
+  }
+
+  before = budget.spent
+  budget.spend(if @has_started { steps_to_resume } else { @graph.steps_in_pass })
+  @has_started = true
+  if @steps_until_guess == 0 and @guess is none { @guess = Guess(@search.best.places) }
+  if @steps_until_guess == 0 and edit @guess is some(guess) and not guess.is_finished() {
+    places = guess.advance(@graph, edit budget)
+    @steps_until_guess = budget.spent - before
+    return places
+  }
+
+  has_new_plan = @search.advance(@graph, edit budget)
+  @steps_until_guess = max(@steps_until_guess - (budget.spent - before), 0)
+  if has_new_plan { @search.best.places } else { none }
+}
+
 fn count_aside(places: [Place]) -> Size { places.count(place => place == :aside) }
 
+spec fn Work.is_sound(self) -> Bool {
+  @graph.can_keep(@graph.is_protected)
+    and @search.is_sound(@graph)
+    and if @guess is some(guess) { guess.fits(@graph) }
+}
+
+// The job has the search's bound, and a plan that's no worse than the search's.
 spec fn Work.is_for(self, graph: Graph, best: Best) -> Bool {
   @graph == graph
-    and @search.is_sound(graph)
-    and @search.best == best
-    and best.at_least < best.places.count_of(:aside)
+    and @is_sound()
+    and @search.best.at_least == best.at_least
+    and best.at_least < best.places.count_of(:aside) <= @search.best.places.count_of(:aside)
 }

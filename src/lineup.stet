@@ -42,7 +42,7 @@ pub fn Loops.new(round: Round) -> Loops {
   Loops { holders }
 }
 
-// Looks for one more suspect's loop. The last call returns the lineup.
+// Looks for more suspects' loops, for about a step for each node. The last call returns the lineup.
 pub fn Loops.advance(
   edit self,
   round: Round,
@@ -56,14 +56,16 @@ pub fn Loops.advance(
     lineup.is_sound(round) and lineup.is_complete(round)
   }
 
-  for node in @next..round.graph.size() {
-    invariant @is_sound(round, node)
+  start = budget.spent
+  while @next < round.graph.size() {
+    invariant @can_advance(round)
 
-    if round.is_suspect(node) and node != round.newest {
-      @reserve(round, node, edit finder, edit budget)
-      @next = node + 1
-      return none
+    if budget.spent - start > round.graph.size() { return none }
+    if round.is_suspect(@next) and @next != round.newest {
+      @reserve(round, @next, edit finder, edit budget)
     }
+
+    @next += 1
   }
 
   // Only the suspects without a loop keep a branch from being dropped at once. Whatever settles

@@ -3,7 +3,7 @@
 # two for each edge, however many clusters it has. The units are those of work.sh.
 set -eu
 
-# It's 190 to 280 units today, including the work of building the edges.
+# It's 200 to 320 units today, including the work of building the edges.
 most=350
 
 status=0

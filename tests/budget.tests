@@ -24,7 +24,7 @@ test "paths that share protected nodes don't take the steps further over" {
   expect_little_overrun(213, shapes.corridor(200, 4), List.filled_by(200, node => Int(node)))
 }
 
-// Returns how many times a larger budget gave a better plan.
+// Returns how many nodes the larger budgets gained.
 fn expect_no_worse(size: Size, edges: [(Int, Int)], protected: [Int], budgets: [Size]) -> Size {
   var earlier: Plan? = none, gains: Size = 0
   for budget in budgets {
@@ -34,7 +34,7 @@ fn expect_no_worse(size: Size, edges: [(Int, Int)], protected: [Int], budgets: [
 
       // A search is only ever cut short, so the same steps lead to the same plan.
       if before.steps > budget { expect plan.places == before.places }
-      if plan.aside.size < before.aside.size { gains += 1 }
+      gains += before.aside.size - plan.aside.size
     }
 
     earlier = plan
@@ -67,17 +67,19 @@ test "more budget never gives a worse plan, when several parts share it" (seed: 
   _ = expect_no_worse(size, edges, protected, budgets_up_to(50_000))
 }
 
-test "more budget never gives a worse plan for a large graph, and often a better one" {
+test "more budget never gives a worse plan for a large graph, and in the end a better one" {
   var gains = 0
   for (seed, strays) in [(1, 30), (2, 30), (3, 30), (1, 60), (2, 60), (3, 60)] {
     // Two sides, and a few stray edges that mislead the first plan.
     var rng = random.new(seed), edges: shapes.Edges = []
     for _ in 0..2_500 { edges.push((2 * rng.below(500), 2 * rng.below(500) + 1)) }
     edges.append(shapes.random_edges(edit rng, 1_000, strays))
-    gains += expect_no_worse(1_000, edges, [0, 1, 2], budgets_up_to(1_000_000))
+    gain = expect_no_worse(1_000, edges, [0, 1, 2], budgets_up_to(1_000_000))
+    expect gain > 0
+    gains += gain
   }
 
-  expect gains >= 10
+  expect gains >= 400
 }
 
 test "a graph with no odd loop needs no budget, whatever is protected" (seed: u32) {

@@ -2,6 +2,9 @@
 // of the search.
 import random
 import twosides { Side, set_aside }
+import ../src/adjacency { Graph }
+import ../src/budget as budgets { Budget, OutOfBudget }
+import ../src/search as searches { Search }
 import ./boards { Board }
 import ./set_aside_with { outcome_of }
 import ./shapes
@@ -36,14 +39,30 @@ fn one_pass(shape: Shape) -> Int {
   size + 2 * edges.size
 }
 
+fn protected_in(shape: Shape) -> List<Int> {
+  List.filled_by(if shape == :protected_corridor { 1_000 } else { 0 }, node => Int(node))
+}
+
 fn steps_taken(shape: Shape, budget: Size) -> Int {
   (size, edges) = graph_of(shape)
-  protected =
-    List.filled_by(if shape == :protected_corridor { 1_000 } else { 0 }, node => Int(node))
-  match set_aside(size, edges, protected, budget) {
+  match set_aside(size, edges, protected_in(shape), budget) {
     :smallest(plan) | :out_of_budget(plan) => plan.steps
     :impossible(_) => panic("a path has no loop")
   }
+}
+
+// A good guess spares some of these shapes their hardest round, so this runs the search alone.
+fn steps_without_guess(shape: Shape, limit: Size) -> Int {
+  (size, edges) = graph_of(shape)
+  graph = Graph(size, edges, protected_in(shape))
+  var search = Search(graph), budget = Budget(limit)
+  var aside = search.best.places.count(place => place == :aside)
+  while aside > search.best.at_least {
+    has_new_plan = search.advance(graph, edit budget) catch OutOfBudget(_) { break }
+    if has_new_plan { aside = search.best.places.count(place => place == :aside) }
+  }
+
+  budget.spent
 }
 
 // Graphs of many clusters, and one whose last edge merges them all.
