@@ -20,14 +20,16 @@ pub fn minimize(graph: Graph, accounts: [Size], edit budget: Budget) -> Best {
 
   parts = connected_parts(graph)
   var jobs = jobs_for(graph, parts)
-  take_turns(edit jobs, parts.map(nodes => accounts[nodes[0]]), edit budget) catch OutOfBudget(_) {}
+  prove every nodes in parts { nodes.size > 0 and nodes[0] < graph.size() }
+  job_accounts = parts.map(nodes => accounts[nodes[0]])
+  take_turns(edit jobs, job_accounts, edit budget, proof_only(graph)) catch OutOfBudget(_) {}
   put_together(graph, parts, jobs)
 }
 
 fn jobs_for(graph: Graph, parts: [List<Node>]) -> List<Job> {
   proved require graph.can_keep(graph.is_protected), is_partition(graph, parts)
   claim are_jobs_for(graph, parts, result)
-  claim every job in result { job.has_work() or job.is_smallest() }
+  claim every job in result { job.is_in_hand() }
   claim every job in result { job.graph.one_pass() <= graph.one_pass() }
 
   var jobs = List<Job>(), positions = List<Size>.filled(graph.size(), 0)

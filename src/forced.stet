@@ -30,6 +30,7 @@ pub fn minimize(take graph: Graph, pins: [(Int, Side)], edit budget: Budget) -> 
   proof rest_can_keep_protected(old graph, rest, is_forced)
   smaller = Clusters(graph)
   best = links.minimize(graph, smaller, clusters.numbers, edit budget)
+  prove best.places.size == is_forced.size
   places = List.filled_by(is_forced.size, node => {
     if is_forced[node] { Place.aside } else { best.places[node] }
   })
@@ -44,6 +45,10 @@ fn find_forced(graph: Graph, pins: [(Int, Side)]) -> List<Bool> {
 
   var is_pinned_left = List.filled(graph.size(), false)
   for (node, side) in pins {
+    invariant every other, is_left in is_pinned_left {
+      if is_left { pins.has((other, :left)) }
+    }
+
     if side == :left { is_pinned_left[node] = true }
   }
 
@@ -51,6 +56,7 @@ fn find_forced(graph: Graph, pins: [(Int, Side)]) -> List<Bool> {
   for (node, side) in pins {
     invariant are_forced(graph, is_forced)
 
+    prove pins.has((node, side))
     if side == :right and is_pinned_left[node] { is_forced[node] = true }
   }
 

@@ -32,7 +32,7 @@ data Work {
 
 pub fn Job.new(take graph: Graph) -> Job {
   proved require graph.can_keep(graph.is_protected)
-  claim result.graph == old graph and (result.has_work() or result.is_smallest())
+  claim result.graph == old graph and result.is_in_hand()
 
   search = Search(graph)
   proof bound_holds(graph, search)
@@ -63,9 +63,7 @@ pub fn Job.advance(edit self, edit budget: Budget) fails OutOfBudget {
   proved require @has_work()
   claim budget.follows(old budget, @graph.one_pass()) and if fails { budget.is_exceeded() }
   claim @graph == old @graph
-  claim if succeeds {
-    budget.room() < (old budget).room() and (@has_work() or @is_smallest())
-  }
+  claim if succeeds { budget.room() < (old budget).room() and @is_in_hand() }
 
   // Stopping later never gives a worse plan, or a weaker bound.
   claim @best.places.count_of(:aside) <= (old @best.places).count_of(:aside)
@@ -110,6 +108,9 @@ fn Work.advance(edit self, edit budget: Budget) -> List<Place>? fails OutOfBudge
 }
 
 fn count_aside(places: [Place]) -> Size { places.count(place => place == :aside) }
+
+// The job hasn't been stopped short of its smallest plan.
+pub spec fn Job.is_in_hand(self) -> Bool { @has_work() or @is_smallest() }
 
 spec fn Work.is_sound(self) -> Bool {
   @graph.can_keep(@graph.is_protected)

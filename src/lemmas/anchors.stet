@@ -128,3 +128,15 @@ spec fn is_rest_of(chain: Chain<Int>, ring: Loop<Int>) -> Bool {
     and chain.first_pin == (ring.nodes[1], side_for(ring.ties[0]))
     and chain.last_pin == (ring.nodes[last], side_for(ring.ties[last]))
 }
+
+// A node can't be both on its anchor's side and on the other.
+pub proof fn both_pins_set_aside(anchored: Anchored, pinned: Demands, places: [Place], node: Int) {
+  require anchored.stands_for(pinned), anchored.demands.are_kept_by(places)
+  require pinned.pins.has((node, :left)), pinned.pins.has((node, :right))
+  claim places.get(node) == :aside
+
+  anchor = anchor_of(anchored.anchors, node)
+  prove anchored.demands.protected.has(anchor)
+  prove has_pair(anchored.demands.together, anchor, node)
+  prove has_pair(anchored.demands.edges, anchor, node)
+}

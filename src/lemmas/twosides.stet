@@ -31,14 +31,24 @@ spec fn is_graph_of(graph: Graph, edges: [(Int, Int)], protected: [Int]) -> Bool
   }) and every node in 0..graph.size() { graph.is_protected[node] == protected.has(node) }
 }
 
-// A node can't be both on its anchor's side and on the other.
 proof fn pins_are_enforced(anchored: Anchored, demands: Demands, graph: Graph) {
   require anchored.stands_for(demands), spacers.is_graph_of(graph, anchored.demands)
   claim forced.enforces(graph, demands.pins)
 
-  prove every rival: List<Place> {
-    if graph.allows(rival) { anchored.demands.are_kept_by(rival) }
+  prove every node in 0..graph.size() {
+    every rival: List<Place> {
+      if demands.pins.has((node, :left))
+          and demands.pins.has((node, :right))
+          and graph.allows(rival) {
+        adjacency.is_aside(rival, node)
+      }
+    }
   } by {
-    if graph.allows(rival) { spacers.split_keeps_demands(graph, anchored.demands, rival) }
+    if demands.pins.has((node, :left))
+        and demands.pins.has((node, :right))
+        and graph.allows(rival) {
+      spacers.split_keeps_demands(graph, anchored.demands, rival)
+      anchors.both_pins_set_aside(anchored, demands, rival, node)
+    }
   }
 }
