@@ -26,6 +26,16 @@ fn main() {
   time_evening("lone nodes", 1_000_000, [])
   time_evening("grid", 1_000_000, grid(edit rng, 1_000, 0))
   time_evening("small groups", 1_000_000, two_sides(edit rng, 1_000_000, 0)[..400_000])
+  time("random", 200_000, random_edges(edit rng, 200_000, 500_000))
+  for width in [100, 300, 1_000] {
+    size = width * width
+    wrong = List.filled_by(20, at => (37 * at, size - 1 - 37 * at))
+    time("grid with 20 wrong edges", size, grid(edit rng, width, 0) + wrong)
+  }
+
+  for count in [2_000, 5_000] {
+    time("triangles through a protected node", 2 * count + 1, windmill(count), protected: [0])
+  }
 }
 
 fn time_evening(name: Str, node_count: Size, edges: [(Int, Int)]) {
@@ -74,12 +84,12 @@ fn time_with(
   Console.print("{name} ({sizes}): {summary}, {elapsed.ms()} ms")
 }
 
-fn time(name: Str, node_count: Size, edges: [(Int, Int)]) {
+fn time(name: Str, node_count: Size, edges: [(Int, Int)], protected: [Int] = []) {
   start = Clock.monotonic()
-  summary = match twosides.set_aside(node_count, edges) {
+  summary = match twosides.set_aside(node_count, edges, protected) {
     :smallest(plan) => "{plan.aside.size} aside, {plan.steps.with_commas()} steps"
     :out_of_budget(plan) => "{plan.at_least} to {plan.aside.size} aside, out of budget"
-    :impossible(_) => panic("nothing was protected")
+    :impossible(_) => panic("the protected nodes have no loop")
   }
 
   elapsed = Clock.monotonic() - start
@@ -93,6 +103,12 @@ fn triangles(count: Size, is_chained: Bool) -> Edges {
     if is_chained and first > 0 { edges.push((first - 1, first)) }
   }
 
+  edges
+}
+
+fn windmill(count: Size) -> Edges {
+  var edges: Edges = []
+  for a in 1..2 * count by 2 { edges.extend([(0, a), (a, a + 1), (a + 1, 0)]) }
   edges
 }
 
