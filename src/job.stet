@@ -16,10 +16,12 @@ pub type Job {
   claim @aside_count == @best.places.count_of(:aside) and @one_pass == @graph.one_pass()
   claim if @work is some(work) { work.value.is_for(@graph, @best) }
 
-// Most searches finish in this many passes, and need no guess. After that, the search and the guess
-// take about as many steps as each other until the guess is finished.
+// Most searches finish in this many passes or steps, and need no guess. After both, the search and
+// the guess take about as many steps as each other until the guess is finished.
 const passes_before_guess = 16
+const steps_before_guess = 1_000
 
+// What it costs to take up a job again, which counts for much in a small cluster.
 const steps_to_resume = 4
 
 data Work {
@@ -44,7 +46,7 @@ pub fn Job.new(take graph: Graph) -> Job {
   }
 
   if not job.is_smallest() {
-    steps_until_guess = passes_before_guess * graph.steps_in_pass
+    steps_until_guess = max(passes_before_guess * graph.steps_in_pass, steps_before_guess)
     job.work = Box.of(Work { graph, search, steps_until_guess })
   }
 

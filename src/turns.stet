@@ -5,7 +5,7 @@
 // Say that a cluster would finish in T steps. It pays for a pass, so it has finished by the time
 // that the allowance A is 1.25 T. Every other had taken A steps at most when it began its last
 // piece, which cost 6 A at most. So none has taken 10 T, and a tenth of a share is enough.
-import ./adjacency { Graph }
+import ./adjacency { Graph, are_below }
 import ./budget { Budget, OutOfBudget, Steps }
 import ./job { Job }
 
@@ -26,53 +26,63 @@ pub fn take_turns(
     every job in jobs { job.is_smallest() }
   }
 
-  var waiting = Deque<Size>()
-  for at, job in jobs {
-    invariant every other: Size {
-      times_in(waiting, other) == Int(other < at and has_work(jobs, other))
-    }
-
-    if job.has_work() { waiting.push_back(at) }
-  }
-
+  var waiting = List<Size>.filled_by(jobs.size, at => at).filter(at => jobs[at].has_work())
   var spent = List<Steps>.filled(1 + (accounts.max() else 0), 0), allowance: Steps = 0
   while not waiting.is_empty() {
     invariant are_same_jobs(jobs, old jobs) and every job in jobs { job.is_in_hand() }
-    invariant every at: Size { times_in(waiting, at) == Int(has_work(jobs, at)) }
+    invariant are_below(waiting, jobs.size) and every at, job in jobs {
+      if job.has_work() { waiting.has(at) }
+    }
+
     invariant every steps in spent { steps <= budget.spent }
     invariant allowance < Int.max_value() or waiting.is_empty()
     decreases Int.max_value() - allowance
 
     allowance = allowance.saturating_add(1 + allowance / 4)
-    var ready = replace(edit waiting, Deque())
-    while ready.pop_front() is some(at) {
+    var passed_over = List<Size>(), served = List<Size>()
+    for done, at in waiting {
       invariant are_same_jobs(jobs, old jobs) and every job in jobs { job.is_in_hand() }
-      invariant every other: Size {
-        times_in(ready, other) + times_in(waiting, other) == Int(has_work(jobs, other))
+      invariant are_below(passed_over, jobs.size) and are_below(served, jobs.size)
+      invariant every other, job in jobs {
+        if job.has_work() {
+          passed_over.has(other) or served.has(other) or waiting[done..].has(other)
+        }
       }
 
       invariant every steps in spent { steps <= budget.spent }
-      invariant allowance < Int.max_value() or waiting.is_empty()
-      decreases (budget.room(), ready.size)
-
-      prove has_work(jobs, at)
-      if max(spent[accounts[at]], jobs[at].one_pass) > allowance {
-        waiting.push_back(at)
-        continue
-      }
+      invariant allowance < Int.max_value() or (passed_over.is_empty() and served.is_empty())
 
       before = budget.spent
-      jobs[at].advance(edit budget)
-      spent[accounts[at]] += budget.spent - before
-      if jobs[at].has_work() { ready.push_back(at) }
+      take_turn(edit jobs[at], edit spent[accounts[at]], allowance, edit budget)
+      if not jobs[at].has_work() { continue }
+      if budget.spent == before { passed_over.push(at) } else { served.push(at) }
     }
+
+    // One hard job mustn't take every turn of its account.
+    waiting = passed_over + served
+  }
+}
+
+fn take_turn(edit job: Job, edit spent: Steps, allowance: Steps, edit budget: Budget)
+    fails OutOfBudget {
+  proved require job.is_in_hand(), spent <= budget.spent
+  claim budget.follows(old budget, job.one_pass) and if fails { budget.is_exceeded() }
+  claim job.graph == old job.graph and spent <= budget.spent
+  claim if succeeds {
+    job.is_in_hand() and (not job.has_work() or max(spent, job.one_pass) > allowance)
+  }
+
+  claim if job.has_work() { (old job).has_work() }
+
+  while job.has_work() and max(spent, job.one_pass) <= allowance {
+    decreases budget.room()
+
+    before = budget.spent
+    job.advance(edit budget)
+    spent += budget.spent - before
   }
 }
 
 spec fn are_same_jobs(jobs: [Job], earlier: [Job]) -> Bool {
   jobs.size == earlier.size and every at, job in jobs { job.graph == earlier[at].graph }
 }
-
-spec fn has_work(jobs: [Job], at: Size) -> Bool { at < jobs.size and jobs[at].has_work() }
-
-spec fn times_in(queue: Deque<Size>, at: Size) -> Int { queue.count(other => other == at) }

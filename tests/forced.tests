@@ -2,7 +2,7 @@
 import random
 import twosides { Side, set_aside }
 import ./boards { Board }
-import ./set_aside_with { smallest_plan }
+import ./set_aside_with { smallest_plan, sound_plan }
 import ./shapes
 
 fn self_edges(count: Size) -> shapes.Edges { List.filled_by(count, node => (Int(node), Int(node))) }
@@ -53,4 +53,12 @@ test "forced nodes add a pass at most to the steps, whatever they join" (seed: u
   board = with_forced(edit rng, rest, count)
   plan = smallest_plan(board, budget: alone.steps + board.one_pass())
   expect plan.aside.size == alone.aside.size + count
+}
+
+test "a tangle doesn't spoil a part that only a forced node joins it to" {
+  grid = Board { size: 400, edges: shapes.grid(20) + [(0, 399)] }
+  var board = Board { size: 36, edges: shapes.tangle() }.beside(grid)
+  board.edges.extend([(436, 436), (436, 0), (436, 1), (436, 36), (436, 37)])
+  board.size += 1
+  expect sound_plan(board, budget: 20 * smallest_plan(grid).steps).aside.size == 18 + 1 + 1
 }
