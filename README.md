@@ -33,7 +33,7 @@ If your nodes have names, `import you/twosides/named`. It has the same calls, wh
 | Outcome | What it means |
 |-|-|
 | `:smallest(plan)` | The search finished within its budget, and no plan sets fewer nodes aside. |
-| `:out_of_budget(plan)` | The plan works, but a smaller one may exist. None is smaller than `plan.at_least`. |
+| `:out_of_budget(plan)` | The plan works, but it can be far from the smallest. None is smaller than `plan.at_least`. |
 | `:impossible(nodes)` | These protected nodes make an odd loop, so there is no plan. |
 
 A plan has `places`, which is `:left`, `:right` or `:aside` for each node, the list `aside`, and the `steps` that the search took. Both calls fail with `UnknownNode` if they're given a number outside `0..node_count`, and the named ones fail with `UnknownName`. Edges have no direction, and may be repeated.
@@ -110,27 +110,35 @@ Tangled loops cost much more than size does. These are from bench/main.stet, wit
 
 | Graph | Nodes | Edges | Set aside | Time |
 |-|-:|-:|-|-:|
-| Separate triangles | 900,000 | 900,000 | 300,000, the smallest | 0.3 s |
-| A chain of four-node cliques | 400,000 | 699,999 | 200,000, the smallest | 0.2 s |
-| A grid with 30 diagonals | 1,000,000 | 1,998,030 | 30, the smallest | 0.5 s |
-| Two sides and 70 stray nodes | 1,000 | 3,420 | 66, the smallest | 0.03 s |
+| Separate triangles | 900,000 | 900,000 | 300,000, the smallest | 0.9 s |
+| A chain of four-node cliques | 400,000 | 699,999 | 200,000, the smallest | 0.7 s |
+| A grid with 30 diagonals | 1,000,000 | 1,998,030 | 30, the smallest | 0.9 s |
+| Two sides and 70 stray nodes | 1,000 | 3,420 | 66, the smallest | 0.05 s |
+| A grid with 20 wrong edges | 10,000 | 19,820 | 20, out of budget, at least 8 | 0.6 s |
+| A grid with 20 wrong edges | 1,000,000 | 1,998,020 | 1,001, out of budget, at least 3 | 2.2 s |
 | Random | 50 | 400 | 30, the smallest | 0.1 s |
-| Random | 100 | 300 | 29, out of budget, at least 20 | 0.5 s |
-| Random | 100,000 | 300,000 | 32,213, out of budget, at least 34 | 2.6 s |
+| Random | 100 | 300 | 28, out of budget, at least 23 | 0.9 s |
+| Random | 100,000 | 300,000 | 32,213, out of budget, at least 28 | 6 s |
 
-An edge that's on no loop is a *link*, however often it's listed, and the connected pieces that remain without the links are *clusters*. Each cluster is searched by itself, smallest first, so a graph takes the steps that its clusters would take alone. A link's ends are still separated, and that never costs a node.
+**A plan that ran out is a guess, and can still be far from the smallest.** When a search goes on for long, some of its steps go to looking for regions that a wrong edge has put on the wrong side. A board that had two sides before a few edges were added then usually loses about a node for each. But that takes a few hundred passes over the cluster, where a pass is a step for each node and two for each edge. The grid of a million nodes loses just 20 if it's given 20 times the default budget.
 
-Within one cluster, loops that share no node, or only protected ones, usually don't multiply each other's work. Tangles within one cluster do, even if they're far apart, and can still use up the budget. A chain of nine cliques, of four nodes each, takes 837 steps. One more edge that joins its two ends makes it one cluster, which runs out of the default budget.
+An edge that's on no loop is a *link*, however often it's listed, and the connected pieces that remain without the links are *clusters*. Each cluster is searched by itself, so a graph takes the steps that its clusters would take alone. A link's ends are still separated, and that never costs a node.
 
-A together pair connects nodes as an edge does, and can be a link. One pin in a connected part adds no steps, and pins in separate parts don't multiply each other's work. But **several pins in one part join all that lies between them into one cluster,** since an edge or a pair isn't a link if both of the pieces that it joins hold a pin. The chain of nine cliques still takes 837 steps with a pin at one end, and runs out of the default budget with a pin at each. Pins in one cluster also make each of its searches for a path longer, so a thousand can use up the budget even where nothing is tangled.
+The clusters take turns. A cluster's *share* is the budget divided by the number of clusters that need a node set aside. One that would finish alone in a tenth of its share gets its smallest plan, and counts in full in `at_least`, whatever else is in the call. What one cluster doesn't need is there for the others.
+
+A node that has an edge to itself, or is pinned to both sides, has to be set aside. Such nodes take no steps, however many there are, and always count in `at_least`.
+
+Within one cluster, loops that share no node, or only protected ones, usually don't multiply each other's work. Tangles within one cluster do, even if they're far apart, and can still use up the budget. A chain of nine cliques, of four nodes each, takes 1,485 steps. One more edge that joins its two ends makes it one cluster, which runs out of the default budget.
+
+A together pair connects nodes as an edge does, and can be a link. One pin in a connected part adds no steps, and pins in separate parts don't multiply each other's work. But **several pins in one part join all that lies between them into one cluster,** since an edge or a pair isn't a link if both of the pieces that it joins hold a pin. The chain of nine cliques still takes 1,485 steps with a pin at one end, and runs out of the default budget with a pin at each. Pins in one cluster also make each of its searches for a path longer, so a thousand can use up the budget even where nothing is tangled.
 
 | Graph | Nodes | Edges | Pairs | Pins | Set aside | Time |
 |-|-:|-:|-:|-:|-|-:|
-| Separate cliques, all pinned left | 200,000 | 300,000 | 0 | 200,000 | 150,000, the smallest | 0.6 s |
-| Cliques that are chained by pairs | 200,000 | 300,000 | 49,999 | 1 | 100,000, the smallest | 0.3 s |
+| Separate cliques, all pinned left | 200,000 | 300,000 | 0 | 200,000 | 150,000, the smallest | 0.8 s |
+| Cliques that are chained by pairs | 200,000 | 300,000 | 49,999 | 1 | 100,000, the smallest | 0.4 s |
 | A path, all pinned left | 400 | 399 | 0 | 400 | 200, the smallest | 0.2 s |
-| A path, all pinned left | 1,000 | 999 | 0 | 1,000 | 500, out of budget, at least 221 | 0.6 s |
-| Random | 2,000 | 3,000 | 200 | 200 | 322, out of budget, at least 47 | 1.2 s |
+| A path, all pinned left | 1,000 | 999 | 0 | 1,000 | 500, out of budget, at least 220 | 0.5 s |
+| Random | 2,000 | 3,000 | 200 | 200 | 317, out of budget, at least 48 | 1.2 s |
 
 Memory is mostly in proportion to the graph, at under 300 bytes for each node and each end of an edge in most of the tests. Two things add to that as the search goes on. It takes a few bytes for each pair of nodes that one cluster sets aside. And a protected node counts once for each loop that shares it, so 40 loops through the same 10,000 protected nodes take 50 MB.
 
@@ -155,10 +163,13 @@ The proofs suppose that memory doesn't run out. They rely on the claims of Stet'
 **Only tested:**
 - That the steps match the real work. A search for a path is proved to count each node that it goes on from, and that node's edges. For the whole search, test/work.sh measures the work per step on nine kinds of graph.
 - That links don't add to the steps, and that pins in separate parts don't multiply them. The clusters are compared with a slow search for links, and a graph's steps with those of its clusters alone.
+- That a tenth of its share is enough for a cluster. It's tried beside hard clusters of several kinds, and so are the limits on each piece of work that the rule rests on.
+- That nodes with an edge to themselves or pins to both sides take no steps.
+- How close to the smallest a plan that ran out is. Grids and random boards with a few wrong edges are tried in many orders, and have to come within half as many again as those edges.
 - That the work outside the budget is in proportion to the graph. test/first_plan.sh measures it on up to 100,000 clusters.
 - How much memory a call takes. It's proved that the paths kept for later tries stay within a few times the graph's size, apart from those of the last three tries. test/memory.sh measures the whole call on the same nine graphs.
 - That those limits on work and memory hold with pins and pairs, and that `split_with` takes linear time. test/pins.sh measures three kinds of board.
-- That a larger budget never gives a worse plan. It's proved that no round of the search makes a cluster's plan worse. Runs with different budgets are compared by tests, on up to 1,000 nodes.
+- That a larger budget never gives a worse plan. It's proved that no piece of the search makes a cluster's plan worse. Runs with different budgets are compared by tests, on up to 1,000 nodes.
 - That the search finishes in a useful number of steps, that it needs none if nothing has to be set aside, and that `at_least` is any better than 0 when the budget runs out.
 - That evening brings the totals any closer, and which groups it turns. It's compared with a slow model on random boards. test/evening.sh measures its work on up to 200,000 nodes.
 - That the calls for other languages, in src/exports.stet, pass their arguments on. test/host.sh makes all eight from C.

@@ -100,7 +100,8 @@ pub fn split(node_count: Size, edges: [(Int, Int)], even: Bool = false) -> Split
 // That can take time that's exponential in their number, so the search stops as soon as it's over
 // its budget. The budget leaves out a few passes over the graph, which find its clusters and make
 // the first plan. A cluster is a piece that stays connected without the edges that are on no loop,
-// and each is searched by itself.
+// and each is searched by itself, with a share of the budget. A plan that ran out can be far from
+// the smallest.
 pub fn set_aside(
   node_count: Size,
   edges: [(Int, Int)],
