@@ -106,7 +106,16 @@ From another language, call `split_evenly`, `set_aside_evenly`, `split_evenly_wi
 ## The budget
 `set_aside` makes a greedy first plan, and then uses iterative compression: it adds that plan's missing nodes one by one, and shrinks the answer with minimum cuts. At worst, each further node in the answer triples the work. So the search has a budget of steps, where a step is about one look at a node or an edge. The default is 100 million. The same call always gives the same answer.
 
-Tangled loops cost much more than size does. These are from bench/main.stet, with the default budget:
+**The budget isn't a time limit.** A step takes longer on a large graph, and much longer in JavaScript. These are the times that the default budget has lasted on random boards, on several machines:
+
+| Nodes | Edges | Native code | Wasm | JavaScript |
+|-:|-:|-:|-:|-:|
+| 100 | 300 | 0.5 to 1 s | about 1 s | about 5 s |
+| 200,000 | 500,000 | 3 to 9 s | 8 to 12 s | 16 to 36 s |
+
+On a million nodes and three million edges, JavaScript took about a minute.
+
+Tangled loops cost much more than size does. These are from bench/main.stet, in native code with the default budget:
 
 | Graph | Nodes | Edges | Set aside | Time |
 |-|-:|-:|-|-:|
