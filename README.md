@@ -137,7 +137,9 @@ The clusters take turns. A cluster's *share* is the budget divided by the number
 
 A node that has an edge to itself, or is pinned to both sides, has to be set aside. Such nodes take no steps, however many there are, and always count in `at_least`.
 
-Within one cluster, loops that share no node, or only protected ones, usually don't multiply each other's work. Tangles within one cluster do, even if they're far apart, and can still use up the budget. A chain of nine cliques, of four nodes each, takes 1,485 steps. One more edge that joins its two ends makes it one cluster, which runs out of the default budget.
+Within one cluster, loops that share no node, or only protected ones, usually don't multiply each other's work. But their steps grow with the square of their number, so **thousands of loops in one cluster can use up the budget,** even through one protected node. 2,000 triangles that share a protected node finish in 22 million steps. 5,000 run out, with the right 5,000 aside and an `at_least` of 4,086.
+
+Tangles within one cluster do multiply the work, even if they're far apart, and can still use up the budget. A chain of nine cliques, of four nodes each, takes 1,485 steps. One more edge that joins its two ends makes it one cluster, which runs out of the default budget.
 
 A together pair connects nodes as an edge does, and can be a link. One pin in a connected part adds no steps, and pins in separate parts don't multiply each other's work. But **several pins in one part join all that lies between them into one cluster,** since an edge or a pair isn't a link if both of the pieces that it joins hold a pin. The chain of nine cliques still takes 1,485 steps with a pin at one end, and runs out of the default budget with a pin at each. Pins in one cluster also make each of its searches for a path longer, so a thousand can use up the budget even where nothing is tangled.
 
