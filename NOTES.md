@@ -1,7 +1,7 @@
 # Notes
 
 ## Open questions about the spec
-- May evening move a pinned node? Its ticket turns over any group that brings the totals closer, and doesn't mention pins, but that would break rule 9. For now rule 9 wins: a group that holds a pinned node is never turned, and still counts in the totals. So five lone nodes that are all pinned left stay five to none.
+None.
 
 ## Rules that must always hold
 My demands are my edges, pins, together pairs and protected nodes, and an answer keeps them all. Edges and pairs both connect nodes. One that's on no loop is a link, unless both of the pieces that it joins hold a pin. Clusters are the connected pieces that remain without the links.
@@ -20,6 +20,7 @@ My demands are my edges, pins, together pairs and protected nodes, and an answer
 12. Programs that don't ask for evening still build, in Stet or another language, and get the same answers and steps, about as fast.
 13. A larger budget never gives a plan that sets more aside.
 14. A cluster's *share* is the budget divided by the number of clusters that need a node set aside. One that would finish alone in a tenth of its share gets its smallest plan, and counts in full in `at_least`, whatever else is in the call.
+15. Evening never turns over a group with a kept pinned node, and that group still counts in the totals. So five lone nodes that are all pinned left stay five to none.
 
 ## Other rules that a user would notice
 - The budget is in steps of work and not time, so that the same call gives the same answer on every machine.
