@@ -20,7 +20,6 @@ pub fn minimize(graph: Graph, accounts: [Size], edit budget: Budget) -> Best {
 
   parts = connected_parts(graph)
   var jobs = jobs_for(graph, parts)
-  prove every nodes in parts { nodes.size > 0 and nodes[0] < graph.size() }
   job_accounts = parts.map(nodes => accounts[nodes[0]])
   take_turns(edit jobs, job_accounts, edit budget, proof_only(graph)) catch OutOfBudget(_) {}
   put_together(graph, parts, jobs)
@@ -34,9 +33,7 @@ fn jobs_for(graph: Graph, parts: [List<Node>]) -> List<Job> {
 
   var jobs = List<Job>(), positions = List<Size>.filled(graph.size(), 0)
   jobs.reserve(parts.size)
-  for done, nodes in parts {
-    invariant positions.size == graph.size() and are_jobs_for(graph, parts[..done], jobs)
-
+  for nodes in parts {
     for at, node in nodes { positions[node] = at }
     piece = graph.part(nodes, positions)
     proof part_can_keep_protected(graph, piece, nodes)

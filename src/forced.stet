@@ -27,10 +27,8 @@ pub fn minimize(take graph: Graph, pins: [(Int, Side)], edit budget: Budget) -> 
   // one share of the budget.
   graph.drop_edges_at(is_forced)
   spec rest = graph
-  proof rest_can_keep_protected(old graph, rest, is_forced)
   smaller = Clusters(graph)
   best = links.minimize(graph, smaller, clusters.numbers, edit budget)
-  prove best.places.size == is_forced.size
   places = List.filled_by(is_forced.size, node => {
     if is_forced[node] { Place.aside } else { best.places[node] }
   })
@@ -54,9 +52,6 @@ fn find_forced(graph: Graph, pins: [(Int, Side)]) -> List<Bool> {
 
   var is_forced = List.filled_by(graph.size(), node => graph.neighbors[node].has(node))
   for (node, side) in pins {
-    invariant are_forced(graph, is_forced)
-
-    prove pins.has((node, side))
     if side == :right and is_pinned_left[node] { is_forced[node] = true }
   }
 

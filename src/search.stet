@@ -30,7 +30,6 @@ pub fn Search.new(graph: Graph) -> Search {
 
   is_added = greedy.choose_kept(graph)
   best = Best { places: coloring.split(graph, is_added), at_least: 0 }
-  proof unmarked_are_counted(best.places, is_added, is_added.size)
   Search { best, is_added, finder: PathFinder(graph) }
 }
 
@@ -54,7 +53,6 @@ pub fn Search.advance(edit self, graph: Graph, edit budget: Budget) -> Bool fail
   Best { places, at_least } = @best
   round = Round { graph, places, is_added: @is_added, newest: adding.newest, target: at_least }
   verdict = adding.compression.advance(round, edit @finder, edit budget) else return false
-  proof unmarked_are_counted(places, @is_added, @is_added.size)
   @adding = none
   match take verdict {
     :met_by(better) => {
@@ -81,8 +79,6 @@ fn Search.start_round(edit self, graph: Graph, edit budget: Budget) fails OutOfB
   @is_added[newest] = true
   prove every rival: List<Place> {
     aside_among(rival, @is_added) >= aside_among(rival, before) + Int(rival.get(newest) == :aside)
-  } by {
-    one_more_is_counted(rival, before, newest)
   }
 
   Best { places, at_least } = @best

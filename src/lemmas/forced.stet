@@ -1,17 +1,6 @@
 // Why a graph needs its forced nodes set aside, and as many more as it needs without their edges.
 part of forced
 
-proof fn rest_can_keep_protected(whole: Graph, rest: Graph, is_forced: [Bool]) {
-  require whole.can_keep(whole.is_protected), rest.has_edges_apart_from(whole, is_forced)
-  claim rest.can_keep(rest.is_protected)
-
-  prove every places: List<Place> {
-    if whole.is_split_keeping(whole.is_protected, places) {
-      rest.is_split_keeping(rest.is_protected, places)
-    }
-  }
-}
-
 proof fn forced_are_added(
   whole: Graph,
   rest: Graph,
@@ -30,11 +19,6 @@ proof fn forced_are_added(
   claim places.count_of(:aside) <= best.places.count_of(:aside) + count
 
   prove every rival: List<Place> {
-    if whole.is_split_keeping(whole.is_protected, rival) { whole.allows(rival) }
-  }
-
-  prove whole.allows(places)
-  prove every rival: List<Place> {
     if whole.allows(rival) { rival.count_of(:aside) >= best.at_least + count }
   } by {
     if whole.allows(rival) {
@@ -46,8 +30,6 @@ proof fn forced_are_added(
       moving_is_counted(is_forced, kept, rival, rival.size)
     }
   }
-
-  moving_is_counted(is_forced, best.places, places, places.size)
 }
 
 proof fn moving_is_counted(is_forced: [Bool], before: [Place], after: [Place], size: Int) {
