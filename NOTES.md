@@ -17,7 +17,7 @@ My demands are my edges, pins, together pairs and protected nodes, and an answer
 9. A node that I pinned is never on the other side, and a together pair is never on opposite sides.
 10. Evening never leaves the totals of the two sides further apart than they were.
 11. Evening never changes which nodes are set aside.
-12. Programs that don't ask for evening still build, in Stet or another language, and get the same answers and steps, about as fast.
+12. Programs that don't ask for evening still build, in Stet or another language, and it makes no difference to their answers or steps, and little to their speed.
 13. A larger budget never gives a plan that sets more aside.
 14. A cluster's *share* is the budget divided by the number of clusters that need a node set aside. One that would finish alone in a tenth of its share gets its smallest plan, and counts in full in `at_least`, whatever else is in the call.
 15. Evening never turns over a group with a kept pinned node, and that group still counts in the totals. So five lone nodes that are all pinned left stay five to none.

@@ -111,7 +111,7 @@ From another language, call `split_evenly`, `set_aside_evenly`, `split_evenly_wi
 | Nodes | Edges | Native code | Wasm | JavaScript |
 |-:|-:|-:|-:|-:|
 | 100 | 300 | 0.5 to 1 s | about 1 s | about 5 s |
-| 200,000 | 500,000 | 3 to 9 s | 8 to 12 s | 16 to 36 s |
+| 200,000 | 500,000 | under 3 to 9 s | 8 to 12 s | 16 to 36 s |
 
 On a million nodes and three million edges, JavaScript took about a minute.
 

@@ -35,8 +35,8 @@ pub type Place = adjacency.Place
 pub type Steps = budgets.Steps
 
 // How long this lasts depends on the graph, the machine and the calling language. Native code has
-// taken about a second on a small graph, and 3 to 9 s on a random one of 200,000 nodes. JavaScript
-// has taken 5 s and 16 to 36 s. A larger graph can take longer.
+// taken about a second on a small graph, and up to 9 s on a random one of 200,000 nodes. JavaScript
+// has taken 5 s and up to 36 s. A larger graph can take longer.
 pub const default_budget: Steps = 100_000_000
 
 // The side of each node, or a loop that shows why there are no sides. In a loop, each node has an
