@@ -1,8 +1,6 @@
 // Iterative compression. It starts from the nodes that a greedy pass can keep, adds the others one
 // by one, and always has a best split of the nodes that have been added.
-import ./adjacency {
-  Graph, Node, Place, aside_among, needs_among_all, one_more_is_counted, unmarked_are_counted,
-}
+import ./adjacency { Graph, Node, Place, aside_among, needs_among_all, unmarked_are_counted }
 import ./budget { Budget, OutOfBudget }
 import ./coloring
 import ./compression { Compression }
