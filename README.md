@@ -104,7 +104,9 @@ The outcome, the nodes set aside, `at_least`, `steps`, any evidence and any fail
 From another language, call `split_evenly`, `set_aside_evenly`, `split_evenly_with` or `set_aside_evenly_with`. The four other calls have no `even` there, since C, Rust and Go would have to pass it.
 
 ## The budget
-`set_aside` makes a greedy first plan, and then uses iterative compression: it adds that plan's missing nodes one by one, and shrinks the answer with minimum cuts. At worst, each further node in the answer triples the work. So the search has a budget of steps, where a step is about one look at a node or an edge. The default is 100 million. The same call always gives the same answer.
+`set_aside` makes a greedy first plan, and then uses iterative compression: it adds that plan's missing nodes one by one, and shrinks the answer with minimum cuts. At worst, each further node in the answer triples the work. So the search has a budget of steps, where a step is about one look at a node or an edge. The default is 100 million. The same call gives the same answer on every machine.
+
+The budget doesn't cover the first plan, which takes a few passes over the graph, so a budget of 0 still gives one. It's called smallest if nothing has to be set aside, or only forced nodes.
 
 **The budget isn't a time limit.** A step takes longer on a large graph, and much longer in JavaScript. These are the times that the default budget has lasted on random boards, on several machines:
 
@@ -135,13 +137,15 @@ An edge that's on no loop is a *link*, however often it's listed, and the connec
 
 The clusters take turns. A cluster's *share* is the budget divided by the number of clusters that need a node set aside. One that would finish alone in a tenth of its share gets its smallest plan, and counts in full in `at_least`, whatever else is in the call. What one cluster doesn't need is there for the others.
 
-A node that has an edge to itself, or is pinned to both sides, has to be set aside. Such nodes take no steps, however many there are, and always count in `at_least`.
+A node that has an edge to itself, or is pinned to both sides, has to be set aside, and is called *forced*. Such nodes take no steps, however many there are, and always count in `at_least`.
 
 Within one cluster, loops that share no node, or only protected ones, usually don't multiply each other's work. But their steps grow with the square of their number, so **thousands of loops in one cluster can use up the budget,** even through one protected node. 2,000 triangles that share a protected node finish in 22 million steps. 5,000 run out, with the right 5,000 aside and an `at_least` of 4,086.
 
 Tangles within one cluster do multiply the work, even if they're far apart, and can still use up the budget. A chain of nine cliques, of four nodes each, takes 1,485 steps. One more edge that joins its two ends makes it one cluster, which runs out of the default budget.
 
-A together pair connects nodes as an edge does, and can be a link. One pin in a connected part adds no steps, and pins in separate parts don't multiply each other's work. But **several pins in one part join all that lies between them into one cluster,** since an edge or a pair isn't a link if both of the pieces that it joins hold a pin. The chain of nine cliques still takes 1,485 steps with a pin at one end, and runs out of the default budget with a pin at each. Pins in one cluster also make each of its searches for a path longer, so a thousand can use up the budget even where nothing is tangled.
+A together pair connects nodes as an edge does, and can be a link however often it's listed. One pin in a connected part adds no steps, and pins in separate parts don't multiply each other's work. But **several pins in one part join all that lies between them into one cluster,** since an edge or a pair isn't a link if both of the pieces that it joins hold a pin. The chain of nine cliques still takes 1,485 steps with a pin at one end, and runs out of the default budget with a pin at each. Pins in one cluster also make each of its searches for a path longer, so a thousand can use up the budget even where nothing is tangled.
+
+Pinned pieces still count as one part when only a forced node joins them. Nine separate cliques of four, all pinned left, finish in 5,922 steps. They run out once one more node has an edge to itself and to the first node of each.
 
 | Graph | Nodes | Edges | Pairs | Pins | Set aside | Time |
 |-|-:|-:|-:|-:|-|-:|

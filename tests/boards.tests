@@ -1,5 +1,5 @@
 // A graph with all of its demands, and slow, obvious checks of its answers. They're written from
-// the ticket's words, and call nothing in the package.
+// README.md's words, and call nothing in the package.
 import random
 import twosides { Conflict, Place, Side, Tie }
 import ./model
@@ -99,7 +99,7 @@ fn Board.edges_along(self, nodes: [Int], ties: [Tie]) -> Int {
   ties.count(tie => tie == :edge)
 }
 
-// The steps in one pass over the board, as NOTES.md gives them.
+// The steps in one pass over the board, as README.md gives them.
 pub fn Board.one_pass(self) -> Int {
   @size + 2 * @edges.size + 5 * @together.size + 6 * @pins.size
 }
@@ -128,7 +128,7 @@ fn Board.is_link(self, a: Int, b: Int) -> Bool {
   not near.has(b) and not (@pins.any(pin => near.has(pin.0)) and @pins.any(pin => far.has(pin.0)))
 }
 
-// The places that evening should make of these. Rule 9 of NOTES.md holds a pinned group still.
+// The places that evening should make of these. A group that holds a pin is never turned.
 pub fn Board.evened(self, take places: List<Place>) -> List<Place> {
   ties = (@edges + @together).filter(((a, b)) => are_kept(places, a, b))
   firsts = model.first_of_each_part(@size, ties).keys().filter(node => places[node] != :aside)
