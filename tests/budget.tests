@@ -1,5 +1,5 @@
 import random
-import twosides { Plan, set_aside }
+import twosides { Plan, Side, set_aside, set_aside_with }
 import ./shapes
 
 // Tries budgets from none up to nearly all that the search needs.
@@ -88,4 +88,25 @@ test "a graph with no odd loop needs no budget, whatever is protected" (seed: u3
   edges = shapes.random_edges(edit rng, 60, count).filter(((a, b)) => a % 2 != b % 2)
   protected = shapes.random_nodes(edit rng, 60, 10)
   expect set_aside(60, edges, protected, 0) is :smallest(plan) and plan.aside.is_empty()
+}
+
+test "a chain of nine cliques takes just 1,485 steps, with a pin at one end or without" {
+  edges = shapes.chain_of_groups(9)
+  expect set_aside(36, edges, budget: 1_485) is :smallest(best) and best.aside.size == 18
+  expect set_aside(36, edges, budget: 1_484) is :out_of_budget(short) and short.aside.size == 18
+
+  pins = [(0, Side.right)]
+  expect set_aside_with(36, edges, [], pins, budget: 1_485) is :smallest(pinned)
+    and pinned.aside.size == 18
+  expect set_aside_with(36, edges, [], pins, budget: 1_484) is :out_of_budget(pinned_short)
+    and pinned_short.aside.size == 18
+}
+
+test "the default budget is enough for 2,000 triangles through a protected node, but not 5,000" {
+  set_time_limit(120s)
+  expect set_aside(4_001, shapes.windmill(2_000), [0]) is :smallest(best)
+    and best.aside.size == 2_000
+  expect set_aside(10_001, shapes.windmill(5_000), [0]) is :out_of_budget(plan)
+    and plan.aside.size == 5_000
+    and plan.at_least == 4_086
 }

@@ -42,6 +42,12 @@ test "a plan that ran out of budget is evened too" {
   })
 }
 
+test "no nodes need no budget, even with evening" {
+  plan = Plan { places: [], aside: [], at_least: 0, steps: 0 }
+  expect set_aside(0, [], budget: 0, even: true) == :smallest(plan)
+  expect set_aside_with(0, [], budget: 0, even: true) == :smallest(plan)
+}
+
 test "evidence and failures are as they'd be without evening" {
   expect split(7, shapes.ring(3), even: true) == :odd_loop([0, 1, 2])
   expect set_aside(7, shapes.ring(3), [0, 1, 2], even: true) == :impossible([0, 1, 2])

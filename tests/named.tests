@@ -44,6 +44,25 @@ test "a misspelled name is refused" {
   expect "{UnknownName<Text> { name: "wled" }}" == "the graph has no node called wled"
 }
 
+test "the first unknown name is looked for in the edges, pairs, pins and protected names, in turn" {
+  names: List<Text> = ["0", "1", "2"]
+  edges: List<(Text, Text)> = [("7", "6")]
+  together: List<(Text, Text)> = [("0", "8")]
+  pins: List<(Text, twosides.Side)> = [("9", :left)]
+  expect set_aside_with(names, edges, together, pins, ["10"]) fails UnknownName { name: "7" }
+  expect set_aside_with(names, [], together, pins, ["10"]) fails UnknownName { name: "8" }
+  expect set_aside_with(names, [], [], pins, ["10"]) fails UnknownName { name: "9" }
+  expect set_aside_with(names, [], [], [], ["10"]) fails UnknownName { name: "10" }
+  expect set_aside(names, edges, ["10"]) fails UnknownName { name: "7" }
+  expect set_aside(names, [], ["10"]) fails UnknownName { name: "10" }
+}
+
+test "no names need no budget, even with evening" {
+  plan = Plan<Text> { left: [], right: [], aside: [], at_least: 0, steps: 0 }
+  expect set_aside<Text>([], [], budget: 0, even: true) == :smallest(plan)
+  expect set_aside_with<Text>([], [], budget: 0, even: true) == :smallest(plan)
+}
+
 test "shuffled names get the model's answer" (seed: u32) {
   var rng = random.new(seed), names = List.filled_by(8, node => Int(node))
   rng.shuffle(edit names)

@@ -90,6 +90,16 @@ test "a node that isn't there is refused, in any list" {
   expect set_aside_with(4, [], together: [(0, 1)], protected: [4]) fails UnknownNode { node: 4 }
 }
 
+test "the first unknown node is looked for in the edges, pairs, pins and protected nodes, in turn" {
+  (edges, together, pins) = ([(7, 6)], [(0, 8)], [(9, twosides.Side.left)])
+  expect set_aside_with(3, edges, together, pins, [10]) fails UnknownNode { node: 7 }
+  expect set_aside_with(3, [], together, pins, [10]) fails UnknownNode { node: 8 }
+  expect set_aside_with(3, [], [], pins, [10]) fails UnknownNode { node: 9 }
+  expect set_aside_with(3, [], [], [], [10]) fails UnknownNode { node: 10 }
+  expect set_aside(3, edges, [10]) fails UnknownNode { node: 7 }
+  expect set_aside(3, [], [10]) fails UnknownNode { node: 10 }
+}
+
 // Returns whether the search had to improve on the first plan.
 fn expect_same_as_model(board: Board) -> Bool {
   fewest = board.fewest_aside() else {
