@@ -100,7 +100,7 @@ fn Tree.advance(
   }
 
   if not branch.could_meet_target(round, @lineup) { return none }
-  if branch.has_dropped_flow { branch.restore_demands(round, @lineup, edit budget) }
+  if branch.has_dropped_flow { branch.restore_terminals(round, @lineup, edit budget) }
   region = @lineup.region(branch.choices.size)
   if finder.add_path(round.graph, region, edit branch.flow, edit budget) {
     @pending.push(branch)
@@ -151,7 +151,7 @@ fn drop_oldest_flows(
 }
 
 // Gives a dropped flow its sources and sinks again. The search then finds its paths anew.
-fn Branch.restore_demands(edit self, round: Round, lineup: Lineup, edit budget: Budget)
+fn Branch.restore_terminals(edit self, round: Round, lineup: Lineup, edit budget: Budget)
     fails OutOfBudget {
   proved require @can_resume(round, lineup)
   claim budget.follows(old budget, round.graph.one_pass()) and if fails { budget.is_exceeded() }
@@ -159,12 +159,12 @@ fn Branch.restore_demands(edit self, round: Round, lineup: Lineup, edit budget: 
   claim if succeeds { @is_sound(round, lineup) and @is_complete(round, lineup) }
 
   for at, choice in @choices {
-    invariant @is_sound(round, lineup) and @has_demands_before(at, round, lineup)
+    invariant @is_sound(round, lineup) and @has_terminals_before(at, round, lineup)
 
     if choice == :aside { continue }
     suspect = lineup.suspects[at]
     budget.spend(1 + round.graph.neighbors[suspect].size)
-    round.add_demands(edit @flow, suspect, choice)
+    round.add_terminals(edit @flow, suspect, choice)
   }
 
   @has_dropped_flow = false
@@ -223,7 +223,7 @@ fn Branch.then(self, round: Round, lineup: Lineup, choice: Place, edit budget: B
   if neighbors.any(neighbor => lineup.choice_for(neighbor, choices) == choice) { return none }
 
   var flow = @flow
-  round.add_demands(edit flow, suspect, choice)
+  round.add_terminals(edit flow, suspect, choice)
   Branch { choices, flow }
 }
 

@@ -1,5 +1,6 @@
 // Finds the fewest unprotected nodes that cut some sources off from some sinks, by finding the most
-// paths between them that share no unprotected node. A source or a sink can be cut too.
+// paths between them that share no unprotected node. The sources and sinks are *terminals*, and can
+// be cut too.
 import ./adjacency { Graph, Node, are_below, is_marked, is_within_one_pass }
 import ./budget { Budget, OutOfBudget, Steps }
 import ./counting { count_listed, count_nodes }
@@ -11,38 +12,39 @@ pub data Region { opens_at: [Size], level: Size }
 
 pub fn Region.has(self, node: Node) -> Bool { @opens_at[node] <= @level }
 
-// One hop of a path. A path's first link leads to its source, and comes from no node.
-pub data Link { from: Node?, to: Node }
+// A path is made of hops from one node to the next. Its first hop leads to its source, and comes
+// from no node.
+pub data Hop { from: Node?, to: Node }
 
-// The paths so far. They're kept as a list of links, and not in a table of every node, so that a
+// The paths so far. They're kept as a list of hops, and not in a table of every node, so that a
 // flow is cheap to copy. Sources and sinks can be added at any time.
 pub data Flow {
   sources: List<Node> = [],
   sinks: List<Node> = [],
-  links: List<Link> = [],
+  hops: List<Hop> = [],
   path_count: Size = 0,
 }
 
-pub fn Flow.size(self) -> Steps { @sources.size + @sinks.size + @links.size }
+pub fn Flow.size(self) -> Steps { @sources.size + @sinks.size + @hops.size }
 
 // The scratch space for searching one graph, which makes a search cost only as much as it reaches.
-pub type PathFinder { search: Search }
+pub type PathFinder { search: PathSearch }
   claim are_blank(@search.marks)
 
-data Search { marks: List<Mark>, visits: List<Visit> = [], steps: Steps = 0 }
+data PathSearch { marks: List<Mark>, visits: List<Visit> = [], steps: Steps = 0 }
 
 // What a search knows about a node. Every mark is blank between searches.
-data Mark { is_reached: Bool = false, is_sink: Bool = false, links_in: List<Size> = [] }
+data Mark { is_reached: Bool = false, is_sink: Bool = false, hops_in: List<Size> = [] }
 
 // A node that a new path could go on from. The path gets there from an earlier visit's node, or
-// starts there if there's no `previous`. It either adds a link to this node, or takes over a link
-// that leaves this node, which frees that link's old path to go another way.
-data Visit { node: Node, previous: Size?, taken_link: Size? }
+// starts there if there's no `previous`. It either adds a hop to this node, or takes over a hop
+// that leaves this node, which frees that hop's old path to go another way.
+data Visit { node: Node, previous: Size?, taken_hop: Size? }
 
 pub fn PathFinder.new(graph: Graph) -> PathFinder {
   claim result.fits(graph)
 
-  PathFinder { search: Search { marks: List.filled(graph.size(), Mark {}) } }
+  PathFinder { search: PathSearch { marks: List.filled(graph.size(), Mark {}) } }
 }
 
 // Adds a path to the flow, rerouting others if it has to. Returns false if there's no room for one.
@@ -61,13 +63,13 @@ pub fn PathFinder.add_path(
     and flow.sinks == old flow.sinks
   claim if succeeds { flow.path_count == old flow.path_count + Int(result) }
   claim if succeeds {
-    paid_ahead = flow.sources.size + flow.sinks.size + old flow.links.size
+    paid_ahead = flow.sources.size + flow.sinks.size + old flow.hops.size
     budget.spent == old budget.spent + paid_ahead + @search.steps
   }
 
   claim if succeeds and not result { @is_stuck(graph, region, flow) }
 
-  // Paths can share protected nodes, so there may be far more links than the graph has edges.
+  // Paths can share protected nodes, so there may be far more hops than the graph has edges.
   budget.spend(flow.size())
   @search.prepare(flow)
   end = @search.run(graph, region, flow)
@@ -99,28 +101,28 @@ pub fn PathFinder.cut(self, graph: Graph, flow: Flow, region: ProofOnly<Region>)
     (zones.get(node) == :near) == is_visited(@search.visits, node)
   }
 
-  // Each path leaves the reached nodes just once, and only a link that leaves them is cut.
-  prove total_rise(flow.links, zones) == flow.path_count
+  // Each path leaves the reached nodes just once, and only a hop that leaves them is cut.
+  prove total_rise(flow.hops, zones) == flow.path_count
 
   var cut = List<Node>()
-  for at, link in flow.links {
-    invariant cut.size <= total_rise(flow.links[..at], zones)
+  for at, hop in flow.hops {
+    invariant cut.size <= total_rise(flow.hops[..at], zones)
     invariant every i in 0..at {
-      to = flow.links[i].to
+      to = flow.hops[i].to
       if not is_marked(graph.is_protected, to) and is_drained(flow, @search.visits, to) {
         is_visited(@search.visits, to) or cut.has(to)
       }
     }
 
-    if graph.is_protected[link.to] or is_reached[link.to] { continue }
-    if link.from is some(from) and not is_reached[from] { continue }
-    cut.push(link.to)
+    if graph.is_protected[hop.to] or is_reached[hop.to] { continue }
+    if hop.from is some(from) and not is_reached[from] { continue }
+    cut.push(hop.to)
   }
 
   cut
 }
 
-fn Search.prepare(edit self, flow: Flow) {
+fn PathSearch.prepare(edit self, flow: Flow) {
   proved require are_blank(@marks), flow.is_below(@marks.size)
   claim are_true_of(@marks, flow) and are_marked(flow, @marks) and @visits.is_empty()
   claim @steps == 0 and every mark in @marks { not mark.is_reached }
@@ -129,10 +131,10 @@ fn Search.prepare(edit self, flow: Flow) {
   @steps = 0
   for sink in flow.sinks { @marks[sink].is_sink = true }
 
-  for at, link in flow.links { @marks[link.to].links_in.push(at) }
+  for at, hop in flow.hops { @marks[hop.to].hops_in.push(at) }
 }
 
-fn Search.erase_marks(edit self, flow: Flow) {
+fn PathSearch.erase_marks(edit self, flow: Flow) {
   proved require are_true_of(@marks, flow), @marks_only_visits(), flow.is_below(@marks.size)
   proved require every visit in @visits { visit.node < @marks.size }
   claim are_blank(@marks) and @visits == old @visits and @steps == old @steps
@@ -146,11 +148,11 @@ fn Search.erase_marks(edit self, flow: Flow) {
     @marks[sink].is_sink = false
   }
 
-  for link in flow.links { @marks[link.to].links_in.clear() }
+  for hop in flow.hops { @marks[hop.to].hops_in.clear() }
 }
 
 // Searches breadth first, and returns the position of the first visit to a sink.
-fn Search.run(edit self, graph: Graph, region: Region, flow: Flow) -> Size? {
+fn PathSearch.run(edit self, graph: Graph, region: Region, flow: Flow) -> Size? {
   proved require @is_sound(graph, region, flow), @steps == 0
   claim @is_sound(graph, region, flow)
   claim if result is some(last) { last < @visits.size and flow.sinks.has(@visits[last].node) }
@@ -175,7 +177,7 @@ fn Search.run(edit self, graph: Graph, region: Region, flow: Flow) -> Size? {
     spec before = @visits
     @enter_all(graph, region, flow, graph.neighbors[node], at)
     spec between = @visits
-    @take_links_into(flow, node, at, proof_only(graph), proof_only(region))
+    @take_hops_into(flow, node, at, proof_only(graph), proof_only(region))
     proof visits_grow(graph, region, flow, before, @visits)
     proof visits_grow(graph, region, flow, between, @visits)
     prove nodes_of(@visits[..at + 1]) == nodes_of(before[..at]) + [node]
@@ -185,7 +187,7 @@ fn Search.run(edit self, graph: Graph, region: Region, flow: Flow) -> Size? {
   none
 }
 
-fn Search.enter_all(
+fn PathSearch.enter_all(
   edit self,
   graph: Graph,
   region: Region,
@@ -200,16 +202,16 @@ fn Search.enter_all(
 
   for node in nodes {
     if not region.has(node) or @marks[node].is_reached { continue }
-    if @marks[node].links_in.is_empty() or graph.is_protected[node] {
-      @reach(Visit { node, previous, taken_link: none })
+    if @marks[node].hops_in.is_empty() or graph.is_protected[node] {
+      @reach(Visit { node, previous, taken_hop: none })
     } else {
-      prove flow.links[@marks[node].links_in[0]].to == node
-      @take_links_into(flow, node, previous, proof_only(graph), proof_only(region))
+      prove flow.hops[@marks[node].hops_in[0]].to == node
+      @take_hops_into(flow, node, previous, proof_only(graph), proof_only(region))
     }
   }
 }
 
-fn Search.take_links_into(
+fn PathSearch.take_hops_into(
   edit self,
   flow: Flow,
   node: Node,
@@ -221,20 +223,20 @@ fn Search.take_links_into(
   claim @is_sound(graph, region, flow) and (old @visits).is_prefix_of(@visits)
   claim is_drained(flow, @visits, node)
 
-  for i in 0..@marks[node].links_in.size {
+  for i in 0..@marks[node].hops_in.size {
     invariant @is_sound(graph, region, flow) and (old @visits).is_prefix_of(@visits)
     invariant every j in 0..i {
-      if flow.links[@marks[node].links_in[j]].from is some(from) { is_visited(@visits, from) }
+      if flow.hops[@marks[node].hops_in[j]].from is some(from) { is_visited(@visits, from) }
     }
 
-    taken_link = @marks[node].links_in[i]
-    if flow.links[taken_link].from is some(from) and not @marks[from].is_reached {
-      @reach(Visit { node: from, previous, taken_link })
+    taken_hop = @marks[node].hops_in[i]
+    if flow.hops[taken_hop].from is some(from) and not @marks[from].is_reached {
+      @reach(Visit { node: from, previous, taken_hop })
     }
   }
 }
 
-fn Search.reach(edit self, visit: Visit) {
+fn PathSearch.reach(edit self, visit: Visit) {
   @marks[visit.node].is_reached = true
   @visits.push(visit)
 }
@@ -253,32 +255,32 @@ fn Flow.follow(
 
   var at = last
   loop {
-    invariant are_sound(graph, region, @sources, @links)
+    invariant are_sound(graph, region, @sources, @hops)
       and is_tree(graph, region, self, visits, at + 1)
     invariant every zones: List<Zone> {
-      total_rise(@links, zones) - total_rise(old @links, zones)
+      total_rise(@hops, zones) - total_rise(old @hops, zones)
         == height(zones, visits[last].node) - height(zones, visits[at].node)
     }
 
     visit = visits[at]
     from = visit.previous.map(previous => visits[previous].node)
-    if visit.taken_link is some(link) {
-      @links[link].from = from
+    if visit.taken_hop is some(hop) {
+      @hops[hop].from = from
     } else {
-      @links.push(Link { from, to: visit.node })
+      @hops.push(Hop { from, to: visit.node })
     }
 
     at = visit.previous else break
   }
 
-  spec before = @links
+  spec before = @hops
 
-  // A link that was taken over by the node that it leads to has been canceled.
-  @links.retain(link => link.from != link.to)
-  prove every zones: List<Zone> { total_rise(@links, zones) == total_rise(before, zones) }
+  // A hop that was taken over by the node that it leads to has been canceled.
+  @hops.retain(hop => hop.from != hop.to)
+  prove every zones: List<Zone> { total_rise(@hops, zones) == total_rise(before, zones) }
 
-  // Each path has a link, so the count can't overflow.
-  prove total_rise(@links, []) <= @links.size
+  // Each path has a hop, so the count can't overflow.
+  prove total_rise(@hops, []) <= @hops.size
   @path_count += 1
 }
 
@@ -291,12 +293,10 @@ pub spec fn Region.is_open(self, node: Int) -> Bool {
   0 <= node < @opens_at.size and @opens_at[node] <= @level
 }
 
-// The links really make `path_count` paths through the region. See `cuts_every_path`.
+// The hops really make `path_count` paths through the region. See `cuts_every_path`.
 pub spec fn Flow.is_sound(self, graph: Graph, region: Region) -> Bool {
-  @fits(graph, region) and are_sound(graph, region, @sources, @links) and every zones: List<Zone> {
-    if every sink in @sinks { zones.get(sink) != :near } {
-      total_rise(@links, zones) == @path_count
-    }
+  @fits(graph, region) and are_sound(graph, region, @sources, @hops) and every zones: List<Zone> {
+    if every sink in @sinks { zones.get(sink) != :near } { total_rise(@hops, zones) == @path_count }
   }
 }
 
@@ -305,8 +305,8 @@ pub spec fn Flow.fits(self, graph: Graph, region: Region) -> Bool {
 }
 
 pub spec fn Flow.is_below(self, size: Int) -> Bool {
-  are_below(@sources, size) and are_below(@sinks, size) and every link in @links {
-    link.to < size and if link.from is some(from) { from < size }
+  are_below(@sources, size) and are_below(@sinks, size) and every hop in @hops {
+    hop.to < size and if hop.from is some(from) { from < size }
   }
 }
 
@@ -314,7 +314,7 @@ pub spec fn PathFinder.fits(self, graph: Graph) -> Bool { @search.marks.size == 
 
 // It has the same paths, and perhaps more sources and sinks.
 pub spec fn Flow.extends(self, earlier: Flow) -> Bool {
-  @links == earlier.links
+  @hops == earlier.hops
     and @path_count == earlier.path_count
     and (every source in earlier.sources { @sources.has(source) })
     and every sink in earlier.sinks { @sinks.has(sink) }

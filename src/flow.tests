@@ -12,7 +12,7 @@ test "a short path is rerouted to make room for a second" {
   graph = Graph(9, [(0, 1), (1, 2), (0, 3), (3, 4), (4, 5), (6, 7), (7, 8), (8, 2)])
   var flow = Flow { sources: [0, 6], sinks: [2, 5] }
   expect minimum_cut(graph, Region { opens_at: [0; 9], level: 0 }, edit flow) == [0, 6]
-  expect flow.links.map(link => link.to).sorted() == [0, 2, 3, 4, 5, 6, 7, 8]
+  expect flow.hops.map(hop => hop.to).sorted() == [0, 2, 3, 4, 5, 6, 7, 8]
 }
 
 test "paths can share a protected node" {
@@ -24,7 +24,7 @@ test "paths can share a protected node" {
   expect if is_protected { cut == [0, 1] } else { cut == [2] }
 }
 
-test "a search counts its ends, the links so far, and each node and edge that it goes through" {
+test "a search counts its ends, the hops so far, and each node and edge that it goes through" {
   graph = Graph(4, [(0, 1), (1, 2), (2, 3)], [0, 1, 2])
   region = Region { opens_at: [0; 4], level: 0 }
   var flow = Flow { sources: [0], sinks: [3] }, finder = PathFinder(graph), budget = Budget(100)
@@ -32,7 +32,7 @@ test "a search counts its ends, the links so far, and each node and edge that it
   // Two ends, and then nodes 0, 1 and 2, which have five neighbors in all.
   expect finder.add_path(graph, region, edit flow, edit budget) and budget.spent == 2 + 3 + 5
 
-  // The same again, and the first path's four links.
+  // The same again, and the first path's four hops.
   expect not finder.add_path(graph, region, edit flow, edit budget) and budget.spent == 10 + 10 + 4
 }
 

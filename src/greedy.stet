@@ -28,26 +28,29 @@ pub fn choose_kept_by(graph: Graph, ranks: [Size]) -> List<Bool> {
     invariant every i in done..order.size { is_kept[order[i]] == graph.is_protected[order[i]] }
     invariant every i in 0..done { is_separated(graph, groups, is_kept, order[i]) }
     invariant if done < order.size and graph.is_protected[order[done]] {
-      is_kept == graph.is_protected and are_forced(graph, groups)
+      is_kept == graph.is_protected and are_implied(graph, groups)
     }
 
-    anchors = graph.neighbors[node].filter(neighbor => is_kept[neighbor])
-    prove every anchor in anchors { graph.joins(node, anchor) and is_marked(is_kept, anchor) }
+    kept_neighbors = graph.neighbors[node].filter(neighbor => is_kept[neighbor])
+    prove every neighbor in kept_neighbors {
+      graph.joins(node, neighbor) and is_marked(is_kept, neighbor)
+    }
+
     prove every other: Node {
-      if graph.joins(node, other) and is_marked(is_kept, other) { anchors.has(other) }
+      if graph.joins(node, other) and is_marked(is_kept, other) { kept_neighbors.has(other) }
     }
 
     spec before = groups
-    fits = not graph.neighbors[node].has(node) and can_share_a_side(edit groups, anchors)
+    fits = not graph.neighbors[node].has(node) and can_share_a_side(edit groups, kept_neighbors)
     prove every other: Node { label(groups, other) == label(before, other) }
     if not fits and not graph.is_protected[node] { continue }
 
-    prove can_face(groups, node, anchors) by {
-      if graph.is_protected[node] { protected_node_fits(graph, groups, node, anchors) }
+    prove can_face(groups, node, kept_neighbors) by {
+      if graph.is_protected[node] { protected_node_fits(graph, groups, node, kept_neighbors) }
     }
 
     is_kept[node] = true
-    face(edit groups, node, anchors, proof_only(graph), proof_only(is_kept))
+    face(edit groups, node, kept_neighbors, proof_only(graph), proof_only(is_kept))
   }
 
   proof groups_give_sides(graph, groups, is_kept)
@@ -97,29 +100,32 @@ fn can_share_a_side(edit groups: UnionFind, nodes: [Node]) -> Bool {
   true
 }
 
-// Puts the node on the other side from all of its anchors.
+// Puts the node on the other side from all of its kept neighbors.
 fn face(
   edit groups: UnionFind,
   node: Node,
-  anchors: [Node],
+  kept_neighbors: [Node],
   graph: ProofOnly<Graph>,
   is_kept: ProofOnly<[Bool]>,
 ) {
-  proved require are_paired(groups, is_kept), can_face(groups, node, anchors)
+  proved require are_paired(groups, is_kept), can_face(groups, node, kept_neighbors)
   proved require is_marked(is_kept, node),
-    every anchor in anchors { is_marked(is_kept, anchor) and graph.joins(node, anchor) }
+    every neighbor in kept_neighbors {
+      is_marked(is_kept, neighbor) and graph.joins(node, neighbor)
+    }
+
   claim are_paired(groups, is_kept) and keeps_opposed(groups, old groups, is_kept.size)
-  claim every anchor in anchors { are_opposed(groups, node, anchor) }
-  claim if are_forced(graph, old groups) and is_kept == graph.is_protected {
-    are_forced(graph, groups)
+  claim every neighbor in kept_neighbors { are_opposed(groups, node, neighbor) }
+  claim if are_implied(graph, old groups) and is_kept == graph.is_protected {
+    are_implied(graph, groups)
   }
 
-  for at, anchor in anchors {
+  for at, neighbor in kept_neighbors {
     invariant are_paired(groups, is_kept) and keeps_opposed(groups, old groups, is_kept.size)
-    invariant can_face(groups, node, anchors)
-    invariant every i in 0..at { are_opposed(groups, node, anchors[i]) }
+    invariant can_face(groups, node, kept_neighbors)
+    invariant every i in 0..at { are_opposed(groups, node, kept_neighbors[i]) }
 
-    oppose(edit groups, node, anchor, graph, is_kept)
+    oppose(edit groups, node, neighbor, graph, is_kept)
   }
 }
 
@@ -138,8 +144,8 @@ fn oppose(
   }
 
   claim are_paired(groups, is_kept)
-  claim if are_forced(graph, old groups) and is_kept == graph.is_protected {
-    are_forced(graph, groups)
+  claim if are_implied(graph, old groups) and is_kept == graph.is_protected {
+    are_implied(graph, groups)
   }
 
   _ = groups.union(on_left(a), on_right(b))

@@ -92,22 +92,22 @@ fn Loops.find(
   proved require round.is_sound()
   claim budget.follows(old budget, round.graph.one_pass()) and if fails { budget.is_exceeded() }
   claim if succeeds and result is some(path) {
-    (every link in path.links { @holders.get(link.to) == 0 }) and every rival: List<Place> {
+    (every hop in path.hops { @holders.get(hop.to) == 0 }) and every rival: List<Place> {
       if round.graph.allows(rival) and not is_aside(rival, suspect) {
-        any link in path.links { is_aside(rival, link.to) or is_aside(round.places, link.to) }
+        any hop in path.hops { is_aside(rival, hop.to) or is_aside(round.places, hop.to) }
       }
     }
   }
 
   budget.spend(round.graph.neighbors[suspect].size)
   var flow = Flow {}
-  round.add_demands(edit flow, suspect, :left)
+  round.add_terminals(edit flow, suspect, :left)
   free = Region { opens_at: @holders, level: 0 }
   if not finder.add_path(round.graph, free, edit flow, edit budget) { return none }
 
   prove every rival: List<Place> {
     if round.graph.allows(rival) and not is_aside(rival, suspect) {
-      any link in flow.links { is_aside(rival, link.to) or is_aside(round.places, link.to) }
+      any hop in flow.hops { is_aside(rival, hop.to) or is_aside(round.places, hop.to) }
     }
   } by {
     if rival.get(suspect) == :left {
@@ -134,13 +134,13 @@ fn Loops.reserve(
   claim if succeeds { @is_sound(round, suspect + 1) }
 
   if @find(round, suspect, edit finder, edit budget) is some(path) {
-    for at, link in path.links {
+    for at, hop in path.hops {
       invariant every node, holder in old @holders { holder == 0 or @holders[node] == holder }
       invariant every i in 0..at {
-        round.graph.is_protected[path.links[i].to] or @holders[path.links[i].to] == suspect + 1
+        round.graph.is_protected[path.hops[i].to] or @holders[path.hops[i].to] == suspect + 1
       }
 
-      if not round.graph.is_protected[link.to] { @holders[link.to] = suspect + 1 }
+      if not round.graph.is_protected[hop.to] { @holders[hop.to] = suspect + 1 }
     }
 
     @with_loop.push(suspect)

@@ -11,10 +11,10 @@ pub fn Round.is_suspect(self, node: Node) -> Bool { @is_added[node] and @places[
 
 // If a suspect is to go on a side, its neighbors on the other side have to stay there, and become
 // sources. Those on the same side have to cross over, and become sinks.
-pub fn Round.add_demands(self, edit flow: Flow, suspect: Node, side: Place) {
+pub fn Round.add_terminals(self, edit flow: Flow, suspect: Node, side: Place) {
   proved require suspect < @graph.size(), @places.size == @graph.size()
   require side != :aside
-  claim flow.extends(old flow) and @has_demands(flow, suspect, side)
+  claim flow.extends(old flow) and @has_terminals(flow, suspect, side)
   claim every rival: List<Place> {
     if @is_sound()
         and @graph.allows(rival)
@@ -46,7 +46,7 @@ pub spec fn Round.has_suspect(self, node: Int) -> Bool {
   is_marked(@is_added, node) and is_aside(@places, node)
 }
 
-pub spec fn Round.has_demands(self, flow: Flow, suspect: Node, side: Place) -> Bool {
+pub spec fn Round.has_terminals(self, flow: Flow, suspect: Node, side: Place) -> Bool {
   every node in 0..@places.size {
     if @graph.joins(suspect, node) and @places[node] != :aside {
       if @places[node] == side { flow.sinks.has(node) } else { flow.sources.has(node) }

@@ -8,7 +8,7 @@ for call in steps_taken steps_without_guess; do
   echo "$call:"
   for shape in ring clique clique_of_triangles corridor protected_corridor sparse dense hubs \
     long_loops; do
-    # The graph and its first plan take about 70 bytes for each. A flow has a link for each path
+    # The graph and its first plan take about 70 bytes for each. A flow has a hop for each path
     # through a protected node, and the protected corridor has eight paths.
     most=300
     [ "$shape" != protected_corridor ] || most=400

@@ -37,7 +37,7 @@ spec fn covers(lineup: Lineup, branches: [Branch], rival: [Place]) -> Bool {
 
 spec fn held_by(branches: [Branch]) -> Int {
   branches.sum(branch => {
-    branch.flow.sources.size + branch.flow.sinks.size + branch.flow.links.size
+    branch.flow.sources.size + branch.flow.sinks.size + branch.flow.hops.size
   })
 }
 
@@ -146,13 +146,13 @@ spec fn Branch.place(
 }
 
 spec fn Branch.is_complete(self, round: Round, lineup: Lineup) -> Bool {
-  @has_no_clash(round, lineup) and @has_demands_before(@choices.size, round, lineup)
+  @has_no_clash(round, lineup) and @has_terminals_before(@choices.size, round, lineup)
 }
 
 spec fn Branch.can_resume(self, round: Round, lineup: Lineup) -> Bool {
   @is_sound(round, lineup)
     and @has_no_clash(round, lineup)
-    and (@has_dropped_flow or @has_demands_before(@choices.size, round, lineup))
+    and (@has_dropped_flow or @has_terminals_before(@choices.size, round, lineup))
 }
 
 // No two neighbors were chosen for one side.
@@ -164,10 +164,10 @@ spec fn Branch.has_no_clash(self, round: Round, lineup: Lineup) -> Bool {
   }
 }
 
-// The flow has the demands of the first `count` choices.
-spec fn Branch.has_demands_before(self, count: Int, round: Round, lineup: Lineup) -> Bool {
+// The flow has the terminals of the first `count` choices.
+spec fn Branch.has_terminals_before(self, count: Int, round: Round, lineup: Lineup) -> Bool {
   @choices.size <= lineup.suspects.size and every at, choice in @choices {
-    if at < count and choice != :aside { round.has_demands(@flow, lineup.suspects[at], choice) }
+    if at < count and choice != :aside { round.has_terminals(@flow, lineup.suspects[at], choice) }
   }
 }
 

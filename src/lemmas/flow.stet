@@ -1,17 +1,17 @@
 // Why no cut is smaller than the number of paths. Give the near nodes a height of 0, and the others
-// a height of 1. Each path then rises by 1 in all, and only a link into a cut node can rise.
+// a height of 1. Each path then rises by 1 in all, and only a hop into a cut node can rise.
 part of flow
 
 pub proof fn cuts_every_path(graph: Graph, region: Region, flow: Flow, zones: List<Zone>) {
   require flow.is_sound(graph, region), is_cut(graph, zones), flow.is_separated_by(zones)
   claim flow.path_count <= cut_size(graph, region, zones)
   claim if flow.path_count > 0 {
-    any link in flow.links { zones.get(link.to) == :cut }
+    any hop in flow.hops { zones.get(hop.to) == :cut }
   }
 
-  ends = flow.links.map(link => link.to)
-  prove every link in flow.links {
-    link.rise(zones) <= Int(region.is_open(link.to) and zones.get(link.to) == :cut)
+  ends = flow.hops.map(hop => hop.to)
+  prove every hop in flow.hops {
+    hop.rise(zones) <= Int(region.is_open(hop.to) and zones.get(hop.to) == :cut)
   }
 
   count_listed(graph.size(), ends, node => region.is_open(node) and zones.get(node) == :cut)
@@ -21,39 +21,39 @@ spec fn height(zones: [Zone], node: Node?) -> Int {
   if node is some(number) and zones.get(number) != :near { 1 } else { 0 }
 }
 
-spec fn Link.rise(self, zones: [Zone]) -> Int { height(zones, @to) - height(zones, @from) }
-spec fn total_rise(links: [Link], zones: [Zone]) -> Int { links.sum(link => link.rise(zones)) }
+spec fn Hop.rise(self, zones: [Zone]) -> Int { height(zones, @to) - height(zones, @from) }
+spec fn total_rise(hops: [Hop], zones: [Zone]) -> Int { hops.sum(hop => hop.rise(zones)) }
 
-spec fn can_link(graph: Graph, sources: [Node], from: Node?, to: Node) -> Bool {
+spec fn can_hop(graph: Graph, sources: [Node], from: Node?, to: Node) -> Bool {
   if from is some(node) { node == to or graph.joins(node, to) } else { sources.has(to) }
 }
 
-// The links follow edges, stay in the region, and enter no unprotected node twice.
-spec fn are_sound(graph: Graph, region: Region, sources: [Node], links: [Link]) -> Bool {
-  every i, link in links {
-    region.is_open(link.to)
-      and can_link(graph, sources, link.from, link.to)
-      and (is_marked(graph.is_protected, link.to) or every j in 0..i { links[j].to != link.to })
+// The hops follow edges, stay in the region, and enter no unprotected node twice.
+spec fn are_sound(graph: Graph, region: Region, sources: [Node], hops: [Hop]) -> Bool {
+  every i, hop in hops {
+    region.is_open(hop.to)
+      and can_hop(graph, sources, hop.from, hop.to)
+      and (is_marked(graph.is_protected, hop.to) or every j in 0..i { hops[j].to != hop.to })
   }
 }
 
-// The marks tell of no sink or link that the flow lacks.
+// The marks tell of no sink or hop that the flow lacks.
 spec fn are_true_of(marks: [Mark], flow: Flow) -> Bool {
   every node, mark in marks {
     (not mark.is_sink or flow.sinks.has(node))
-      and every at in mark.links_in { at < flow.links.size and flow.links[at].to == node }
+      and every at in mark.hops_in { at < flow.hops.size and flow.hops[at].to == node }
   }
 }
 
-// The marks tell of every sink and link.
+// The marks tell of every sink and hop.
 spec fn are_marked(flow: Flow, marks: [Mark]) -> Bool {
   (every sink in flow.sinks { sink < marks.size and marks[sink].is_sink })
-    and every at, link in flow.links { link.to < marks.size and marks[link.to].links_in.has(at) }
+    and every at, hop in flow.hops { hop.to < marks.size and marks[hop.to].hops_in.has(at) }
 }
 
 spec fn are_blank(marks: [Mark]) -> Bool {
   every mark in marks {
-    not mark.is_reached and not mark.is_sink and mark.links_in.is_empty()
+    not mark.is_reached and not mark.is_sink and mark.hops_in.is_empty()
   }
 }
 
@@ -63,16 +63,16 @@ spec fn origin(visits: [Visit], previous: Size?) -> Node? {
   if previous is some(at) and at < visits.size { visits[at].node } else { none }
 }
 
-// The visit's change to the links would keep them sound.
+// The visit's change to the hops would keep them sound.
 spec fn Visit.fits(self, graph: Graph, region: Region, flow: Flow, from: Node?) -> Bool {
-  if @taken_link is some(at) {
-    at < flow.links.size
-      and flow.links[at].from == @node
-      and can_link(graph, flow.sources, from, flow.links[at].to)
+  if @taken_hop is some(at) {
+    at < flow.hops.size
+      and flow.hops[at].from == @node
+      and can_hop(graph, flow.sources, from, flow.hops[at].to)
   } else {
     region.is_open(@node)
-      and can_link(graph, flow.sources, from, @node)
-      and (is_marked(graph.is_protected, @node) or every link in flow.links { link.to != @node })
+      and can_hop(graph, flow.sources, from, @node)
+      and (is_marked(graph.is_protected, @node) or every hop in flow.hops { hop.to != @node })
   }
 }
 
@@ -86,7 +86,7 @@ spec fn is_tree(graph: Graph, region: Region, flow: Flow, visits: [Visit], count
   }
 }
 
-spec fn Search.is_sound(self, graph: Graph, region: Region, flow: Flow) -> Bool {
+spec fn PathSearch.is_sound(self, graph: Graph, region: Region, flow: Flow) -> Bool {
   @marks.size == graph.size()
     and flow.fits(graph, region)
     and are_true_of(@marks, flow)
@@ -96,12 +96,12 @@ spec fn Search.is_sound(self, graph: Graph, region: Region, flow: Flow) -> Bool 
     and every visit in @visits { visit.node < @marks.size and @marks[visit.node].is_reached }
 }
 
-spec fn Search.can_enter(self, graph: Graph, flow: Flow, previous: Size?, node: Node) -> Bool {
+spec fn PathSearch.can_enter(self, graph: Graph, flow: Flow, previous: Size?, node: Node) -> Bool {
   (if previous is some(at) { at < @visits.size })
-    and can_link(graph, flow.sources, origin(@visits, previous), node)
+    and can_hop(graph, flow.sources, origin(@visits, previous), node)
 }
 
-spec fn Search.marks_only_visits(self) -> Bool {
+spec fn PathSearch.marks_only_visits(self) -> Bool {
   every node, mark in @marks {
     if mark.is_reached { is_visited(@visits, node) }
   }
@@ -127,16 +127,16 @@ spec fn is_visited(visits: [Visit], node: Int) -> Bool {
   any visit in visits { visit.node == node }
 }
 
-// The search has gone back along every link into the node.
+// The search has gone back along every hop into the node.
 spec fn is_drained(flow: Flow, visits: [Visit], node: Int) -> Bool {
-  every link in flow.links {
-    if link.to == node and link.from is some(from) { is_visited(visits, from) }
+  every hop in flow.hops {
+    if hop.to == node and hop.from is some(from) { is_visited(visits, from) }
   }
 }
 
 // The search has done all that it can on coming to this node.
 spec fn is_entered(graph: Graph, region: Region, flow: Flow, visits: [Visit], node: Int) -> Bool {
-  is_full = not is_marked(graph.is_protected, node) and any link in flow.links { link.to == node }
+  is_full = not is_marked(graph.is_protected, node) and any hop in flow.hops { hop.to == node }
   not region.is_open(node)
     or is_visited(visits, node)
     or (is_full and is_drained(flow, visits, node))

@@ -13,16 +13,16 @@ proof fn groups_give_sides(graph: Graph, groups: UnionFind, is_kept: [Bool]) {
 }
 
 // Some split keeps the protected nodes, and it couldn't if the groups forbade this.
-proof fn protected_node_fits(graph: Graph, groups: UnionFind, node: Node, anchors: [Node]) {
+proof fn protected_node_fits(graph: Graph, groups: UnionFind, node: Node, kept_neighbors: [Node]) {
   require graph.can_keep(graph.is_protected),
-    are_forced(graph, groups),
+    are_implied(graph, groups),
     are_paired(groups, graph.is_protected)
   require is_marked(graph.is_protected, node),
-    every anchor in anchors {
-      is_marked(graph.is_protected, anchor) and graph.joins(node, anchor)
+    every neighbor in kept_neighbors {
+      is_marked(graph.is_protected, neighbor) and graph.joins(node, neighbor)
     }
 
-  claim can_face(groups, node, anchors)
+  claim can_face(groups, node, kept_neighbors)
 }
 
 spec fn place_by(groups: UnionFind, is_kept: [Bool], node: Int) -> Place {
@@ -75,10 +75,11 @@ spec fn is_separated(graph: Graph, groups: UnionFind, is_kept: [Bool], node: Int
   }
 }
 
-// The groups let all the anchors go on one side, and the node on the other.
-spec fn can_face(groups: UnionFind, node: Int, anchors: [Node]) -> Bool {
-  every a in anchors {
-    label(groups, a) != label(groups, node) and every b in anchors { not are_opposed(groups, a, b) }
+// The groups let all the kept neighbors go on one side, and the node on the other.
+spec fn can_face(groups: UnionFind, node: Int, kept_neighbors: [Node]) -> Bool {
+  every a in kept_neighbors {
+    label(groups, a) != label(groups, node)
+      and every b in kept_neighbors { not are_opposed(groups, a, b) }
   }
 }
 
@@ -87,7 +88,7 @@ spec fn is_true_of(rival: [Place], statement: Int) -> Bool {
 }
 
 // Each group stands or falls together in every split that keeps the protected nodes.
-spec fn are_forced(graph: Graph, groups: UnionFind) -> Bool {
+spec fn are_implied(graph: Graph, groups: UnionFind) -> Bool {
   every rival: List<Place> {
     if graph.is_split_keeping(graph.is_protected, rival) {
       every statement in 0..2 * graph.size() {
