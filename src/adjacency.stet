@@ -90,24 +90,12 @@ pub fn Graph.part(self, nodes: [Node], positions: [Size]) -> Graph {
   Graph { neighbors, is_protected: nodes.map(node => @is_protected[node]), steps_in_pass }
 }
 
-// Drops each edge whose ends are in different groups.
-pub fn Graph.keep_edges_within(edit self, groups: [Size]) {
-  proved require groups.size == @size()
-  claim @has_edges_within(old self, groups) and @one_pass() <= (old self).one_pass()
+// Drops each edge whose ends have different labels.
+pub fn Graph.keep_edges_within(edit self, labels: [Size]) {
+  proved require labels.size == @size()
+  claim @has_edges_within(old self, labels) and @one_pass() <= (old self).one_pass()
 
-  for node, group in groups {
-    invariant @neighbors.size == groups.size
-    invariant @neighbors.sum(list => 1 + list.size) <= (old self).one_pass()
-    invariant every list in @neighbors { are_below(list, groups.size) }
-    invariant every a: Int, b: Int {
-      leads_to(@neighbors, a, b)
-        == ((old self).joins(a, b) and (a >= node or groups.get(a) == groups.get(b)))
-    }
-
-    @neighbors[node].retain(neighbor => groups[neighbor] == group)
-  }
-
-  @steps_in_pass = @neighbors.sum(list => 1 + list.size)
+  @keep_edges_by(labels, (a, b) => a == b)
 }
 
 // Drops each edge that has a marked end.
@@ -115,17 +103,36 @@ pub fn Graph.drop_edges_at(edit self, marks: [Bool]) {
   proved require marks.size == @size()
   claim @has_edges_apart_from(old self, marks) and @one_pass() <= (old self).one_pass()
 
-  for node, marked in marks {
-    invariant @neighbors.size == marks.size
+  @keep_edges_by(marks, (a, b) => not (a or b))
+}
+
+// Keeps each edge whose ends' labels pass a test. An edge is listed at both of its ends, so the
+// test has to say the same in either order.
+fn Graph.keep_edges_by<Label: Plain>(
+  edit self,
+  labels: [Label],
+  keeps: pure fn(Label, Label) -> Bool,
+) {
+  proved require labels.size == @size(), every a: Label, b: Label { keeps(a, b) == keeps(b, a) }
+  claim @size() == labels.size and @one_pass() <= (old self).one_pass()
+  claim every a in 0..labels.size {
+    every b in 0..labels.size {
+      @joins(a, b) == ((old self).joins(a, b) and keeps(labels[a], labels[b]))
+    }
+  }
+
+  for node, label in labels {
+    invariant @neighbors.size == labels.size
     invariant @neighbors.sum(list => 1 + list.size) <= (old self).one_pass()
-    invariant every list in @neighbors { are_below(list, marks.size) }
-    invariant every a: Int, b: Int {
-      leads_to(@neighbors, a, b)
-        == ((old self).joins(a, b)
-          and (a >= node or not (is_marked(marks, a) or is_marked(marks, b))))
+    invariant every list in @neighbors { are_below(list, labels.size) }
+    invariant every a in node..labels.size { @neighbors[a] == (old @neighbors)[a] }
+    invariant every a in 0..node {
+      every b in 0..labels.size {
+        leads_to(@neighbors, a, b) == ((old self).joins(a, b) and keeps(labels[a], labels[b]))
+      }
     }
 
-    @neighbors[node].retain(neighbor => not (marked or marks[neighbor]))
+    @neighbors[node].retain(neighbor => keeps(label, labels[neighbor]))
   }
 
   @steps_in_pass = @neighbors.sum(list => 1 + list.size)
@@ -246,10 +253,10 @@ pub spec fn Graph.is_part_of(self, whole: Graph, nodes: [Node]) -> Bool {
   }
 }
 
-// It's the whole graph, less the edges between groups.
-pub spec fn Graph.has_edges_within(self, whole: Graph, groups: [Size]) -> Bool {
+// It's the whole graph, less the edges whose ends have different labels.
+pub spec fn Graph.has_edges_within(self, whole: Graph, labels: [Size]) -> Bool {
   @size() == whole.size() and @is_protected == whole.is_protected and every a: Int, b: Int {
-    @joins(a, b) == (whole.joins(a, b) and groups.get(a) == groups.get(b))
+    @joins(a, b) == (whole.joins(a, b) and labels.get(a) == labels.get(b))
   }
 }
 
