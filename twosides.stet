@@ -20,6 +20,7 @@ import ./src/exports
 import ./src/forced
 import ./src/greedy
 import ./src/spacers
+import ./src/stages
 
 part src/lemmas/twosides
 
@@ -157,7 +158,7 @@ pub fn set_aside(
   }
 
   var work = Budget(budget)
-  best = forced.minimize(graph, [], edit work)
+  best = stages.minimize(graph, [], edit work)
   aside = nodes_aside(best.places)
   places = if even { evened(best.places, edges) } else { best.places }
   plan = Plan { places, aside, at_least: best.at_least, steps: work.spent }
@@ -275,7 +276,7 @@ pub fn set_aside_with(
   var work = Budget(budget)
   spec searched = graph
   proof pins_are_enforced(anchored, demands, graph)
-  best = forced.minimize(graph, pins, edit work)
+  best = stages.minimize(graph, pins, edit work)
   proof spacers.split_keeps_demands(searched, anchored.demands, best.places)
   proof spacers.bound_holds(searched, anchored.demands, best.at_least)
   proof anchors.bound_holds(anchored, demands, best.at_least)

@@ -1,32 +1,31 @@
-// Searches each connected part of a graph by itself, so that the parts' work adds up and doesn't
-// multiply.
+// Finds a graph's connected parts, makes a job for each, and puts their plans together.
 import ./adjacency {
   Graph, Node, Place, aside_among, can_be_neighbors, is_aside, needs_among_all, one_more_is_counted,
 }
-import ./budget { Budget, OutOfBudget }
 import ./job { Job }
 import ./search { Best }
-import ./turns { take_turns }
 
 part lemmas/components
 
-// `accounts` gives each node's account, as in turns.stet.
-pub fn minimize(graph: Graph, accounts: [Size], edit budget: Budget) -> Best {
-  proved require graph.can_keep(graph.is_protected), accounts.size == graph.size()
-  claim budget.follows(old budget, graph.one_pass())
-  claim if graph.size() == 0 { budget == old budget }
-  claim graph.allows(result.places) and graph.needs(result.at_least)
-  claim budget.is_exceeded() or result.places.count_of(:aside) <= result.at_least
+// The parts are in the order of their lowest nodes.
+pub fn connected_parts(graph: Graph) -> List<List<Node>> {
+  claim is_partition(graph, result) and every nodes in result { nodes.size > 0 }
 
-  parts = connected_parts(graph)
-  var jobs = jobs_for(graph, parts)
-  job_accounts = parts.map(nodes => accounts[nodes[0]])
-  take_turns(edit jobs, job_accounts, edit budget, proof_only(graph)) catch OutOfBudget(_) {}
-  put_together(graph, parts, jobs)
+  var parts = List<List<Node>>(), is_found = List.filled(graph.size(), false)
+  for start in 0..graph.size() {
+    invariant is_found.size == graph.size() and are_separate_parts(graph, parts)
+    invariant every node in 0..graph.size() { is_found[node] == is_in_any(parts, node) }
+
+    if not is_found[start] { parts.push(graph.explore([start], edit is_found)) }
+  }
+
+  parts
 }
 
-fn jobs_for(graph: Graph, parts: [List<Node>]) -> List<Job> {
+// `cluster_of` gives each node's cluster, which is the same throughout a part.
+pub fn jobs_for(graph: Graph, parts: [List<Node>], cluster_of: [Size]) -> List<Job> {
   proved require graph.can_keep(graph.is_protected), is_partition(graph, parts)
+  proved require cluster_of.size == graph.size(), every nodes in parts { nodes.size > 0 }
   claim are_jobs_for(graph, parts, result)
   claim every job in result { job.is_in_hand() }
   claim every job in result { job.graph.one_pass() <= graph.one_pass() }
@@ -37,13 +36,13 @@ fn jobs_for(graph: Graph, parts: [List<Node>]) -> List<Job> {
     for at, node in nodes { positions[node] = at }
     piece = graph.part(nodes, positions)
     proof part_can_keep_protected(graph, piece, nodes)
-    jobs.push(Job(piece))
+    jobs.push(Job(piece, cluster_of[nodes[0]]))
   }
 
   jobs
 }
 
-fn put_together(graph: Graph, parts: [List<Node>], jobs: [Job]) -> Best {
+pub fn put_together(graph: Graph, parts: [List<Node>], jobs: [Job]) -> Best {
   proved require is_partition(graph, parts), are_jobs_for(graph, parts, jobs)
   spec are_smallest = every job in jobs { job.is_smallest() }
   claim graph.allows(result.places) and graph.needs(result.at_least)
@@ -93,19 +92,4 @@ fn copy_back(part_places: [Place], nodes: [Node], edit places: List<Place>) {
 
     places[node] = part_places[at]
   }
-}
-
-// The parts are in the order of their lowest nodes.
-pub fn connected_parts(graph: Graph) -> List<List<Node>> {
-  claim is_partition(graph, result) and every nodes in result { nodes.size > 0 }
-
-  var parts = List<List<Node>>(), is_found = List.filled(graph.size(), false)
-  for start in 0..graph.size() {
-    invariant is_found.size == graph.size() and are_separate_parts(graph, parts)
-    invariant every node in 0..graph.size() { is_found[node] == is_in_any(parts, node) }
-
-    if not is_found[start] { parts.push(graph.explore([start], edit is_found)) }
-  }
-
-  parts
 }

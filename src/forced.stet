@@ -1,43 +1,13 @@
-// Leaves out of the search the nodes that are *forced* aside, by an edge to themselves or by pins
-// to both sides. They take no steps, and always count in the lower bound.
+// A node is *forced* aside by an edge to itself, or by pins to both sides. Such nodes are left out
+// of the search, so they take no steps, and always count in the lower bound.
 import ./adjacency { Graph, Place, is_aside, is_marked }
-import ./budget { Budget }
-import ./clusters as clustering { Clusters }
 import ./conflicts { Side }
-import ./links
 import ./search { Best }
 
 part lemmas/forced
 
-// The graph has to stand for the pins already.
-pub fn minimize(take graph: Graph, pins: [(Int, Side)], edit budget: Budget) -> Best {
-  proved require graph.can_keep(graph.is_protected), enforces(graph, pins)
-  claim budget.follows(old budget, (old graph).one_pass())
-  claim if (old graph).size() == 0 { budget == old budget }
-  claim (old graph).allows(result.places) and (old graph).needs(result.at_least)
-  claim budget.is_exceeded() or result.places.count_of(:aside) <= result.at_least
-
-  clusters = Clusters(graph)
-  is_forced = find_forced(graph, pins)
-  if not is_forced.has(true) {
-    return links.minimize(graph, clusters, clusters.numbers, edit budget)
-  }
-
-  // A cluster may fall apart without them. Its parts are searched separately, but still have just
-  // one share of the budget.
-  graph.drop_edges_at(is_forced)
-  spec rest = graph
-  smaller = Clusters(graph)
-  best = links.minimize(graph, smaller, clusters.numbers, edit budget)
-  places = List.filled_by(is_forced.size, node => {
-    if is_forced[node] { Place.aside } else { best.places[node] }
-  })
-
-  proof forced_are_added(old graph, rest, is_forced, best, places)
-  Best { places, at_least: best.at_least + is_forced.count(forced => forced) }
-}
-
-fn find_forced(graph: Graph, pins: [(Int, Side)]) -> List<Bool> {
+// Marks the forced nodes. The graph has to stand for the pins already.
+pub fn find(graph: Graph, pins: [(Int, Side)]) -> List<Bool> {
   proved require enforces(graph, pins)
   claim are_forced(graph, result)
 
@@ -56,6 +26,28 @@ fn find_forced(graph: Graph, pins: [(Int, Side)]) -> List<Bool> {
   }
 
   is_forced
+}
+
+// Makes a plan for the `whole` graph from one for the `rest`, which lacks the forced nodes' edges.
+pub fn put_back(
+  is_forced: [Bool],
+  best: Best,
+  whole: ProofOnly<Graph>,
+  rest: ProofOnly<Graph>,
+) -> Best {
+  proved require whole.can_keep(whole.is_protected), are_forced(whole, is_forced)
+  proved require rest.has_edges_apart_from(whole, is_forced)
+  proved require rest.allows(best.places), rest.needs(best.at_least)
+  claim whole.allows(result.places) and whole.needs(result.at_least)
+  claim result.places.count_of(:aside) - result.at_least
+    <= best.places.count_of(:aside) - best.at_least
+
+  places = List.filled_by(is_forced.size, node => {
+    if is_forced[node] { Place.aside } else { best.places[node] }
+  })
+
+  proof forced_are_added(whole, rest, is_forced, best, places)
+  Best { places, at_least: best.at_least + is_forced.count(forced => forced) }
 }
 
 // Each pin is on one of the graph's nodes, and no rival keeps a node that's pinned to both sides.

@@ -7,6 +7,7 @@ import ./search { Best, Search, bound_holds }
 // A graph can have a million parts, so one that has no work left keeps only its plan.
 pub type Job {
   pub readonly graph: ProofOnly<Graph>,
+  pub readonly cluster: Size,  // The cluster whose share of the budget pays for this job.
   pub readonly one_pass: Steps,
   pub readonly best: Best,
   aside_count: Size,
@@ -32,7 +33,7 @@ data Work {
   has_started: Bool = false,
 }
 
-pub fn Job.new(take graph: Graph) -> Job {
+pub fn Job.new(take graph: Graph, cluster: Size) -> Job {
   proved require graph.can_keep(graph.is_protected)
   claim result.graph == old graph and result.is_in_hand()
 
@@ -40,6 +41,7 @@ pub fn Job.new(take graph: Graph) -> Job {
   proof bound_holds(graph, search)
   var job = Job {
     graph: proof_only(graph),
+    cluster,
     one_pass: graph.steps_in_pass,
     best: search.best,
     aside_count: count_aside(search.best.places),

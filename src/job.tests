@@ -3,7 +3,7 @@ import ../tests/shapes
 
 // turns.stet relies on both of these.
 fn expect_small_pieces(take graph: Graph) {
-  var job = Job(graph), budget = Budget(Int.max_value())
+  var job = Job(graph, cluster: 0), budget = Budget(Int.max_value())
   while job.has_work() and budget.spent < 200_000 {
     before = budget.spent
     job.advance(edit budget)

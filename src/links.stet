@@ -1,37 +1,31 @@
-// Leaves a graph's links out of the search, so that its clusters' work adds up and doesn't
-// multiply. A link never costs a node: if its ends land on one side, a cluster can swap its sides.
+// Links are left out of the search, and put back afterward. A link never costs a node: if its ends
+// land on one side, a cluster can swap its sides.
 import ./adjacency { Graph, Place, can_be_neighbors }
-import ./budget { Budget }
 import ./clusters as clustering { Clusters }
-import ./components
 import ./search { Best }
 
 part lemmas/links
 
-// `accounts` gives each node's account, as in turns.stet.
-pub fn minimize(
-  take graph: Graph,
+// Makes a plan for the `whole` graph from one for the graph without its links.
+pub fn put_back(
   clusters: Clusters,
-  accounts: [Size],
-  edit budget: Budget,
+  best: Best,
+  whole: ProofOnly<Graph>,
+  unlinked: ProofOnly<Graph>,
 ) -> Best {
-  proved require graph.can_keep(graph.is_protected), clusters.is_sound(graph)
-  proved require accounts.size == graph.size()
-  claim budget.follows(old budget, (old graph).one_pass())
-  claim if (old graph).size() == 0 { budget == old budget }
-  claim (old graph).allows(result.places) and (old graph).needs(result.at_least)
-  claim budget.is_exceeded() or result.places.count_of(:aside) <= result.at_least
-
-  graph.keep_edges_within(clusters.numbers)
+  proved require clusters.is_sound(whole), unlinked.has_edges_within(whole, clusters.numbers)
+  proved require unlinked.allows(best.places), unlinked.needs(best.at_least)
+  claim whole.allows(result.places) and whole.needs(result.at_least)
+  claim result.places.count_of(:aside) == best.places.count_of(:aside)
+    and result.at_least == best.at_least
 
   // Dropping edges rules out no split, so a lower bound without the links holds with them too.
   prove every rival: List<Place> {
-    if (old graph).allows(rival) { graph.allows(rival) }
+    if whole.allows(rival) { unlinked.allows(rival) }
   }
 
-  best = components.minimize(graph, accounts, edit budget)
-  places = separate_links(clusters, best.places, proof_only(old graph))
-  proof links_are_put_back(old graph, graph, clusters, best.places, places)
+  places = separate_links(clusters, best.places, whole)
+  proof links_are_put_back(whole, unlinked, clusters, best.places, places)
   Best { places, at_least: best.at_least }
 }
 

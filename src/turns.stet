@@ -9,15 +9,9 @@ import ./adjacency { Graph, are_below }
 import ./budget { Budget, OutOfBudget, Steps }
 import ./job { Job }
 
-// A cluster is one job, unless it fell apart without its forced nodes. Its jobs then have the same
-// number in `accounts`, and share one allowance.
-pub fn take_turns(
-  edit jobs: List<Job>,
-  accounts: [Size],
-  edit budget: Budget,
-  whole: ProofOnly<Graph>,
-) fails OutOfBudget {
-  proved require accounts.size == jobs.size
+// The jobs of one cluster have one allowance between them.
+pub fn take_turns(edit jobs: List<Job>, edit budget: Budget, whole: ProofOnly<Graph>)
+    fails OutOfBudget {
   proved require every job in jobs { job.one_pass <= whole.one_pass() and job.is_in_hand() }
   claim budget.follows(old budget, whole.one_pass()) and if fails { budget.is_exceeded() }
   claim if jobs.is_empty() { budget == old budget }
@@ -27,14 +21,15 @@ pub fn take_turns(
   }
 
   var waiting = List<Size>.filled_by(jobs.size, at => at).filter(at => jobs[at].has_work())
-  var spent = List<Steps>.filled(1 + (accounts.max() else 0), 0), allowance: Steps = 0
+  last_cluster = jobs.map(job => job.cluster).max() else 0
+  var spent_by_cluster = List<Steps>.filled(1 + last_cluster, 0), allowance: Steps = 0
   while not waiting.is_empty() {
     invariant are_same_jobs(jobs, old jobs) and every job in jobs { job.is_in_hand() }
     invariant are_below(waiting, jobs.size) and every at, job in jobs {
       if job.has_work() { waiting.has(at) }
     }
 
-    invariant every steps in spent { steps <= budget.spent }
+    invariant every steps in spent_by_cluster { steps <= budget.spent }
     invariant allowance < Int.max_value() or waiting.is_empty()
     decreases Int.max_value() - allowance
 
@@ -49,16 +44,16 @@ pub fn take_turns(
         }
       }
 
-      invariant every steps in spent { steps <= budget.spent }
+      invariant every steps in spent_by_cluster { steps <= budget.spent }
       invariant allowance < Int.max_value() or (passed_over.is_empty() and served.is_empty())
 
-      before = budget.spent
-      take_turn(edit jobs[at], edit spent[accounts[at]], allowance, edit budget)
+      (before, cluster) = (budget.spent, jobs[at].cluster)
+      take_turn(edit jobs[at], edit spent_by_cluster[cluster], allowance, edit budget)
       if not jobs[at].has_work() { continue }
       if budget.spent == before { passed_over.push(at) } else { served.push(at) }
     }
 
-    // One hard job mustn't take every turn of its account.
+    // One hard job mustn't take every turn of its cluster.
     waiting = passed_over + served
   }
 }
@@ -84,5 +79,7 @@ fn take_turn(edit job: Job, edit spent: Steps, allowance: Steps, edit budget: Bu
 }
 
 spec fn are_same_jobs(jobs: [Job], earlier: [Job]) -> Bool {
-  jobs.size == earlier.size and every at, job in jobs { job.graph == earlier[at].graph }
+  jobs.size == earlier.size and every at, job in jobs {
+    job.graph == earlier[at].graph and job.cluster == earlier[at].cluster
+  }
 }
