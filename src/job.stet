@@ -2,6 +2,7 @@
 import ./adjacency { Graph, Place }
 import ./budget { Budget, OutOfBudget, Steps }
 import ./guess { Guess }
+import ./pace { Pace }
 import ./search { Best, Search, bound_holds }
 
 // A graph can have a million parts, so one that has no work left keeps only its plan.
@@ -17,11 +18,6 @@ pub type Job {
   claim @aside_count == @best.places.count_of(:aside) and @one_pass == @graph.one_pass()
   claim if @work is some(work) { work.value.is_for(@graph, @best) }
 
-// Most searches finish in this many passes or steps, and need no guess. After both, the search and
-// the guess take about as many steps as each other until the guess is finished.
-const passes_before_guess = 16
-const steps_before_guess = 1_000
-
 // What it costs to take up a job again, which counts for much in a small cluster.
 const steps_to_resume = 4
 
@@ -29,7 +25,7 @@ data Work {
   graph: Graph,
   search: Search,
   guess: Guess? = none,
-  steps_until_guess: Steps,
+  pace: Pace,
   has_started: Bool = false,
 }
 
@@ -48,8 +44,7 @@ pub fn Job.new(take graph: Graph, cluster: Size) -> Job {
   }
 
   if not job.is_smallest() {
-    steps_until_guess = max(passes_before_guess * graph.steps_in_pass, steps_before_guess)
-    job.work = Box.of(Work { graph, search, steps_until_guess })
+    job.work = Box.of(Work { graph, search, pace: Pace(graph.steps_in_pass) })
   }
 
   job
@@ -62,7 +57,7 @@ pub fn Job.is_smallest(self) -> Bool { @aside_count <= @best.at_least }
 // Does the next piece of work. If the budget runs out, the job drops the rest and keeps its plan.
 //
 // Turns are only fair if a piece costs no more than five passes and the job's steps so far, and if
-// a job takes a pass at least. So the first piece pays for one.
+// a job takes a pass at least.
 pub fn Job.advance(edit self, edit budget: Budget) fails OutOfBudget {
   proved require @has_work()
   claim budget.follows(old budget, @graph.one_pass()) and if fails { budget.is_exceeded() }
@@ -97,18 +92,31 @@ fn Work.advance(edit self, edit budget: Budget) -> List<Place>? fails OutOfBudge
   }
 
   before = budget.spent
-  budget.spend(if @has_started { steps_to_resume } else { @graph.steps_in_pass })
-  @has_started = true
-  if @steps_until_guess == 0 and @guess is none { @guess = Guess(@search.best.places) }
-  if @steps_until_guess == 0 and edit @guess is some(guess) and not guess.is_finished() {
-    places = guess.advance(@graph, edit budget)
-    @steps_until_guess = budget.spent - before
+  @pay_to_go_on(edit budget)
+  if @pace.is_guess_due() and not @has_finished_guess() {
+    places = @advance_guess(edit budget)
+    @pace.count_guess(budget.spent - before)
     return places
   }
 
   has_new_plan = @search.advance(@graph, edit budget)
-  @steps_until_guess = max(@steps_until_guess - (budget.spent - before), 0)
+  @pace.count_search(budget.spent - before)
   if has_new_plan { @search.best.places } else { none }
+}
+
+// The first piece pays for a pass, so that no job takes less.
+fn Work.pay_to_go_on(edit self, edit budget: Budget) fails OutOfBudget {
+  budget.spend(if @has_started { steps_to_resume } else { @graph.steps_in_pass })
+  @has_started = true
+}
+
+fn Work.has_finished_guess(self) -> Bool { @guess is some(guess) and guess.is_finished() }
+
+// The guess starts from the plan that the search has by then.
+fn Work.advance_guess(edit self, edit budget: Budget) -> List<Place>? fails OutOfBudget {
+  if @guess is none { @guess = Guess(@search.best.places) }
+  edit guess = @guess else never
+  guess.advance(@graph, edit budget)
 }
 
 fn count_aside(places: [Place]) -> Size { places.count(place => place == :aside) }
