@@ -11,6 +11,7 @@ import ./adjacency { Graph, Node, Place, are_below }
 import ./budget { Budget, OutOfBudget }
 import ./coloring
 import ./greedy
+import ./shares
 
 pub type Guess {
   is_right: List<Bool>,
@@ -50,7 +51,7 @@ pub fn Guess.advance(edit self, graph: Graph, edit budget: Budget) -> List<Place
       @stage = :climbing(Climb(graph.size()))
     }
     :climbing(climb) => {
-      budget.spend(2 * graph.steps_in_pass)
+      budget.spend(shares.passes_to_climb * graph.steps_in_pass)
       climb.turn_groups(graph, edit @is_right)
       if not climb.join_groups(graph, @is_right, edit @rng) {
         @idle_climbs = if climb.has_turned { 0 } else { @idle_climbs + 1 }
@@ -58,7 +59,7 @@ pub fn Guess.advance(edit self, graph: Graph, edit budget: Budget) -> List<Place
       }
     }
     :planning => {
-      budget.spend(4 * graph.steps_in_pass)
+      budget.spend(shares.passes_to_plan * graph.steps_in_pass)
       @stage = :starting
       return plan_for(graph, @is_right)
     }

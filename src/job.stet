@@ -55,9 +55,7 @@ pub fn Job.has_work(self) -> Bool { @work is not none }
 pub fn Job.is_smallest(self) -> Bool { @aside_count <= @best.at_least }
 
 // Does the next piece of work. If the budget runs out, the job drops the rest and keeps its plan.
-//
-// Turns are only fair if a piece costs no more than five passes and the job's steps so far, and if
-// a job takes a pass at least.
+// Turns are only fair if the piece is no larger than `shares.passes_in_piece` allows.
 pub fn Job.advance(edit self, edit budget: Budget) fails OutOfBudget {
   proved require @has_work()
   claim budget.follows(old budget, @graph.one_pass()) and if fails { budget.is_exceeded() }
@@ -104,7 +102,7 @@ fn Work.advance(edit self, edit budget: Budget) -> List<Place>? fails OutOfBudge
   if has_new_plan { @search.best.places } else { none }
 }
 
-// The first piece pays for a pass, so that no job takes less.
+// The first piece pays for a pass, since shares.stet relies on no job taking less.
 fn Work.pay_to_go_on(edit self, edit budget: Budget) fails OutOfBudget {
   budget.spend(if @has_started { steps_to_resume } else { @graph.steps_in_pass })
   @has_started = true

@@ -1,13 +1,14 @@
 import random
+import ./shares
 import ../tests/shapes
 
-// turns.stet relies on both of these.
+// shares.stet relies on both of these.
 fn expect_small_pieces(take graph: Graph) {
   var job = Job(graph, cluster: 0), budget = Budget(Int.max_value())
   while job.has_work() and budget.spent < 200_000 {
     before = budget.spent
     job.advance(edit budget)
-    expect job.one_pass <= budget.spent <= before + 5 * job.one_pass + before
+    expect job.one_pass <= budget.spent <= before + shares.passes_in_piece * job.one_pass + before
   }
 }
 

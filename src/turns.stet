@@ -1,13 +1,11 @@
 // Shares the budget among the clusters. They take turns, in which each may bring its steps up to an
 // allowance, and then the allowance grows. A turn that ends loses no work, and none depends on the
 // budget's size, so the clusters take the steps that they'd take alone, only in another order.
-//
-// Say that a cluster would finish in T steps. It pays for a pass, so it has finished by the time
-// that the allowance A is 1.25 T. Every other had taken A steps at most when it began its last
-// piece, which cost 6 A at most. So none has taken 10 T, and a tenth of a share is enough.
+// shares.stet says why that's fair.
 import ./adjacency { Graph, are_below }
 import ./budget { Budget, OutOfBudget, Steps }
 import ./job { Job }
+import ./shares
 
 // The jobs of one cluster have one allowance between them.
 pub fn take_turns(edit jobs: List<Job>, edit budget: Budget, whole: ProofOnly<Graph>)
@@ -33,7 +31,7 @@ pub fn take_turns(edit jobs: List<Job>, edit budget: Budget, whole: ProofOnly<Gr
     invariant allowance < Int.max_value() or waiting.is_empty()
     decreases Int.max_value() - allowance
 
-    allowance = allowance.saturating_add(1 + allowance / 4)
+    allowance = shares.next_allowance(allowance)
     var passed_over = List<Size>(), served = List<Size>()
     for done, at in waiting {
       invariant are_same_jobs(jobs, old jobs) and every job in jobs { job.is_in_hand() }
