@@ -112,6 +112,11 @@ fn Work.has_finished_guess(self) -> Bool { @guess is some(guess) and guess.is_fi
 
 // The guess starts from the plan that the search has by then.
 fn Work.advance_guess(edit self, edit budget: Budget) -> List<Place>? fails OutOfBudget {
+  proved require @is_sound(), not @has_finished_guess()
+  claim budget.follows(old budget, @graph.one_pass()) and if fails { budget.is_exceeded() }
+  claim if succeeds { @is_sound() }
+  claim if succeeds and result is some(places) { @graph.allows(places) }
+
   if @guess is none { @guess = Guess(@search.best.places) }
   edit guess = @guess else never
   guess.advance(@graph, edit budget)

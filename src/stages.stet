@@ -34,7 +34,7 @@ pub fn minimize(take graph: Graph, pins: [(Int, Side)], edit budget: Budget) -> 
   spec unforced = graph
 
   // 3. Leave out the links. An edge has become one if all of its loops had a forced node.
-  unforced_clusters = if has_forced { Clusters(graph) } else { clusters }
+  unforced_clusters: read Clusters = if has_forced { Clusters(graph) } else { clusters }
   graph.keep_edges_within(unforced_clusters.numbers)
 
   // 4. Make a job for each part, which gives it a first plan.
