@@ -1,6 +1,6 @@
 import random
-import ../tests/model
-import ../tests/shapes
+import ../tests/helpers/model
+import ../tests/helpers/shapes
 
 fn expect_same_as_model(size: Size, edges: [(Int, Int)]) {
   numbers = Clusters(Graph(size, edges)).numbers

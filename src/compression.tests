@@ -1,8 +1,8 @@
 import random
 import ./adjacency { Graph }
 import ./greedy
-import ../tests/model
-import ../tests/shapes
+import ../tests/helpers/model
+import ../tests/helpers/shapes
 
 test "a round gets the model's answer even if waiting branches drop every flow" (seed: u32) {
   var rng = random.new(seed)

@@ -1,5 +1,5 @@
 import random
-import ../tests/shapes
+import ../tests/helpers/shapes
 
 fn minimum_cut(graph: Graph, region: Region, edit flow: Flow) -> List<Node> {
   var finder = PathFinder(graph), budget = Budget(1_000_000)

@@ -1,6 +1,6 @@
 import random
-import ../tests/model
-import ../tests/shapes
+import ../tests/helpers/model
+import ../tests/helpers/shapes
 
 test "two triangles lose the node that they share, unless it's protected" {
   bow_tie = [(0, 1), (1, 2), (2, 0), (0, 3), (3, 4), (4, 0)]

@@ -1,6 +1,6 @@
 import random
 import ./shares
-import ../tests/shapes
+import ../tests/helpers/shapes
 
 // shares.stet relies on both of these.
 fn expect_small_pieces(take graph: Graph) {

@@ -1,7 +1,7 @@
 // A guess can find the better plan first, so these tests run the search alone.
 import random
-import ../tests/model
-import ../tests/shapes
+import ../tests/helpers/model
+import ../tests/helpers/shapes
 
 fn Search.aside_count(self) -> Int { @best.places.count(place => place == :aside) }
 

@@ -8,7 +8,7 @@ most=275
 
 # Sets size and work for a split and a plan.
 measure() {
-  report=$(stet eval tests/work.tests --cost "place_groups($1)")
+  report=$(stet eval tests/helpers/workloads.tests --cost "place_groups($1)")
   size=$(echo "$report" | sed -n 's/.* => \([0-9][0-9]*\)$/\1/p')
   work=$(echo "$report" | sed -n 's/.*: \([0-9][0-9]*\) units of work.*/\1/p')
   [ -n "$size" ] && [ -n "$work" ] || { echo "$1: couldn't be measured"; exit 1; }

@@ -9,7 +9,7 @@ most=350
 status=0
 for linkage in chain star path closed_chain; do
   for count in 100 100000; do
-    set -- $(stet eval tests/work.tests --cost "make_first_plan(:$linkage, $count)" |
+    set -- $(stet eval tests/helpers/workloads.tests --cost "make_first_plan(:$linkage, $count)" |
       sed -n -e 's/.* => \([0-9][0-9]*\)$/\1/p' -e 's/.*: \([0-9][0-9]*\) units of work.*/\1/p')
     [ $# -eq 2 ] || { echo "$linkage of $count: couldn't be measured"; exit 1; }
 

@@ -13,8 +13,8 @@ for call in steps_taken steps_without_guess; do
     most=300
     [ "$shape" != protected_corridor ] || most=400
 
-    size=$(stet eval tests/work.tests "one_pass(:$shape)" | sed -n 's/.* => \([0-9][0-9]*\)$/\1/p')
-    bytes=$(stet eval tests/work.tests --cost "$call(:$shape, 5_000_000)" |
+    size=$(stet eval tests/helpers/workloads.tests "one_pass(:$shape)" | sed -n 's/.* => \([0-9][0-9]*\)$/\1/p')
+    bytes=$(stet eval tests/helpers/workloads.tests --cost "$call(:$shape, 5_000_000)" |
       sed -n 's/.* \([0-9][0-9]*\) bytes of heap.*/\1/p')
     [ -n "$size" ] && [ -n "$bytes" ] || { echo "$shape: couldn't be measured"; exit 1; }
 

@@ -4,7 +4,7 @@ set -eu
 
 # Sets size, steps, work and bytes for a call.
 measure() {
-  report=$(stet eval tests/work.tests --cost "$1")
+  report=$(stet eval tests/helpers/workloads.tests --cost "$1")
   size=$(echo "$report" | sed -n 's/.* => (\([0-9]*\), [0-9]*)$/\1/p')
   steps=$(echo "$report" | sed -n 's/.* => ([0-9]*, \([0-9]*\))$/\1/p')
   work=$(echo "$report" | sed -n 's/.*: \([0-9][0-9]*\) units of work.*/\1/p')

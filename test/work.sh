@@ -10,7 +10,7 @@ most=50
 
 # Prints a call's steps and then its work.
 measure() {
-  stet eval tests/work.tests --cost "$call(:$1, $2)" |
+  stet eval tests/helpers/workloads.tests --cost "$call(:$1, $2)" |
     sed -n -e 's/.* => \([0-9][0-9]*\)$/\1/p' -e 's/.*: \([0-9][0-9]*\) units of work.*/\1/p'
 }
 

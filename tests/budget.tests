@@ -1,6 +1,6 @@
 import random
 import twosides { Plan, Side, set_aside, set_aside_with }
-import ./shapes
+import ./helpers/shapes
 
 // Tries budgets from none up to nearly all that the search needs.
 fn expect_little_overrun(size: Size, edges: [(Int, Int)], protected: [Int]) {

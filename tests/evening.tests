@@ -2,8 +2,8 @@ import random
 import twosides {
   Place, Plan, Side, UnknownNode, default_budget, set_aside, set_aside_with, split, split_with,
 }
-import ./boards { Board }
-import ./shapes
+import ./helpers/boards { Board }
+import ./helpers/shapes
 
 test "lone nodes are turned from the first, until that brings the totals no closer" {
   expect split(5, [], even: true) == :sides([:right, :right, :left, :left, :left])

@@ -2,9 +2,9 @@
 import random
 import twosides { Plan, Side, default_budget, set_aside }
 import twosides/named
-import ./boards { Board }
-import ./set_aside_with { outcome_of, smallest_plan, sound_plan }
-import ./shapes
+import ./helpers/boards { Board }
+import ./helpers/plans { outcome_of, smallest_plan, sound_plan }
+import ./helpers/shapes
 
 fn self_edges(count: Size) -> shapes.Edges { List.filled_by(count, node => (Int(node), Int(node))) }
 

@@ -3,9 +3,9 @@
 import random
 import twosides { Side }
 import twosides/named
-import ./boards { Board }
-import ./set_aside_with { sound_plan }
-import ./shapes
+import ./helpers/boards { Board }
+import ./helpers/plans { sound_plan }
+import ./helpers/shapes
 
 fn crossed_grid() -> Board {
   wrong = List.filled_by(20, at => (37 * at, 9_999 - 37 * at))

@@ -2,9 +2,9 @@
 import random
 import twosides { Plan, default_budget, set_aside }
 import twosides/named
-import ./model
-import ./set_aside as plans { expect_sound }
-import ./shapes
+import ./helpers/model
+import ./set_aside as plain { expect_sound }
+import ./helpers/shapes
 
 test "a chain of nine groups loses two nodes of each, by number or by name" {
   edges = shapes.chain_of_groups(9)

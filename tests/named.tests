@@ -3,9 +3,9 @@ import twosides
 import twosides/named {
   Chain, Conflict, Loop, Plan, Sides, UnknownName, set_aside, set_aside_with, split, split_with,
 }
-import ./boards
-import ./model
-import ./shapes
+import ./helpers/boards
+import ./helpers/model
+import ./helpers/shapes
 
 const jobs: List<Text> = ["weld", "paint", "sand", "sweep", "weld"]
 const clashes: List<(Text, Text)> = [("weld", "paint"), ("paint", "sand"), ("sand", "weld")]

@@ -2,9 +2,9 @@
 // pin.
 import random
 import twosides { Place, Side }
-import ./boards { Board }
-import ./set_aside_with { outcome_of, smallest_plan, sound_plan }
-import ./shapes
+import ./helpers/boards { Board }
+import ./helpers/plans { outcome_of, smallest_plan, sound_plan }
+import ./helpers/shapes
 
 test "a pin settles a chain of protected links, and a second can make it impossible" {
   ends: List<Int> = [3, 4, 7, 8, 11, 12, 15, 16, 19, 20, 23, 24, 27, 28, 31, 32]

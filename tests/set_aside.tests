@@ -1,7 +1,7 @@
 import random
 import twosides { Plan, UnknownNode, set_aside }
-import ./model
-import ./shapes
+import ./helpers/model
+import ./helpers/shapes
 
 const bow_tie = [(0, 1), (1, 2), (2, 0), (0, 3), (3, 4), (4, 0)]
 

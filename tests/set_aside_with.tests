@@ -1,31 +1,8 @@
 import random
-import twosides {
-  Chain, Loop, OutcomeWith, Plan, UnknownNode, default_budget, set_aside, set_aside_with,
-}
-import ./boards { Board }
-import ./shapes
-
-pub fn outcome_of(board: Board, budget: Size = default_budget) -> OutcomeWith {
-  set_aside_with(board.size, board.edges, board.together, board.pins, board.protected, budget)
-}
-
-// Checks all that can be checked without knowing the best plan.
-pub fn sound_plan(board: Board, budget: Size = default_budget) -> Plan {
-  outcome = outcome_of(board, budget)
-  :smallest(plan) | :out_of_budget(plan) = outcome else panic("expected a plan")
-  expect plan.places.size == board.size and board.allows(plan.places)
-  expect plan.aside
-    == List<Size>.filled_by(board.size, node => node).filter(node => plan.places[node] == :aside)
-  expect (outcome is :smallest(_)) == (plan.steps <= budget)
-  expect plan.steps <= budget + board.one_pass()
-  plan
-}
-
-pub fn smallest_plan(board: Board, budget: Size = default_budget) -> Plan {
-  plan = sound_plan(board, budget)
-  expect plan.steps <= budget and plan.at_least == plan.aside.size
-  plan
-}
+import twosides { Chain, Loop, UnknownNode, default_budget, set_aside, set_aside_with }
+import ./helpers/boards { Board }
+import ./helpers/plans { outcome_of, smallest_plan, sound_plan }
+import ./helpers/shapes
 
 test "pins and pairs need no budget if nothing has to be set aside" {
   board = Board { size: 5, edges: [(0, 1), (3, 4)], together: [(1, 2)], pins: [(2, :left)] }

@@ -1,9 +1,9 @@
 // A cluster's share is the budget divided by the number of clusters that need a node set aside.
 import random
 import twosides { Side }
-import ./boards { Board }
-import ./set_aside_with { smallest_plan, sound_plan }
-import ./shapes
+import ./helpers/boards { Board }
+import ./helpers/plans { smallest_plan, sound_plan }
+import ./helpers/shapes
 
 test "a small tangle doesn't spoil the plan for a grid beside it" {
   set_time_limit(120s)

@@ -1,7 +1,7 @@
 import random
 import twosides { UnknownNode, split }
-import ./model
-import ./shapes
+import ./helpers/model
+import ./helpers/shapes
 
 expect split(0, []) == :sides([])
 expect split(2, []) == :sides([:left, :left])

@@ -1,8 +1,8 @@
 import random
 import twosides { Chain, Loop, Place, Side, UnknownNode, split_with }
-import ./boards { Board }
-import ./model
-import ./shapes
+import ./helpers/boards { Board }
+import ./helpers/model
+import ./helpers/shapes
 
 expect split_with(0, []) == :sides([])
 expect split_with(3, [(0, 1)], together: [(2, 1), (1, 2)]) == :sides([:left, :right, :right])

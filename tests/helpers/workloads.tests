@@ -2,11 +2,11 @@
 // of the search.
 import random
 import twosides { Side, set_aside }
-import ../src/adjacency { Graph }
-import ../src/budget as budgets { Budget, OutOfBudget }
-import ../src/search as searches { Search }
+import ../../src/adjacency { Graph }
+import ../../src/budget as budgets { Budget, OutOfBudget }
+import ../../src/search as searches { Search }
 import ./boards { Board }
-import ./set_aside_with { outcome_of }
+import ./plans { outcome_of }
 import ./shapes
 
 type Shape =
