@@ -59,21 +59,6 @@ test "a random board with 300 wrong edges loses 450 nodes at most" {
   expect sound_plan(crossed_random_board()).aside.size <= 450
 }
 
-// The same board, with its nodes and edges in another order.
-fn shuffled(edit rng: random.Rng, board: Board) -> Board {
-  var numbers = List.filled_by(board.size, node => Int(node))
-  rng.shuffle(edit numbers)
-  var edges = board.edges.map(((a, b)) => (numbers[a], numbers[b]))
-  rng.shuffle(edit edges)
-  Board {
-    size: board.size,
-    edges,
-    together: board.together.map(((a, b)) => (numbers[a], numbers[b])),
-    pins: board.pins.map(((node, side)) => (numbers[node], side)),
-    protected: board.protected.map(node => numbers[node]),
-  }
-}
-
 // A grid or a random board, whose even nodes go on the left. Each wrong edge leads from an even
 // node in the first half, which may be protected, to one in the second.
 fn board_with_wrong_edges(edit rng: random.Rng, wrong_count: Size) -> Board {
@@ -99,7 +84,7 @@ fn board_with_wrong_edges(edit rng: random.Rng, wrong_count: Size) -> Board {
     if rng.chance(0.5) { board.together.push((node, 2 * rng.below(half) + node % 2)) }
   }
 
-  shuffled(edit rng, board)
+  board.shuffled(edit rng)
 }
 
 test "a board loses half as many again as its wrong edges at most, in any order" (seed: u32) {
@@ -120,7 +105,7 @@ test "the three large boards do as well in other orders" {
   ] {
     // The default budget is more than this, and so does no worse.
     for _ in 0..2 {
-      expect sound_plan(shuffled(edit rng, board), 300 * board.one_pass()).aside.size <= most
+      expect sound_plan(board.shuffled(edit rng), 300 * board.one_pass()).aside.size <= most
     }
   }
 }

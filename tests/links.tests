@@ -1,9 +1,11 @@
 // A link is an edge that's on no loop, and clusters are the connected pieces without the links.
+// These boards go through `set_aside`, and those in pinned_links.tests through `set_aside_with`.
 import random
 import twosides { Plan, default_budget, set_aside }
 import twosides/named
+import ./helpers/boards { Board }
 import ./helpers/model
-import ./set_aside as plain { expect_sound }
+import ./helpers/plans { smallest_plan, sound_plan }
 import ./helpers/shapes
 
 test "a chain of nine groups loses two nodes of each, by number or by name" {
@@ -16,52 +18,39 @@ test "a chain of nine groups loses two nodes of each, by number or by name" {
     and by_name.aside.size == 18
 }
 
-data Board { size: Size, edges: shapes.Edges, protected: List<Int> = [] }
-
-fn Board.sound_plan(self, budget: Size = default_budget) -> Plan {
-  :smallest(plan) | :out_of_budget(plan) =
-    set_aside(@size, @edges, @protected, budget) else panic("expected a plan")
-  expect_sound(@size, @edges, @protected, plan)
-  plan
-}
-
-fn Board.smallest_plan(self, budget: Size = default_budget) -> Plan {
-  :smallest(plan) = set_aside(@size, @edges, @protected, budget) else panic("expected :smallest")
-  expect_sound(@size, @edges, @protected, plan)
-  plan
-}
-
 test "a chain of 100,000 groups finishes" {
   set_time_limit(120s)
   board = Board { size: 400_000, edges: shapes.chain_of_groups(100_000) }
-  expect board.smallest_plan().aside.size == 200_000
+  expect smallest_plan(board, call: :set_aside).aside.size == 200_000
 }
 
 test "a pair that's listed in both directions is still a link" {
   edges = shapes.chain_of_groups(9)
   board = Board { size: 36, edges: edges + edges.map(((a, b)) => (b, a)) }
-  expect board.smallest_plan(budget: 100_000).aside.size == 18
+  expect smallest_plan(board, budget: 100_000, call: :set_aside).aside.size == 18
 }
 
 test "both ends of every link may be protected" {
   ends: List<Int> = [3, 4, 7, 8, 11, 12, 15, 16, 19, 20, 23, 24, 27, 28, 31, 32]
   board = Board { size: 36, edges: shapes.chain_of_groups(9), protected: ends }
-  plan = board.smallest_plan(budget: 100_000)
+  plan = smallest_plan(board, budget: 100_000, call: :set_aside)
   expect plan.aside.size == 18
   expect plan.aside[2..16] == [5, 6, 9, 10, 13, 14, 17, 18, 21, 22, 25, 26, 29, 30]
   for at in 1..ends.size { expect plan.places[ends[at - 1]] != plan.places[ends[at]] }
 }
 
 test "a node with links to 1,000 groups has a side" {
-  plan = Board { size: 4_001, edges: shapes.star_of_groups(1_000) }.smallest_plan()
+  board = Board { size: 4_001, edges: shapes.star_of_groups(1_000) }
+  plan = smallest_plan(board, call: :set_aside)
   expect plan.aside.size == 2_000 and plan.places[4_000] != :aside
 }
 
 test "links stop being links when an edge closes a loop through them" {
   var edges: shapes.Edges = [(2, 4), (6, 8)]
   for first in [0, 4, 8] { edges.append(shapes.shifted(shapes.ring(4), first)) }
-  expect Board { size: 12, edges }.smallest_plan(budget: 0).aside.is_empty()
-  expect Board { size: 12, edges: edges + [(10, 0)] }.smallest_plan().aside.size == 1
+  expect smallest_plan(Board { size: 12, edges }, budget: 0, call: :set_aside).aside.is_empty()
+  closed = Board { size: 12, edges: edges + [(10, 0)] }
+  expect smallest_plan(closed, call: :set_aside).aside.size == 1
 }
 
 test "a hard cluster doesn't use up the budget of the easy ones, wherever it's numbered" {
@@ -69,7 +58,7 @@ test "a hard cluster doesn't use up the budget of the easy ones, wherever it's n
   edges.append(shapes.shifted(shapes.clique(300), 4_000))
   (is_backward, budget) = each((false, default_budget), (true, 200_000))
   if is_backward { edges = edges.map(((a, b)) => (4_299 - a, 4_299 - b)) }
-  plan = Board { size: 4_300, edges }.sound_plan(budget)
+  plan = sound_plan(Board { size: 4_300, edges }, budget, call: :set_aside)
   expect plan.aside.size == 2_298 and plan.at_least >= 2_000
 }
 
@@ -93,35 +82,15 @@ fn linked_pieces(edit rng: random.Rng) -> Board {
   }
 
   protected.retain(node => not edges.has((node, node)))
-  var numbers = List.filled_by(size, node => Int(node))
-  rng.shuffle(edit numbers)
-  rng.shuffle(edit edges)
-  Board {
-    size,
-    edges: edges.map(((a, b)) => (numbers[a], numbers[b])),
-    protected: protected.map(node => numbers[node]),
-  }
-}
-
-// Each cluster as a board of its own, with its nodes in the same order.
-fn Board.clusters(self) -> List<Board> {
-  edges = model.without_links(@edges)
-  model.first_of_each_part(@size, edges).map(first => {
-    nodes = model.reached_from(first, edges).keys().sorted()
-    Board {
-      size: nodes.size,
-      edges: edges.filter_map(((a, b)) => (Int(try nodes.find(a)), Int(try nodes.find(b)))),
-      protected: @protected.filter_map(node => Int(try nodes.find(node))),
-    }
-  })
+  Board { size, edges, protected }.shuffled(edit rng)
 }
 
 test "a graph takes the steps that its clusters take alone" (seed: u32) {
   var rng = random.new(seed)
   board = linked_pieces(edit rng)
-  alone = board.clusters().map(cluster => cluster.sound_plan())
+  alone = board.clusters().map(cluster => sound_plan(cluster, call: :set_aside))
   steps = alone.sum(plan => plan.steps)
-  whole = board.sound_plan(budget: steps)
+  whole = sound_plan(board, budget: steps, call: :set_aside)
   expect whole.steps == steps
   expect whole.aside.size == whole.at_least == alone.sum(plan => plan.aside.size)
 }
@@ -130,10 +99,10 @@ test "at any budget, links change nothing but the sides" (seed: u32) {
   var rng = random.new(seed)
   board = linked_pieces(edit rng)
   unlinked = Board { ..board, edges: model.without_links(board.edges) }
-  steps = unlinked.sound_plan().steps
+  steps = sound_plan(unlinked, call: :set_aside).steps
   for tenths in 0..=10 {
     budget = steps * tenths / 10
-    plan = board.sound_plan(budget)
-    expect plan == Plan { ..unlinked.sound_plan(budget), places: plan.places }
+    plan = sound_plan(board, budget, call: :set_aside)
+    expect plan == Plan { ..sound_plan(unlinked, budget, call: :set_aside), places: plan.places }
   }
 }

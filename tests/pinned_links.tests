@@ -66,13 +66,9 @@ fn joined_boards(edit rng: random.Rng) -> Board {
   var whole = Board { size: 0 }
   for _ in 0..=rng.below(8) {
     (offset, width) = (whole.size, 1 + rng.below(5))
-    piece = boards.random_board(edit rng, width)
-    whole.edges.append(shapes.shifted(piece.edges, offset))
-    whole.together.append(shapes.shifted(piece.together, offset))
-    if rng.chance(0.3) {
-      whole.pins.append(piece.pins.map(((node, side)) => (offset + node, side)))
-    }
-
+    var piece = boards.random_board(edit rng, width)
+    if not rng.chance(0.3) { piece.pins.clear() }
+    whole = whole.beside(piece)
     if offset > 0 and rng.chance(0.8) {
       (a, b) = (rng.below(offset), offset + rng.below(width))
       edit ties = if rng.chance(0.5) { whole.edges } else { whole.together }
@@ -80,8 +76,6 @@ fn joined_boards(edit rng: random.Rng) -> Board {
         ties.push(if rng.chance(0.5) { (a, b) } else { (b, a) })
       }
     }
-
-    whole.size += width
   }
 
   whole

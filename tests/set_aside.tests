@@ -1,5 +1,6 @@
 import random
 import twosides { Plan, UnknownNode, set_aside }
+import ./helpers/boards { Board }
 import ./helpers/model
 import ./helpers/shapes
 
@@ -28,19 +29,11 @@ test "only a graph with an odd loop needs any budget" {
   expect set_aside(7, shapes.ring(7), budget: Int.max_value()) is :smallest(_)
 }
 
-pub fn expect_sound(size: Size, edges: [(Int, Int)], protected: [Int], plan: Plan) {
-  expect plan.places.size == size
-  expect edges.all(((a, b)) => plan.places[a] == :aside or plan.places[a] != plan.places[b])
-  expect protected.all(node => plan.places[node] != :aside)
-  expect plan.aside
-    == List<Size>.filled_by(size, node => node).filter(node => plan.places[node] == :aside)
-}
-
 fn expect_same_as_model(size: Size, edges: [(Int, Int)], protected: [Int]) {
   outcome = set_aside(size, edges, protected)
   if model.fewest_aside(size, edges, protected) is some(fewest) {
     :smallest(plan) = outcome else panic("expected :smallest")
-    expect_sound(size, edges, protected, plan)
+    Board { size, edges, protected }.expect_sound(plan)
     expect plan.aside.size == fewest and plan.at_least == fewest
   } else {
     :impossible(nodes) = outcome else panic("expected :impossible")
@@ -71,7 +64,7 @@ test "a short budget gives a sound plan, and more never gives a worse one" (seed
   for tenths in 0..=10 {
     :out_of_budget(plan) = set_aside(14, edges, [0], (best.steps - 1) * tenths / 10)
       else panic("expected :out_of_budget")
-    expect_sound(14, edges, [0], plan)
+    Board { size: 14, edges, protected: [0] }.expect_sound(plan)
     expect plan.at_least <= best.aside.size <= plan.aside.size <= previous_count
     previous_count = plan.aside.size
   }
@@ -138,7 +131,7 @@ test "a better plan is found when most waiting branches have dropped their flows
   (size, edges) = shapes.chain_with_hubs(50, length, leaves)
   expect set_aside(size, edges, budget: 0) is :out_of_budget(first) and first.aside.size == 52
   :smallest(plan) = set_aside(size, edges) else panic("expected :smallest")
-  expect_sound(size, edges, [], plan)
+  Board { size, edges }.expect_sound(plan)
   expect plan.aside.size == 51
 }
 
@@ -180,7 +173,7 @@ test "numbering a larger graph backward doesn't change how many are set aside" (
     set_aside(40, edges.map(((a, b)) => (39 - a, 39 - b)), protected.map(node => 39 - node))
   match set_aside(40, edges, protected) {
     :smallest(plan) => {
-      expect_sound(40, edges, protected, plan)
+      Board { size: 40, edges, protected }.expect_sound(plan)
       expect backward is :smallest(other) and other.aside.size == plan.aside.size
     }
     :impossible(_) => expect backward is :impossible(_)

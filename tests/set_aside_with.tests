@@ -122,15 +122,8 @@ test "boards whose first plan is too large get the model's answer" {
 test "with no pins or pairs, the answer is that of set_aside" (seed: u32) {
   var rng = random.new(seed)
   (edges, protected) = (shapes.random_edges(edit rng, 14, 30), shapes.random_nodes(edit rng, 14, 6))
+  board = Board { size: 14, edges, protected }
   for budget in [0, 300, 1_000, default_budget] {
-    outcome = set_aside_with(14, edges, [], [], protected, budget)
-    expect outcome == match set_aside(14, edges, protected, budget) {
-      :smallest(plan) => :smallest(plan)
-      :out_of_budget(plan) => :out_of_budget(plan)
-      :impossible(nodes) => :impossible(:odd_loop(Loop {
-        nodes: nodes.map(node => Int(node)),
-        ties: nodes.map(_ => twosides.Tie.edge),
-      }))
-    }
+    expect outcome_of(board, budget, :set_aside_with) == outcome_of(board, budget, :set_aside)
   }
 }

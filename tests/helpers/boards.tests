@@ -1,7 +1,7 @@
 // A graph with all of its demands, and slow, obvious checks of its answers. They're written from
 // README.md's words, and call nothing in the package.
 import random
-import twosides { Conflict, Place, Side, Tie }
+import twosides { Conflict, Place, Plan, Side, Tie }
 import ./model
 import ./shapes { Edges }
 
@@ -23,15 +23,44 @@ pub fn random_board(edit rng: random.Rng, size: Size) -> Board {
   Board { size, edges, together, pins }
 }
 
+// A board of `size` nodes, in which each node has its new number. One that has none is left out,
+// along with its demands.
+fn Board.renumbered(self, size: Size, number_of: fn(Int) -> Int?) -> Board {
+  Board {
+    size,
+    edges: @edges.filter_map(((a, b)) => (try number_of(a), try number_of(b))),
+    together: @together.filter_map(((a, b)) => (try number_of(a), try number_of(b))),
+    pins: @pins.filter_map(((node, side)) => (try number_of(node), side)),
+    protected: @protected.filter_map(node => number_of(node)),
+  }
+}
+
 // Both boards in one, with the other's nodes numbered last.
 pub fn Board.beside(self, other: Board) -> Board {
+  moved = other.renumbered(@size + other.size, node => @size + node)
   Board {
-    size: @size + other.size,
-    edges: @edges + shapes.shifted(other.edges, @size),
-    together: @together + shapes.shifted(other.together, @size),
-    pins: @pins + other.pins.map(((node, side)) => (@size + node, side)),
-    protected: @protected + other.protected.map(node => @size + node),
+    size: moved.size,
+    edges: @edges + moved.edges,
+    together: @together + moved.together,
+    pins: @pins + moved.pins,
+    protected: @protected + moved.protected,
   }
+}
+
+// The same board, with its nodes and edges in another order.
+pub fn Board.shuffled(self, edit rng: random.Rng) -> Board {
+  var numbers = List.filled_by(@size, node => Int(node))
+  rng.shuffle(edit numbers)
+  var board = @renumbered(@size, node => numbers[node])
+  rng.shuffle(edit board.edges)
+  board
+}
+
+// The plan places every node, breaks no demand, and lists just the nodes that it sets aside.
+pub fn Board.expect_sound(self, plan: Plan) {
+  expect plan.places.size == @size and @allows(plan.places)
+  expect plan.aside
+    == List<Size>.filled_by(@size, node => node).filter(node => plan.places[node] == :aside)
 }
 
 // Whether these places for the first few nodes break no demand.
@@ -104,18 +133,18 @@ pub fn Board.one_pass(self) -> Int {
   @size + 2 * @edges.size + 5 * @together.size + 6 * @pins.size
 }
 
-// Each cluster's edges, pairs and pins, on a board of their own.
+// Each cluster as a board of its own, with its nodes in the same order.
 pub fn Board.clusters(self) -> List<Board> {
-  edges = @edges.filter(((a, b)) => not @is_link(a, b))
-  together = @together.filter(((a, b)) => not @is_link(a, b))
-  model.first_of_each_part(@size, edges + together).map(first => {
-    nodes = model.reached_from(first, edges + together)
-    Board {
-      ..self,
-      edges: edges.filter(edge => nodes.has(edge.0)),
-      together: together.filter(pair => nodes.has(pair.0)),
-      pins: @pins.filter(pin => nodes.has(pin.0)),
-    }
+  unlinked = Board {
+    ..self,
+    edges: @edges.filter(((a, b)) => not @is_link(a, b)),
+    together: @together.filter(((a, b)) => not @is_link(a, b)),
+  }
+
+  ties = unlinked.edges + unlinked.together
+  model.first_of_each_part(@size, ties).map(first => {
+    nodes = model.reached_from(first, ties).keys().sorted()
+    unlinked.renumbered(nodes.size, node => Int(try nodes.find(node)))
   })
 }
 
