@@ -22,7 +22,7 @@ hold() {
 }
 
 status=0
-for pinning in separate_groups paired_groups pinned_path; do
+for pinning in separate_cliques paired_cliques pinned_path; do
   for count in 20000 200; do
     measure "split_pinned(:$pinning, $count)"
     hold "$pinning of $count, work to split" "$work" "$size" 350

@@ -91,7 +91,7 @@ test "a graph with no odd loop needs no budget, whatever is protected" (seed: u3
 }
 
 test "a chain of nine cliques takes just 1,485 steps, with a pin at one end or without" {
-  edges = shapes.chain_of_groups(9)
+  edges = shapes.chain_of_cliques(9)
   expect set_aside(36, edges, budget: 1_485) is :smallest(best) and best.aside.size == 18
   expect set_aside(36, edges, budget: 1_484) is :out_of_budget(short) and short.aside.size == 18
 

@@ -57,7 +57,7 @@ test "the neighbors of a forced node are evened separately, by name and with no 
 test "pinned pieces count as one part when only a forced node joins them" {
   set_time_limit(120s)
   pins = List.filled_by(36, node => (Int(node), Side.left))
-  apart = Board { size: 36, edges: shapes.groups(9), pins }
+  apart = Board { size: 36, edges: shapes.separate_cliques(9), pins }
   expect smallest_plan(apart).steps == 5_922
 
   spokes = List.filled_by(9, clique => (36, 4 * clique))
@@ -84,7 +84,7 @@ fn with_forced(edit rng: random.Rng, take board: Board, count: Size) -> Board {
 }
 
 test "forced nodes add a pass at most to the steps, whatever they join" (seed: u32) {
-  var rng = random.new(seed), rest = Board { size: 36, edges: shapes.chain_of_groups(9) }
+  var rng = random.new(seed), rest = Board { size: 36, edges: shapes.chain_of_cliques(9) }
   for _ in 0..rng.below(4) { rest = rest.beside(boards.random_board(edit rng, 8)) }
 
   // With more pins, two pieces could each hold several, and README.md gives that limit.

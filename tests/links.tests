@@ -8,8 +8,8 @@ import ./helpers/model
 import ./helpers/plans { smallest_plan, sound_plan }
 import ./helpers/shapes
 
-test "a chain of nine groups loses two nodes of each, by number or by name" {
-  edges = shapes.chain_of_groups(9)
+test "a chain of nine cliques loses two nodes of each, by number or by name" {
+  edges = shapes.chain_of_cliques(9)
   expect set_aside(36, edges, budget: 100_000) is :smallest(plan) and plan.aside.size == 18
 
   names = List.filled_by(36, node => "part {node}")
@@ -18,29 +18,29 @@ test "a chain of nine groups loses two nodes of each, by number or by name" {
     and by_name.aside.size == 18
 }
 
-test "a chain of 100,000 groups finishes" {
+test "a chain of 100,000 cliques finishes" {
   set_time_limit(120s)
-  board = Board { size: 400_000, edges: shapes.chain_of_groups(100_000) }
+  board = Board { size: 400_000, edges: shapes.chain_of_cliques(100_000) }
   expect smallest_plan(board, call: :set_aside).aside.size == 200_000
 }
 
 test "a pair that's listed in both directions is still a link" {
-  edges = shapes.chain_of_groups(9)
+  edges = shapes.chain_of_cliques(9)
   board = Board { size: 36, edges: edges + edges.map(((a, b)) => (b, a)) }
   expect smallest_plan(board, budget: 100_000, call: :set_aside).aside.size == 18
 }
 
 test "both ends of every link may be protected" {
   ends: List<Int> = [3, 4, 7, 8, 11, 12, 15, 16, 19, 20, 23, 24, 27, 28, 31, 32]
-  board = Board { size: 36, edges: shapes.chain_of_groups(9), protected: ends }
+  board = Board { size: 36, edges: shapes.chain_of_cliques(9), protected: ends }
   plan = smallest_plan(board, budget: 100_000, call: :set_aside)
   expect plan.aside.size == 18
   expect plan.aside[2..16] == [5, 6, 9, 10, 13, 14, 17, 18, 21, 22, 25, 26, 29, 30]
   for at in 1..ends.size { expect plan.places[ends[at - 1]] != plan.places[ends[at]] }
 }
 
-test "a node with links to 1,000 groups has a side" {
-  board = Board { size: 4_001, edges: shapes.star_of_groups(1_000) }
+test "a node with links to 1,000 cliques has a side" {
+  board = Board { size: 4_001, edges: shapes.star_of_cliques(1_000) }
   plan = smallest_plan(board, call: :set_aside)
   expect plan.aside.size == 2_000 and plan.places[4_000] != :aside
 }
@@ -54,7 +54,7 @@ test "links stop being links when an edge closes a loop through them" {
 }
 
 test "a hard cluster doesn't use up the budget of the easy ones, wherever it's numbered" {
-  var edges = shapes.chain_of_groups(1_000) + [(3_999, 4_000)]
+  var edges = shapes.chain_of_cliques(1_000) + [(3_999, 4_000)]
   edges.append(shapes.shifted(shapes.clique(300), 4_000))
   (is_backward, budget) = each((false, default_budget), (true, 200_000))
   if is_backward { edges = edges.map(((a, b)) => (4_299 - a, 4_299 - b)) }

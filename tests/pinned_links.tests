@@ -10,7 +10,7 @@ test "a pin settles a chain of protected links, and a second can make it impossi
   ends: List<Int> = [3, 4, 7, 8, 11, 12, 15, 16, 19, 20, 23, 24, 27, 28, 31, 32]
   var board = Board {
     size: 36,
-    edges: shapes.chain_of_groups(9),
+    edges: shapes.chain_of_cliques(9),
     pins: [(3, :right)],
     protected: ends,
   }
@@ -27,24 +27,24 @@ test "a pin settles a chain of protected links, and a second can make it impossi
   expect conflict is :chain(chain) and chain.nodes.sorted() == ends
 }
 
-test "pins in 50,000 separate groups don't multiply the work" {
+test "pins in 50,000 separate cliques don't multiply the work" {
   set_time_limit(120s)
   pins = List.filled_by(200_000, node => (Int(node), Side.left))
-  board = Board { size: 200_000, edges: shapes.groups(50_000), pins }
+  board = Board { size: 200_000, edges: shapes.separate_cliques(50_000), pins }
   expect smallest_plan(board).aside.size == 150_000
 }
 
-test "pairs that link 50,000 groups don't multiply the work" {
+test "pairs that link 50,000 cliques don't multiply the work" {
   set_time_limit(120s)
-  (edges, together) = (shapes.groups(50_000), shapes.links_of_groups(50_000))
+  (edges, together) = (shapes.separate_cliques(50_000), shapes.links_of_cliques(50_000))
   board = Board { size: 200_000, edges, together, pins: [(0, :right)] }
   expect smallest_plan(board).aside.size == 100_000
 }
 
 test "a pair that's listed again, in either direction, is still a link" {
-  pairs = shapes.links_of_groups(30)
+  pairs = shapes.links_of_cliques(30)
   together = pairs + each(pairs, pairs.map(((a, b)) => (b, a)))
-  board = Board { size: 120, edges: shapes.groups(30), together }
+  board = Board { size: 120, edges: shapes.separate_cliques(30), together }
   expect smallest_plan(board, budget: 100_000).aside.size == 60
 }
 

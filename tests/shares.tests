@@ -29,7 +29,7 @@ fn easy_cluster(edit rng: random.Rng) -> Board {
     2 => Board { size: 49, edges: shapes.grid(7) + [(0, 48)] }
     3 => Board {
       size: count,
-      edges: shapes.ring(count)[1..],
+      edges: shapes.path(count),
       pins: List.filled_by(count, node => (Int(node), Side.left)),
     }
 
@@ -82,7 +82,7 @@ test "what one cluster doesn't need is there for the others" (seed: u32) {
   var rng = random.new(seed), board = Board { size: 0 }, steps: Size = 0
   for _ in 0..=rng.below(5) {
     cluster = if rng.chance(0.3) {
-      Board { size: 12, edges: shapes.chain_of_groups(3) + [(11, 0)] }
+      Board { size: 12, edges: shapes.chain_of_cliques(3) + [(11, 0)] }
     } else {
       easy_cluster(edit rng)
     }

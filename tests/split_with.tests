@@ -94,7 +94,7 @@ test "a very long loop of pairs is found whole" {
 }
 
 test "a very long chain is found whole" {
-  path = copy shapes.ring(100_000)[..99_999]
+  path = shapes.path(100_000)
   pins: List<(Int, Side)> = [(0, :left), (99_999, :right)]
   board = Board { size: 100_000, edges: path[..50_000], together: path[50_000..], pins }
   :conflict(conflict) =

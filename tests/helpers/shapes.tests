@@ -3,6 +3,8 @@ import random
 
 pub type Edges = List<(Int, Int)>
 
+pub fn path(size: Size) -> Edges { List.filled_by(size - 1, node => (Int(node), node + 1)) }
+
 pub fn ring(size: Size) -> Edges { List.filled_by(size, node => (Int(node), (node + 1) % size)) }
 
 pub fn clique(size: Size) -> Edges {
@@ -46,8 +48,7 @@ pub fn shifted(edges: [(Int, Int)], offset: Int) -> Edges {
 // join all of those. If the length is even and the path is protected, `width` odd loops share all
 // of it, and the last round needs them all in one flow.
 pub fn corridor(length: Size, width: Size) -> Edges {
-  var edges = ring(length)
-  edges.truncate(length - 1)
+  var edges = path(length)
   for door in length..length + width {
     edges.extend([(0, door), (length - 1, door + width)])
     for hub in length + 2 * width..=length + 3 * width {
@@ -106,31 +107,31 @@ pub fn chain_with_hubs(count: Size, length: Size, leaves: Size) -> (Size, Edges)
 }
 
 // Cliques of four nodes, with no edge between them.
-pub fn groups(count: Size) -> Edges {
+pub fn separate_cliques(count: Size) -> Edges {
   var edges: Edges = []
-  for group in 0..count { edges.append(shifted(clique(4), 4 * group)) }
+  for at in 0..count { edges.append(shifted(clique(4), 4 * at)) }
   edges
 }
 
 // The same, with a link from the last node of each to the first of the next.
-pub fn chain_of_groups(count: Size) -> Edges { groups(count) + links_of_groups(count) }
+pub fn chain_of_cliques(count: Size) -> Edges { separate_cliques(count) + links_of_cliques(count) }
 
-pub fn links_of_groups(count: Size) -> Edges {
+pub fn links_of_cliques(count: Size) -> Edges {
   var edges: Edges = []
-  for group in 1..count { edges.push((4 * group - 1, 4 * group)) }
+  for at in 1..count { edges.push((4 * at - 1, 4 * at)) }
   edges
 }
 
-// The groups, with a link from the first node of each to one more node, which is the last.
-pub fn star_of_groups(count: Size) -> Edges {
-  var edges = groups(count)
-  for group in 0..count { edges.push((4 * count, 4 * group)) }
+// The cliques, with a link from the first node of each to one more node, which is the last.
+pub fn star_of_cliques(count: Size) -> Edges {
+  var edges = separate_cliques(count)
+  for at in 0..count { edges.push((4 * count, 4 * at)) }
   edges
 }
 
-// The chain of nine groups, closed into one cluster. It has 36 nodes, of which 18 have to go, and
+// The chain of nine cliques, closed into one cluster. It has 36 nodes, of which 18 have to go, and
 // the default budget can't show that.
-pub fn tangle() -> Edges { chain_of_groups(9) + [(35, 0)] }
+pub fn tangle() -> Edges { chain_of_cliques(9) + [(35, 0)] }
 
 // A square of nodes, numbered row by row.
 pub fn grid(width: Size) -> Edges {

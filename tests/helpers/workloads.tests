@@ -70,10 +70,10 @@ type Linkage = chain | star | path | closed_chain
 
 fn linked_graph(linkage: Linkage, count: Size) -> (Size, shapes.Edges) {
   match linkage {
-    :chain => (4 * count, shapes.chain_of_groups(count))
-    :star => (4 * count + 1, shapes.star_of_groups(count))
-    :path => (count, copy shapes.ring(count)[1..])
-    :closed_chain => (4 * count, shapes.chain_of_groups(count) + [(4 * count - 1, 0)])
+    :chain => (4 * count, shapes.chain_of_cliques(count))
+    :star => (4 * count + 1, shapes.star_of_cliques(count))
+    :path => (count, shapes.path(count))
+    :closed_chain => (4 * count, shapes.chain_of_cliques(count) + [(4 * count - 1, 0)])
   }
 }
 
@@ -85,20 +85,20 @@ fn make_first_plan(linkage: Linkage, count: Size) -> Int {
 }
 
 // Boards with pins and pairs: many small parts, a chain of many clusters, and one large cluster.
-type Pinning = separate_groups | paired_groups | pinned_path
+type Pinning = separate_cliques | paired_cliques | pinned_path
 
 fn pinned_board(pinning: Pinning, count: Size) -> Board {
   size = 4 * count
   all_left = List.filled_by(size, node => (Int(node), Side.left))
   match pinning {
-    :separate_groups => Board { size, edges: shapes.groups(count), pins: all_left }
-    :paired_groups => Board {
+    :separate_cliques => Board { size, edges: shapes.separate_cliques(count), pins: all_left }
+    :paired_cliques => Board {
       size,
-      edges: shapes.groups(count),
-      together: shapes.links_of_groups(count),
+      edges: shapes.separate_cliques(count),
+      together: shapes.links_of_cliques(count),
       pins: [(0, :right)],
     }
-    :pinned_path => Board { size, edges: shapes.ring(size)[1..], pins: all_left }
+    :pinned_path => Board { size, edges: shapes.path(size), pins: all_left }
   }
 }
 
@@ -125,7 +125,7 @@ type Grouping = lone | one_path | mixed
 // Splits the board and plans it, and returns the steps in one pass over it.
 fn place_groups(grouping: Grouping, size: Size, even: Bool) -> Int {
   var rng = random.new(1)
-  path = copy shapes.ring(size)[1..]
+  path = shapes.path(size)
   board = match grouping {
     :lone => Board { size }
     :one_path => Board { size, edges: path }
