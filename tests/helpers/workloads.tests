@@ -1,5 +1,4 @@
-// Searches whose real work and memory the scripts in test/ measure. Each leans on a different part
-// of the search.
+// The calls whose real work and memory the scripts in test/ measure.
 import random
 import twosides { Side, set_aside }
 import ../../src/adjacency { Graph }
@@ -9,6 +8,10 @@ import ./boards { Board }
 import ./plans { outcome_of }
 import ./shapes
 
+// Each workload returns the steps in one pass over its board, and those that it took from a budget.
+data Report { size: Int, steps: Int = 0 }
+
+// Each leans on a different part of the search.
 type Shape =
   | ring
   | clique
@@ -34,26 +37,25 @@ fn graph_of(shape: Shape) -> (Size, shapes.Edges) {
   }
 }
 
-fn one_pass(shape: Shape) -> Int {
-  (size, edges) = graph_of(shape)
-  size + 2 * edges.size
-}
-
 fn protected_in(shape: Shape) -> List<Int> {
   List.filled_by(if shape == :protected_corridor { 1_000 } else { 0 }, node => Int(node))
 }
 
-fn steps_taken(shape: Shape, budget: Size) -> Int {
+fn search_with_guess(shape: Shape, budget: Size) -> Report {
   (size, edges) = graph_of(shape)
   match set_aside(size, edges, protected_in(shape), budget) {
-    :smallest(plan) | :out_of_budget(plan) => plan.steps
+    :smallest(plan) | :out_of_budget(plan) => Report {
+      size: size + 2 * edges.size,
+      steps: plan.steps,
+    }
     :impossible(_) => panic("a path has no loop")
   }
 }
 
 // A good guess spares some of these shapes their hardest round, so this runs the search alone.
-fn steps_without_guess(shape: Shape, limit: Size) -> Int {
+fn search_without_guess(shape: Shape, limit: Size) -> Report {
   (size, edges) = graph_of(shape)
+  one_pass = size + 2 * edges.size
   graph = Graph(size, edges, protected_in(shape))
   var search = Search(graph), budget = Budget(limit)
   var aside = search.best.places.count(place => place == :aside)
@@ -62,7 +64,7 @@ fn steps_without_guess(shape: Shape, limit: Size) -> Int {
     if has_new_plan { aside = search.best.places.count(place => place == :aside) }
   }
 
-  budget.spent
+  Report { size: one_pass, steps: budget.spent }
 }
 
 // Graphs of many clusters, and one whose last edge merges them all.
@@ -77,11 +79,11 @@ fn linked_graph(linkage: Linkage, count: Size) -> (Size, shapes.Edges) {
   }
 }
 
-// Does just the work that the budget leaves out, and returns the steps in one pass over the graph.
-fn make_first_plan(linkage: Linkage, count: Size) -> Int {
+// Does just the work that the budget leaves out.
+fn make_first_plan(linkage: Linkage, count: Size) -> Report {
   (size, edges) = linked_graph(linkage, count)
   expect set_aside(size, edges, budget: 0) is not :impossible(_)
-  size + 2 * edges.size
+  Report { size: size + 2 * edges.size }
 }
 
 // Boards with pins and pairs: many small parts, a chain of many clusters, and one large cluster.
@@ -102,28 +104,27 @@ fn pinned_board(pinning: Pinning, count: Size) -> Board {
   }
 }
 
-// Returns the steps in one pass over the board, and then those that the search took.
-fn search_pinned(pinning: Pinning, count: Size, budget: Size) -> (Int, Int) {
+fn search_pinned(pinning: Pinning, count: Size, budget: Size) -> Report {
   board = pinned_board(pinning, count)
   :smallest(plan) | :out_of_budget(plan) =
     outcome_of(board, budget) else panic("nothing is protected")
-  (board.one_pass(), plan.steps)
+  Report { size: board.one_pass(), steps: plan.steps }
 }
 
-// Splits the board, and then one with pairs in place of its edges. A split counts no steps.
-fn split_pinned(pinning: Pinning, count: Size) -> (Int, Int) {
+// Splits the board, and then one with pairs in place of its edges.
+fn split_pinned(pinning: Pinning, count: Size) -> Report {
   board = pinned_board(pinning, count)
   paired = Board { ..board, edges: [], together: board.edges + board.together }
   expect twosides.split_with(board.size, board.edges, board.together, board.pins) is :conflict(_)
   expect twosides.split_with(paired.size, [], paired.together, paired.pins) is :sides(_)
-  (board.one_pass() + paired.one_pass(), 0)
+  Report { size: board.one_pass() + paired.one_pass() }
 }
 
 // Boards to even up: lone nodes, one group, and many small groups whose leans are in no order.
 type Grouping = lone | one_path | mixed
 
-// Splits the board and plans it, and returns the steps in one pass over it.
-fn place_groups(grouping: Grouping, size: Size, even: Bool) -> Int {
+// Splits the board and plans it.
+fn place_groups(grouping: Grouping, size: Size, even: Bool) -> Report {
   var rng = random.new(1)
   path = shapes.path(size)
   board = match grouping {
@@ -139,5 +140,5 @@ fn place_groups(grouping: Grouping, size: Size, even: Bool) -> Int {
   Board { edges, together, pins, .. } = board
   expect twosides.split_with(size, edges, together, pins, even) is :sides(_)
   expect twosides.set_aside_with(size, edges, together, pins, [], 0, even) is :smallest(_)
-  board.one_pass()
+  Report { size: board.one_pass() }
 }
