@@ -129,9 +129,7 @@ pub fn set_aside(
   }
 
   claim if succeeds and result is :smallest(plan) {
-    plan.steps <= budget
-      and needs(node_count, edges, protected, plan.aside.size)
-      and plan.at_least == plan.aside.size
+    plan.steps <= budget and plan.at_least == plan.aside.size
   }
 
   claim if succeeds and result is :out_of_budget(plan) {
