@@ -4,7 +4,7 @@
 None.
 
 ## Rules that must always hold
-README.md says what links, clusters, shares and groups are.
+README.md says what links, clusters, shares, forced nodes and groups are.
 
 1. Every answer keeps all of my demands, and I get one even if the budget runs out. Two nodes that I asked to separate are never on the same side, even if their edge is a link. A together pair is never on opposite sides, a pinned node is never on the other side, and a protected node is never set aside.
 2. I'm never told that there's no answer when there is one, and the loop or chain that I'm shown is real. It follows my edges and pairs, says which each step is, and holds only my nodes, none twice. A loop has an odd number of edges. A chain runs between two of my pins, and has an odd number of edges just if they're for the same side.

@@ -1,7 +1,7 @@
 # twosides
 Parts for the two sides of a board, or jobs for two shifts, often come with pairs that have to be separated. Give this package those pairs as edges. It returns either the two sides, or a loop of odd length that makes them impossible. It can also find the fewest nodes to set aside so that the rest can be split, without touching the ones that you protect. And you can pin nodes to a side, and keep pairs together.
 
-Add it to a program with `stet add PATH/TO/THIS/FOLDER you/twosides`, and then:
+To try it, make a program with `stet new DIR tool empty`, and run `stet add PATH/TO/THIS/FOLDER you/twosides` in that folder. Then put this in its src/main.stet, and run `stet run src/main.stet`. The comments show what it prints.
 
 ```stet
 import you/twosides
@@ -104,10 +104,16 @@ The outcome, the nodes set aside, `at_least`, `steps`, any evidence and any fail
 From another language, call `split_evenly`, `set_aside_evenly`, `split_evenly_with` or `set_aside_evenly_with`. The four other calls have no `even` there, since C, Rust and Go would have to pass it.
 
 ## The budget
-`set_aside` makes a greedy first plan, and then uses iterative compression: it adds that plan's missing nodes one by one, and shrinks the answer with minimum cuts. At worst, each further node in the answer triples the work. So the search has a budget of steps, where a step is about one look at a node or an edge. The default is 100 million. The same call gives the same answer on every machine.
+Finding the fewest nodes can take a very long time, so `set_aside` and `set_aside_with` stop when they've used up a budget of steps. A step is about one look at a node or an edge, and the default is 100 million. The same call gives the same answer on every machine.
 
-The budget doesn't cover the first plan, which takes a few passes over the graph, so a budget of 0 still gives one. It's called smallest if nothing has to be set aside, or only forced nodes.
+### If it runs out
+You get `:out_of_budget(plan)`. That plan keeps all of your edges, pairs, pins and protected nodes, so you can use it as it is. But **it's a guess, and can be far from the smallest.** The smallest sets somewhere from `plan.at_least` to `plan.aside.size` nodes aside.
 
+If that isn't good enough, call again with a larger `budget`, which never gives a worse plan. That helps most on a large board with a few wrong edges. It may not be enough to finish a search, since at worst each further node in the answer triples the work. The sections below say which graphs and pins are costly, in case you can change yours.
+
+A budget of 0 still gives a plan, because the budget doesn't cover the first one, which takes a few passes over the graph. That plan is called smallest if nothing has to be set aside, or only forced nodes. A node is *forced* if it has an edge to itself, or is pinned to both sides, so that it has to be set aside. Such nodes take no steps, however many there are, and always count in `at_least`.
+
+### How long it lasts
 **The budget isn't a time limit.** A step takes longer on a large graph, and much longer in JavaScript. These are the times that the default budget has lasted on random boards, on several machines:
 
 | Nodes | Edges | Native code | Wasm | JavaScript |
@@ -131,21 +137,28 @@ Tangled loops cost much more than size does. These are from bench/main.stet, in 
 | Random | 100 | 300 | 28, out of budget, at least 23 | 0.9 s |
 | Random | 100,000 | 300,000 | 32,213, out of budget, at least 28 | 6 s |
 
-**A plan that ran out is a guess, and can still be far from the smallest.** When a search goes on for long, some of its steps go to looking for regions that a wrong edge has put on the wrong side. A board that had two sides before a few edges were added then usually loses about a node for each. But that takes a few hundred passes over the cluster, where a pass is a step for each node and two for each edge. The grid of a million nodes loses just 20 if it's given 20 times the default budget.
-
+### How it's shared
 An edge that's on no loop is a *link*, however often it's listed, and the connected pieces that remain without the links are *clusters*. Each cluster is searched by itself, so a graph takes the steps that its clusters would take alone. A link's ends are still separated, and that never costs a node.
 
 The clusters take turns. A cluster's *share* is the budget divided by the number of clusters that need a node set aside. One that would finish alone in a tenth of its share gets its smallest plan, and counts in full in `at_least`, whatever else is in the call. What one cluster doesn't need is there for the others.
 
-A node that has an edge to itself, or is pinned to both sides, has to be set aside, and is called *forced*. Such nodes take no steps, however many there are, and always count in `at_least`.
+### What uses it up
+A cluster's search makes a greedy first plan, and then uses iterative compression: it adds that plan's missing nodes one by one, and shrinks the answer with minimum cuts.
 
-Within one cluster, loops that share no node, or only protected ones, usually don't multiply each other's work. But their steps grow with the square of their number, so **thousands of loops in one cluster can use up the budget,** even through one protected node. 2,000 triangles that share a protected node finish in 22 million steps. 5,000 run out, with the right 5,000 aside and an `at_least` of 4,086.
+**Tangles within one cluster multiply the work,** even if they're far apart. A clique is a set of nodes that all have edges to each other, and a chain of nine cliques, of four nodes each, takes 1,485 steps. One more edge that joins its two ends makes it one cluster, which runs out of the default budget.
 
-Tangles within one cluster do multiply the work, even if they're far apart, and can still use up the budget. A chain of nine cliques, of four nodes each, takes 1,485 steps. One more edge that joins its two ends makes it one cluster, which runs out of the default budget.
+**Thousands of loops in one cluster can use up the budget,** even through one protected node. Loops that share no node, or only protected ones, usually don't multiply each other's work, but their steps grow with the square of their number. 2,000 triangles that share a protected node finish in 22 million steps. 5,000 run out, with the right 5,000 aside and an `at_least` of 4,086.
 
-A together pair connects nodes as an edge does, and can be a link however often it's listed. One pin in a connected part adds no steps, and pins in separate parts don't multiply each other's work. But **several pins in one part join all that lies between them into one cluster,** since an edge or a pair isn't a link if both of the pieces that it joins hold a pin. The chain of nine cliques still takes 1,485 steps with a pin at one end, and runs out of the default budget with a pin at each. Pins in one cluster also make each of its searches for a path longer, so a thousand can use up the budget even where nothing is tangled.
+**A very large cluster can run out before it has a good guess.** When a search goes on for long, some of its steps go to looking for regions that a wrong edge has put on the wrong side. A board that had two sides before a few edges were added then usually loses about a node for each. But that takes a few hundred passes over the cluster, where a pass is a step for each node and two for each edge. The grid of a million nodes with 20 wrong edges loses 1,001 nodes by default, and just 20 if it's given 20 times that budget.
 
-Pinned pieces still count as one part when only a forced node joins them. Nine separate cliques of four, all pinned left, finish in 5,922 steps. They run out once one more node has an edge to itself and to the first node of each.
+### What pins and pairs cost
+A together pair connects nodes as an edge does, and can be a link however often it's listed. One pin in a connected part of the graph adds no steps, and pins in separate parts don't multiply each other's work.
+
+But **several pins in one part join all that lies between them into one cluster,** since an edge or a pair isn't a link if both of the pieces that it joins hold a pin. The chain of nine cliques still takes 1,485 steps with a pin at one end, and runs out of the default budget with a pin at each. Pins in one cluster also make each of its searches for a path longer, so a thousand can use up the budget even where nothing is tangled.
+
+**Pinned pieces still count as one part when only a forced node joins them.** Nine separate cliques of four, all pinned left, finish in 5,922 steps. They run out once one more node has an edge to itself and to the first node of each.
+
+These are from bench/main.stet too:
 
 | Graph | Nodes | Edges | Pairs | Pins | Set aside | Time |
 |-|-:|-:|-:|-:|-|-:|
@@ -155,6 +168,7 @@ Pinned pieces still count as one part when only a forced node joins them. Nine s
 | A path, all pinned left | 1,000 | 999 | 0 | 1,000 | 500, out of budget, at least 220 | 0.5 s |
 | Random | 2,000 | 3,000 | 200 | 200 | 317, out of budget, at least 48 | 1.2 s |
 
+## Memory
 Memory is mostly in proportion to the graph, at under 300 bytes for each node and each end of an edge in most of the tests. Two things add to that as the search goes on. It takes a few bytes for each pair of nodes that one cluster sets aside. And a protected node counts once for each loop that shares it, so 40 loops through the same 10,000 protected nodes take 50 MB.
 
 ## What's proved
@@ -175,7 +189,7 @@ Every call ends, and splitting never panics. Nor does setting aside, except in t
 
 The proofs suppose that memory doesn't run out. They rely on the claims of Stet's own libraries, and on a little of their code that isn't proved. The named calls are proved for names that are `Int` or `Text`, except that evening's two rules are only tested for `Text`. Names of other types run the same code, but aren't covered by the proofs.
 
-**Only tested:**
+## What's only tested
 - That the steps match the real work. A search for a path is proved to count each node that it goes on from, and that node's edges. For the whole search, test/work.sh measures the work per step on nine kinds of graph.
 - That links don't add to the steps, and that pins in separate parts don't multiply them. The clusters are compared with a slow search for links, and a graph's steps with those of its clusters alone.
 - That a tenth of its share is enough for a cluster. It's tried beside hard clusters of several kinds, and so are the limits on each piece of work that the rule rests on.
