@@ -1,11 +1,10 @@
 // The numbers behind the rule for shares: a cluster that would finish alone in a tenth of its share
 // gets its smallest plan. They depend on each other, and the claims here fail if they stop fitting.
 //
-// Say that a cluster would finish in T steps. That's a pass at least, so it has finished by the
-// time that the allowance A is T and one more growth. Every other cluster had taken A steps at most
-// when it began its last piece, and its pass is A at most. So none has taken more than that A,
-// another for the piece's "steps so far", and `passes_in_piece` more. That has to be within a
-// share.
+// Say that a cluster would finish in T steps, which is a pass at least. It has finished once the
+// allowance A has grown past T, so A is at most T + T / `growth_divisor`. When any other cluster
+// began its last piece, its steps so far and its pass were each A at most. With that piece, it has
+// taken at most (2 + `passes_in_piece`) A. That has to be less than a share, or `share_divisor` T.
 import ./budget { Steps }
 
 // README.md promises this.
@@ -22,7 +21,7 @@ pub const passes_in_piece = 5
 pub const passes_to_climb = 2
 pub const passes_to_plan = 4
 
-// Both sides are in units of T / `growth_divisor`.
+// The argument above, in units of T / `growth_divisor`.
 claim (2 + passes_in_piece) * (growth_divisor + 1) < share_divisor * growth_divisor
 
 // This leaves room for the few steps that it takes to resume a job.
