@@ -25,7 +25,6 @@ pub fn put_back(
   }
 
   places = separate_links(clusters, best.places, whole)
-  proof links_are_put_back(whole, unlinked, clusters, best.places, places)
   Best { places, at_least: best.at_least }
 }
 

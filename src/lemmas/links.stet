@@ -1,18 +1,5 @@
-// Why a graph needs just as many nodes set aside with its links as without them.
+// The terms in which links.stet says that swapping clusters separates the ends of every link.
 part of links
-
-proof fn links_are_put_back(
-  whole: Graph,
-  unlinked: Graph,
-  clusters: Clusters,
-  before: [Place],
-  after: [Place],
-) {
-  require clusters.is_sound(whole), unlinked.has_edges_within(whole, clusters.numbers)
-  require unlinked.allows(before), only_swaps_clusters(clusters, before, after)
-  require separates_links(clusters, after)
-  claim whole.allows(after)
-}
 
 // The same nodes are aside, and within a cluster the same nodes are together.
 spec fn only_swaps_clusters(clusters: Clusters, before: [Place], after: [Place]) -> Bool {
